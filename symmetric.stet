@@ -1,0 +1,3 @@
+// Symmetric polynomials with exact fractions as coefficients, stored by their exponent patterns.
+
+pub module
