@@ -1,0 +1,131 @@
+// Whole numbers of any size. Most coefficients fit in a machine word, and those never allocate.
+
+import big
+import system
+
+// The lowest Int is left out, so that negating a small number gives a small one.
+type Small = Int where it > Int.min_value()
+type Large = big.Integer where it.to_int() is none or it.to_int() == Int.min_value()
+
+// Each number has just one spelling, so `==` compares values.
+pub type Whole = small(Small) | large(Frozen<Large>)
+
+Whole is Shown {
+  fn text(self) -> Text { @to_big().decimal() }
+}
+
+pub spec fn Whole.value(self) -> Int {
+  match self {
+    :small(n) => n
+    :large(n) => n.value.value()
+  }
+}
+
+pub fn Whole.new(n: Int) -> Whole {
+  claim result.value() == n
+
+  if n > Int.min_value() { :small(n) } else { Whole.from_big(big.Integer.from_int(n)) }
+}
+
+pub fn Whole.from_big(take n: big.Integer) -> Whole {
+  claim result.value() == (old n).value()
+
+  if n.to_int() is some(small) and small > Int.min_value() { return :small(small) }
+  :large(Frozen.of(n))
+}
+
+// Reads one or more decimal digits, with no sign.
+pub fn Whole.parse_digits(digits: Str) -> Whole? {
+  Whole.from_big((try big.Nat.parse_decimal(digits, system.no_limit)).to_integer())
+}
+
+pub fn Whole.to_big(self) -> big.Integer {
+  claim result.value() == @value()
+
+  match self {
+    :small(n) => big.Integer.from_int(n)
+    :large(n) => n.value
+  }
+}
+
+pub fn Whole.sign(self) -> Int {
+  claim result == @value().sign()
+
+  match self {
+    :small(n) => n.sign()
+    :large(n) => n.sign()
+  }
+}
+
+pub fn Whole.is_one(self) -> Bool {
+  claim result == (@value() == 1)
+
+  self is :small(1)
+}
+
+pub fn Whole.neg(self) -> Whole {
+  claim result.value() == -@value()
+
+  match self {
+    :small(n) => :small(-n)
+    :large(n) => Whole.from_big(n.neg())
+  }
+}
+
+pub fn Whole.add(self, other: Whole) -> Whole {
+  claim result.value() == @value() + other.value()
+
+  if self is :small(a) and other is :small(b) and a.checked_add(b) is some(sum) {
+    return Whole(sum)
+  }
+
+  Whole.from_big(@to_big().add(other.to_big()))
+}
+
+pub fn Whole.mul(self, other: Whole) -> Whole {
+  claim result.value() == @value() * other.value()
+
+  if self is :small(a) and other is :small(b) and a.checked_mul(b) is some(product) {
+    return Whole(product)
+  }
+
+  Whole.from_big(@to_big().mul(other.to_big()))
+}
+
+pub fn Whole.pow(self, exponent: Size) -> Whole {
+  if self is :small(n) and n.checked_pow(exponent) is some(power) { return Whole(power) }
+  Whole.from_big(@to_big().pow(exponent))
+}
+
+// Divides by a number that's known to be a factor, and panics if it isn't one.
+pub fn Whole.div_exact(self, factor: Whole) -> Whole {
+  claim result.value() * factor.value() == @value()
+
+  if factor.is_one() { return self }
+  if self is :small(a) and factor is :small(b) and b != 0 and a % b == 0 { return Whole(a / b) }
+
+  division = @to_big().div_rem_truncated(factor.to_big()) else panic("a factor isn't zero")
+  if not division.remainder.is_zero() { panic("a factor leaves no remainder") }
+  Whole.from_big(division.quotient)
+}
+
+// Returns the greatest common divisor, which is never negative.
+pub fn Whole.gcd(self, other: Whole) -> Whole {
+  claim result.value() >= 0
+
+  if @is_one() or other.is_one() { return Whole(1) }
+  if self is :small(a) and other is :small(b) { return Whole(a.gcd(b)) }
+  Whole.from_big(@to_big().magnitude.gcd(other.to_big().magnitude).to_integer())
+}
+
+// Returns the number of ways to choose k things from n.
+pub fn binomial(n: Int, k: Int) -> Whole {
+  require 0 <= k <= n
+
+  var ways = Whole(1)
+  for chosen in 0..min(k, n - k) {
+    ways = ways.mul(Whole(n - chosen)).div_exact(Whole(chosen + 1))
+  }
+
+  ways
+}
