@@ -1,0 +1,143 @@
+// Exact fractions of any size.
+
+import big
+import ./whole { Whole }
+
+// It's kept in lowest terms, so `==` compares values.
+pub type Fraction { top: Whole, bottom: Whole }
+  claim @bottom.value() > 0
+
+Fraction is Equal
+
+Fraction is Shown {
+  fn text(self) -> Text {
+    if @bottom.is_one() { "{@top}" } else { "{@top}/{@bottom}" }
+  }
+}
+
+pub data DivisionByZero {}
+
+DivisionByZero is Shown {
+  fn text(self) -> Text { "can't divide by zero" }
+}
+
+// Says that the fraction equals top / bottom.
+spec fn Fraction.is_ratio(self, top: Int, bottom: Int) -> Bool {
+  @top.value() * bottom == top * @bottom.value()
+}
+
+// Returns a whole number as a fraction.
+pub fn Fraction.new(n: Int) -> Fraction {
+  claim result.is_ratio(n, 1)
+
+  from_whole(Whole(n))
+}
+
+pub fn from_whole(take n: Whole) -> Fraction { Fraction { top: n, bottom: Whole(1) } }
+
+pub fn Fraction.ratio(numerator: Int, denominator: Int) -> Fraction fails DivisionByZero {
+  Fraction(numerator).div(Fraction(denominator))
+}
+
+pub fn Fraction.from_big(take n: big.Integer) -> Fraction { from_whole(Whole.from_big(n)) }
+
+// Reads text such as "7", "-3/4" or "2.50". A decimal is read exactly.
+pub fn Fraction.parse(text: Str) -> Fraction? {
+  if text.strip_prefix("-") is some(rest) { return (try parse_unsigned(rest)).neg() }
+  parse_unsigned(text.trim_prefix("+"))
+}
+
+fn parse_unsigned(text: Str) -> Fraction? {
+  (top, bottom) = if text.cut('/') is (above, some(below)) {
+    (try Whole.parse_digits(above), try Whole.parse_digits(below))
+  } else {
+    (units, after_point) = text.cut('.')
+    places = after_point else ""
+    (try Whole.parse_digits(units + places), Whole(10).pow(places.size))
+  }
+
+  from_whole(top).div(from_whole(bottom)) catch DivisionByZero {} { return none }
+}
+
+// The numerator in lowest terms, which carries the sign.
+pub fn Fraction.numerator(self) -> big.Integer { @top.to_big() }
+
+// The denominator in lowest terms, which is positive.
+pub fn Fraction.denominator(self) -> big.Integer { @bottom.to_big() }
+
+// Returns the nearest float, or none if that would be infinite.
+pub fn Fraction.to_float(self) -> F64? { @numerator().divide_to_float(@denominator()) }
+
+// Returns -1, 0 or 1.
+pub fn Fraction.sign(self) -> Int { @top.sign() }
+
+pub fn Fraction.is_zero(self) -> Bool { @sign() == 0 }
+
+pub fn Fraction.neg(self) -> Fraction {
+  claim result.is_ratio(-@top.value(), @bottom.value())
+
+  Fraction { top: @top.neg(), bottom: @bottom }
+}
+
+pub fn Fraction.add(self, other: Fraction) -> Fraction {
+  claim result.is_ratio(
+    @top.value() * other.bottom.value() + other.top.value() * @bottom.value(),
+    @bottom.value() * other.bottom.value(),
+  )
+
+  if @bottom.is_one() and other.bottom.is_one() { return from_whole(@top.add(other.top)) }
+
+  // Only a factor that the denominators share can cancel, which keeps both gcds small.
+  shared = @bottom.gcd(other.bottom)
+  own = @bottom.div_exact(shared)
+  others = other.bottom.div_exact(shared)
+  top = @top.mul(others).add(other.top.mul(own))
+  common = top.gcd(shared)
+  Fraction { top: top.div_exact(common), bottom: own.mul(other.bottom.div_exact(common)) }
+}
+
+pub fn Fraction.sub(self, other: Fraction) -> Fraction {
+  claim result.is_ratio(
+    @top.value() * other.bottom.value() - other.top.value() * @bottom.value(),
+    @bottom.value() * other.bottom.value(),
+  )
+
+  @add(other.neg())
+}
+
+pub fn Fraction.mul(self, other: Fraction) -> Fraction {
+  claim result.is_ratio(@top.value() * other.top.value(), @bottom.value() * other.bottom.value())
+
+  if @bottom.is_one() and other.bottom.is_one() { return from_whole(@top.mul(other.top)) }
+
+  // Each side is in lowest terms, so factors can only cancel crosswise.
+  first = @top.gcd(other.bottom)
+  second = other.top.gcd(@bottom)
+  Fraction {
+    top: @top.div_exact(first).mul(other.top.div_exact(second)),
+    bottom: @bottom.div_exact(second).mul(other.bottom.div_exact(first)),
+  }
+}
+
+pub fn Fraction.div(self, divisor: Fraction) -> Fraction fails DivisionByZero {
+  claim fails == (divisor.top.value() == 0)
+  claim if succeeds {
+    result.is_ratio(@top.value() * divisor.bottom.value(), @bottom.value() * divisor.top.value())
+  }
+
+  @mul(divisor.reciprocal() else fail DivisionByZero {})
+}
+
+// Returns 1 divided by this fraction, or none for zero.
+pub fn Fraction.reciprocal(self) -> Fraction? {
+  match @sign() {
+    0 => none
+    1 => Fraction { top: @bottom, bottom: @top }
+    else => Fraction { top: @bottom.neg(), bottom: @top.neg() }
+  }
+}
+
+// Anything to the power 0 is 1.
+pub fn Fraction.pow(self, exponent: Size) -> Fraction {
+  Fraction { top: @top.pow(exponent), bottom: @bottom.pow(exponent) }
+}
