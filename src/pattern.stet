@@ -1,0 +1,55 @@
+// A pattern is a term's exponents with their order forgotten, which is a partition of its degree.
+
+// A part, and how many times it's repeated.
+pub data Run { part: Int, count: Int } where part > 0 and count > 0
+
+Run is Ordered
+
+// Equal parts are kept as one run, so a pattern stays short even if it needs many variables. The
+// largest part comes first, and patterns compare as their lists of parts would.
+pub type Pattern { pub readonly runs: List<Run> }
+  claim every i in 1..@runs.size { @runs[i - 1].part > @runs[i].part }
+
+Pattern is Ordered
+
+// The pattern of a constant.
+pub fn Pattern.empty() -> Pattern { Pattern { runs: [] } }
+
+pub fn Pattern.repeated(part: Int, count: Int) -> Pattern {
+  Pattern { runs: [Run { part, count }] }
+}
+
+// Takes parts in any order, and leaves out zeros.
+pub fn Pattern.of(parts: [Int]) -> Pattern {
+  require parts.all(part => part >= 0)
+
+  var pattern = Pattern.empty()
+  for part in parts {
+    if part > 0 { pattern.insert(Run { part, count: 1 }) }
+  }
+
+  pattern
+}
+
+// Returns the parts, with the largest first.
+pub fn Pattern.parts(self) -> List<Int> { @runs.flat_map(run => List.filled(run.count, run.part)) }
+
+pub fn Pattern.is_empty(self) -> Bool { @runs.is_empty() }
+
+// Returns the number of parts.
+pub fn Pattern.length(self) -> Int { @runs.sum(run => run.count) }
+
+// Returns the sum of the parts.
+pub fn Pattern.degree(self) -> Int { @runs.sum(run => run.part * run.count) }
+
+// Adds parts, and returns how many of that size there are now.
+pub fn Pattern.insert(edit self, run: Run) -> ignorable Int {
+  at = @runs.find_where(other => other.part <= run.part) else @runs.size
+  if at < @runs.size and @runs[at].part == run.part {
+    @runs[at].count += run.count
+  } else {
+    @runs.insert(at, run)
+  }
+
+  @runs[at].count
+}

@@ -1,0 +1,48 @@
+// A sum of patterns with coefficients. What a pattern stands for is up to the form that it's in.
+
+import ./fraction { Fraction }
+import ./pattern { Pattern }
+
+// A term that cancels is removed, so `==` compares values.
+pub type Terms { pub readonly coefficients: Map<Pattern, Fraction> }
+  claim every _, coefficient in @coefficients { not coefficient.is_zero() }
+
+pub fn Terms.zero() -> Terms { Terms { coefficients: Map() } }
+
+pub fn Terms.single(pattern: Pattern, take coefficient: Fraction = Fraction(1)) -> Terms {
+  var terms = Terms.zero()
+  terms.add_term(pattern, coefficient)
+  terms
+}
+
+pub fn Terms.is_zero(self) -> Bool { @coefficients.is_empty() }
+
+// Returns the highest degree of any term, or none if there are no terms.
+pub fn Terms.degree(self) -> Int? { @coefficients.map((pattern, _) => pattern.degree()).max() }
+
+pub fn Terms.coefficient(self, pattern: Pattern) -> Fraction {
+  @coefficients.get(pattern) else Fraction(0)
+}
+
+pub fn Terms.add_term(edit self, pattern: Pattern, take coefficient: Fraction) {
+  if coefficient.is_zero() { return }
+
+  edit sum = @coefficients.get(pattern) else {
+    @coefficients[pattern] = coefficient
+    return
+  }
+
+  sum = sum.add(coefficient)
+  if sum.is_zero() { @coefficients.swap_remove(pattern) }
+}
+
+// Adds `factor` times `other`.
+pub fn Terms.add_scaled(edit self, other: Terms, factor: Fraction) {
+  for pattern, coefficient in other.coefficients { @add_term(pattern, coefficient.mul(factor)) }
+}
+
+pub fn Terms.scaled(self, factor: Fraction) -> Terms {
+  var scaled = Terms.zero()
+  scaled.add_scaled(self, factor)
+  scaled
+}
