@@ -46,3 +46,7 @@ pub fn Terms.scaled(self, factor: Fraction) -> Terms {
   scaled.add_scaled(self, factor)
   scaled
 }
+
+pub fn Terms.filter(self, keep: fn(Pattern) -> Bool) -> Terms {
+  Terms { coefficients: @coefficients.filter((pattern, _) => keep(pattern)) }
+}

@@ -1,0 +1,26 @@
+// Why a call on a polynomial was refused.
+
+// A degree is used as an exponent when a polynomial is evaluated, and those have to be Sizes.
+pub const max_degree = Size.largest()
+
+pub type Problem = negative_exponent(Int) | degree_too_large | variable_counts_differ(Int, Int)
+
+Problem is Shown {
+  fn text(self) -> Text {
+    match self {
+      :negative_exponent(exponent) => "an exponent can't be negative, as {exponent} is"
+      :degree_too_large => "a degree can't be above {max_degree}"
+      :variable_counts_differ(has, given) =>
+        "the polynomial has {has.with_noun("variable", "variables")}, and not {given}"
+    }
+  }
+}
+
+pub fn check_exponents(exponents: [Int]) fails Problem {
+  var degree = 0
+  for exponent in exponents {
+    if exponent < 0 { fail :negative_exponent(exponent) }
+    if exponent > max_degree - degree { fail :degree_too_large }
+    degree += exponent
+  }
+}
