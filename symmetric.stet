@@ -6,6 +6,7 @@ import ./src/fraction
 import ./src/notation
 import ./src/pattern { Pattern }
 import ./src/problem
+import ./src/product
 import ./src/terms { Terms }
 
 pub type Fraction = fraction.Fraction
@@ -107,4 +108,31 @@ pub fn Polynomial.neg(self) -> Polynomial { @scale(Fraction(-1)) }
 // Multiplies by a number.
 pub fn Polynomial.scale(self, factor: Fraction) -> Polynomial {
   Polynomial { ..self, sum: @sum.scaled(factor) }
+}
+
+// The result's number of variables is as for `add`.
+pub fn Polynomial.mul(self, other: Polynomial) -> Polynomial fails Problem {
+  (left, right) = aligned(self, other)
+  if (left.degree() else 0) + (right.degree() else 0) > max_degree { fail :degree_too_large }
+
+  Polynomial { ..left, sum: product.of_monomials(left.sum, right.sum, left.variable_count) }
+}
+
+// Anything to the power 0 is 1.
+pub fn Polynomial.pow(self, exponent: Int) -> Polynomial fails Problem {
+  problem.check_exponents([exponent])
+  if i128(@degree() else 0) * exponent > max_degree { fail :degree_too_large }
+
+  var power = Polynomial { ..self, sum: Terms.single(Pattern.empty()) }
+  var base = self, times = exponent
+
+  // Squaring only pays for a single term. With more, it costs less to keep one factor short.
+  while times > 1 and base.sum.coefficients.size <= 1 {
+    if times % 2 == 1 { power = power.mul(base) }
+    base = base.mul(base)
+    times /= 2
+  }
+
+  for _ in 0..times { power = power.mul(base) }
+  power
 }

@@ -1,0 +1,107 @@
+// Multiplies monomial symmetric polynomials without writing out their variables.
+//
+// In a product of two terms, a variable gets an exponent from the left term, from the right one, or
+// from both. So the product's pattern only depends on how many parts of each size on the left are
+// paired with parts of each size on the right, and it's enough to go through those pairings.
+
+import ./fraction { Fraction }
+import ./pattern { Pattern, Run }
+import ./terms { Terms }
+import ./whole { Whole }
+
+// Adds `factor` times m[left] * m[right] to `sum`, without the terms that need too many variables.
+pub fn add_monomial_product(
+  edit sum: Terms,
+  left: Pattern,
+  right: Pattern,
+  factor: Fraction,
+  variable_count: Size?,
+) {
+  // Each pair saves one variable.
+  pairs_needed = if variable_count is some(count) {
+    left.length() + right.length() - count
+  } else {
+    0
+  }
+
+  var pairing = Pairing { left: unpaired(left), right: unpaired(right), paired: [] }
+  pairing.extend(0, pairs_needed, factor, edit sum)
+}
+
+// What's left of a run, which may be nothing.
+data Unpaired { part: Int, count: Int }
+
+// Each run in `paired` has the sum of a left part and a right part.
+type Pairing { left: List<Unpaired>, right: List<Unpaired>, paired: List<Run> }
+
+fn unpaired(pattern: Pattern) -> List<Unpaired> {
+  pattern.runs.map(run => Unpaired { part: run.part, count: run.count })
+}
+
+// Adds this pairing's term, and those of all the pairings that extend it. Picture a table with a
+// row for each left run and a column for each right run. Its cells are filled in reading order,
+// from `first_cell` on, so that no pairing is reached twice.
+fn Pairing.extend(
+  edit self,
+  first_cell: Int,
+  pairs_needed: Int,
+  factor: Fraction,
+  edit sum: Terms,
+) {
+  if pairs_needed <= 0 {
+    (pattern, ways) = @term()
+    sum.add_term(pattern, factor.mul(fraction.from_whole(ways)))
+  }
+
+  for cell in first_cell..@left.size * @right.size {
+    row = cell / @right.size
+    column = cell % @right.size
+    if pairs_needed > 0 and pairs_needed > @most_pairs_from(row, column) { return }
+
+    for count in 1..=min(@left[row].count, @right[column].count) {
+      @left[row].count -= count
+      @right[column].count -= count
+      @paired.push(Run { part: @left[row].part + @right[column].part, count })
+      @extend(cell + 1, pairs_needed - count, factor, edit sum)
+      @paired.pop()
+      @left[row].count += count
+      @right[column].count += count
+    }
+  }
+}
+
+// Returns how many more pairs could be made in this cell and those after it.
+fn Pairing.most_pairs_from(self, row: Int, column: Int) -> Int {
+  in_this_row = min(@left[row].count, total(@right[column..]))
+  min(in_this_row + total(@left[row + 1..]), total(@right))
+}
+
+fn total(runs: [Unpaired]) -> Int { runs.sum(run => run.count) }
+
+// Returns the pairing's pattern, and how many products of terms give any one term of that pattern.
+// Equal exponents that came about in different ways can be dealt to their variables in any order.
+fn Pairing.term(self) -> (Pattern, Whole) {
+  var pattern = Pattern.empty(), ways = Whole(1)
+  for run in @paired { deal(edit pattern, edit ways, run.part, run.count) }
+  for run in @left { deal(edit pattern, edit ways, run.part, run.count) }
+  for run in @right { deal(edit pattern, edit ways, run.part, run.count) }
+  (pattern, ways)
+}
+
+fn deal(edit pattern: Pattern, edit ways: Whole, part: Int, count: Int) {
+  if count == 0 { return }
+
+  equal_parts = pattern.insert(Run { part, count })
+  if equal_parts > count { ways = ways.mul(whole.binomial(equal_parts, count)) }
+}
+
+pub fn of_monomials(left: Terms, right: Terms, variable_count: Size?) -> Terms {
+  var sum = Terms.zero()
+  for a, a_coefficient in left.coefficients {
+    for b, b_coefficient in right.coefficients {
+      add_monomial_product(edit sum, a, b, a_coefficient.mul(b_coefficient), variable_count)
+    }
+  }
+
+  sum
+}

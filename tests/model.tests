@@ -1,0 +1,87 @@
+// The plain version that the package is tested against. It writes out every variable, straight from
+// the definitions, and shares only Fraction with the package.
+
+import symmetric { Fraction, Polynomial, Term }
+
+// Each key has an exponent for every variable.
+pub type Written = Map<List<Int>, Fraction>
+
+pub fn add_term(edit sum: Written, exponents: [Int], coefficient: Fraction) {
+  total = (sum.get(exponents) else Fraction(0)).add(coefficient)
+  if total.is_zero() { sum.swap_remove(exponents) } else { sum[exponents] = total }
+}
+
+pub fn plus(left: Written, right: Written) -> Written {
+  var sum = left
+  for exponents, coefficient in right { add_term(edit sum, exponents, coefficient) }
+  sum
+}
+
+pub fn times(left: Written, right: Written) -> Written {
+  var sum = Written()
+  for a, x in left {
+    for b, y in right {
+      add_term(edit sum, List.filled_by(a.size, i => a[i] + b[i]), x.mul(y))
+    }
+  }
+
+  sum
+}
+
+// Returns each different order of the items once.
+fn orders(items: [Int]) -> List<List<Int>> {
+  if items.is_empty() { return [[]] }
+
+  var all = List<List<Int>>()
+  for at, first in items {
+    if items[..at].has(first) { continue }
+    for rest in orders(items[..at] + items[at + 1..]) { all.push([first] + rest) }
+  }
+
+  all
+}
+
+fn monomial(pattern: [Int], count: Int) -> Written {
+  if pattern.size > count { return Written() }
+  Map.of(orders(pattern + List.filled(count - pattern.size, 0)), order => (order, Fraction(1)))
+}
+
+pub fn write_out(polynomial: Polynomial, count: Int) -> Written {
+  var sum = Written()
+  for term in polynomial.terms() {
+    for exponents, coefficient in monomial(term.pattern, count) {
+      add_term(edit sum, exponents, coefficient.mul(term.coefficient))
+    }
+  }
+
+  sum
+}
+
+// Returns every pattern whose degree is at most `degree`.
+pub fn patterns_up_to(degree: Int) -> List<List<Int>> {
+  var all: List<List<Int>> = [[]], at = 0
+  while at < all.size {
+    start = all[at]
+    for part in 1..=min(start.last() else degree, degree - start.sum()) { all.push(start + [part]) }
+    at += 1
+  }
+
+  all
+}
+
+// Small inputs, for generated tests.
+pub type Count = Int where 0 <= it <= 4
+pub type Part = Int where 1 <= it <= 3
+pub type Parts = List<Part> where it.size <= 3
+pub type Denominator = Int where it > 0
+pub data Number { numerator: Int, denominator: Denominator }
+pub type Sample = List<(Parts, Number)> where it.size <= 3
+
+pub fn Number.fraction(self) -> Fraction { Fraction.ratio(@numerator, @denominator) }
+
+pub fn terms_of(sample: Sample) -> List<Term> {
+  sample.map(((parts, number)) => Term {
+    pattern: parts.map(part => Int(part)),
+    coefficient: number.fraction(),
+  })
+}
