@@ -2,6 +2,8 @@
 
 pub module
 
+import ./src/convert
+import ./src/form as forms
 import ./src/fraction
 import ./src/notation
 import ./src/pattern { Pattern }
@@ -11,6 +13,7 @@ import ./src/terms { Terms }
 
 pub type Fraction = fraction.Fraction
 pub type DivisionByZero = fraction.DivisionByZero
+pub type Form = forms.Form
 pub type Problem = problem.Problem
 
 // The highest degree that a polynomial can have, which is 2^56.
@@ -18,7 +21,10 @@ pub const max_degree: Size = problem.max_degree
 
 pub data Term { pattern: List<Int>, coefficient: Fraction }
 
+// `==` compares the form and the number of variables as well as the terms. To compare across forms,
+// use `is_equivalent`.
 pub type Polynomial {
+  pub readonly form: Form,
   // This is none if the polynomial stands for any number of variables.
   pub readonly variable_count: Size?,
   sum: Terms,
@@ -27,27 +33,32 @@ pub type Polynomial {
 Polynomial is Equal
 
 Polynomial is Shown {
-  fn text(self) -> Text { notation.text_of(@sum) }
+  fn text(self) -> Text { notation.text_of(@sum, @form) }
 }
 
 pub fn constant(take value: Fraction) -> Polynomial {
-  Polynomial { variable_count: none, sum: Terms.single(Pattern.empty(), value) }
+  Polynomial { form: :monomial, variable_count: none, sum: Terms.single(Pattern.empty(), value) }
 }
 
 // Returns the sum of all the different terms that have these exponents, in any order. In two
 // variables, `monomial([2, 1])` is x^2*y + x*y^2.
 pub fn monomial(exponents: [Int]) -> Polynomial fails Problem {
-  from_terms([Term { pattern: exponents, coefficient: Fraction(1) }])
+  from_terms(:monomial, [Term { pattern: exponents, coefficient: Fraction(1) }])
+}
+
+// Returns the sum of all products of k different variables. It's 1 if k is 0.
+pub fn elementary(k: Int) -> Polynomial fails Problem {
+  from_terms(:elementary, [Term { pattern: [k], coefficient: Fraction(1) }])
 }
 
 // Adds up terms. A pattern's order doesn't matter, and its zeros are ignored.
-pub fn from_terms(terms: [Term]) -> Polynomial fails Problem {
+pub fn from_terms(form: Form, terms: [Term]) -> Polynomial fails Problem {
   var sum = Terms.zero()
   for term in terms {
     sum.add_term(checked_pattern(term.pattern), term.coefficient)
   }
 
-  Polynomial { variable_count: none, sum }
+  Polynomial { form, variable_count: none, sum }
 }
 
 fn checked_pattern(parts: [Int]) -> Pattern fails Problem {
@@ -58,7 +69,7 @@ fn checked_pattern(parts: [Int]) -> Pattern fails Problem {
 // Returns the terms that aren't zero, in the order that they print. Each pattern starts with its
 // largest part.
 pub fn Polynomial.terms(self) -> List<Term> {
-  notation.in_order(@sum)
+  notation.in_order(@sum, @form)
     .map(((pattern, coefficient)) => Term { pattern: pattern.parts(), coefficient })
 }
 
@@ -80,24 +91,39 @@ pub fn Polynomial.with_variables(self, count: Size) -> Polynomial fails Problem 
     fail :variable_counts_differ(current, count)
   }
 
-  Polynomial { variable_count: count, sum: @sum.filter(pattern => pattern.length() <= count) }
+  @rewritten(@form, count)
 }
 
-// Returns the two polynomials in the same number of variables.
+// Returns the same polynomial, written in another form.
+pub fn Polynomial.to(self, form: Form) -> Polynomial { @rewritten(form, @variable_count) }
+
+fn Polynomial.rewritten(self, form: Form, variable_count: Size?) -> Polynomial {
+  if form == @form and variable_count == @variable_count { return self }
+  Polynomial { form, variable_count, sum: convert.rewrite(@sum, @form, form, variable_count) }
+}
+
+// Returns the two polynomials in the same form and the same number of variables.
 fn aligned(left: Polynomial, right: Polynomial) -> (Polynomial, Polynomial) fails Problem {
-  match (left.variable_count, right.variable_count) {
-    (some(a), some(b)) if a != b => fail :variable_counts_differ(a, b)
-    (some(count), none) => (left, right.with_variables(count))
-    (none, some(count)) => (left.with_variables(count), right)
-    else => (left, right)
+  if left.variable_count is some(a) and right.variable_count is some(b) and a != b {
+    fail :variable_counts_differ(a, b)
   }
+
+  variable_count = left.variable_count else right.variable_count
+  form = if left.sum.is_constant() { right.form } else { left.form }
+  (left.rewritten(form, variable_count), right.rewritten(form, variable_count))
 }
 
-// If only one side has a fixed number of variables, the result has that number. It fails if the two
-// have different fixed numbers.
+// Says whether the difference between the two is zero, whatever their forms.
+pub fn Polynomial.is_equivalent(self, other: Polynomial) -> Bool fails Problem {
+  @sub(other).is_zero()
+}
+
+// The result is in this polynomial's form, or in the other's if this one is a constant. If only one
+// side has a fixed number of variables, the result has that number. It fails if the two have
+// different fixed numbers.
 pub fn Polynomial.add(self, other: Polynomial) -> Polynomial fails Problem {
   var (total, addend) = aligned(self, other)
-  total.sum.add_scaled(addend.sum, Fraction(1))
+  total.sum.add(addend.sum)
   total
 }
 
@@ -110,12 +136,18 @@ pub fn Polynomial.scale(self, factor: Fraction) -> Polynomial {
   Polynomial { ..self, sum: @sum.scaled(factor) }
 }
 
-// The result's number of variables is as for `add`.
+// The result's form and number of variables are as for `add`.
 pub fn Polynomial.mul(self, other: Polynomial) -> Polynomial fails Problem {
   (left, right) = aligned(self, other)
   if (left.degree() else 0) + (right.degree() else 0) > max_degree { fail :degree_too_large }
 
-  Polynomial { ..left, sum: product.of_monomials(left.sum, right.sum, left.variable_count) }
+  sum = if left.form == :monomial {
+    product.of_monomials(left.sum, right.sum, left.variable_count)
+  } else {
+    product.of_generators(left.sum, right.sum)
+  }
+
+  Polynomial { ..left, sum }
 }
 
 // Anything to the power 0 is 1.

@@ -53,3 +53,28 @@ pub fn Pattern.insert(edit self, run: Run) -> ignorable Int {
 
   @runs[at].count
 }
+
+// Returns the parts of both patterns.
+pub fn Pattern.joined(self, other: Pattern) -> Pattern {
+  var both = copy self
+  for run in other.runs { both.insert(run) }
+  both
+}
+
+// Returns the largest part, or 0 if there are none.
+pub fn Pattern.largest(self) -> Int { @runs.first()?.part else 0 }
+
+// Removes one copy of the largest part.
+pub fn Pattern.without_largest(self) -> Pattern {
+  require not @is_empty()
+
+  var runs = copy @runs
+  if runs[0].count > 1 { runs[0].count -= 1 } else { runs.remove(0) }
+  Pattern { runs }
+}
+
+// Subtracts 1 from every part.
+pub fn Pattern.lowered(self) -> Pattern {
+  kept = if @runs.last()?.part == 1 { @runs[..@runs.size - 1] } else { @runs[..] }
+  Pattern { runs: kept.map(run => Run { part: run.part - 1, count: run.count }) }
+}

@@ -105,3 +105,15 @@ pub fn of_monomials(left: Terms, right: Terms, variable_count: Size?) -> Terms {
 
   sum
 }
+
+// Multiplies in a form whose patterns stand for products, where it's enough to join them.
+pub fn of_generators(left: Terms, right: Terms) -> Terms {
+  var sum = Terms.zero()
+  for a, a_coefficient in left.coefficients {
+    for b, b_coefficient in right.coefficients {
+      sum.add_term(a.joined(b), a_coefficient.mul(b_coefficient))
+    }
+  }
+
+  sum
+}

@@ -20,6 +20,8 @@ pub fn Terms.is_zero(self) -> Bool { @coefficients.is_empty() }
 // Returns the highest degree of any term, or none if there are no terms.
 pub fn Terms.degree(self) -> Int? { @coefficients.map((pattern, _) => pattern.degree()).max() }
 
+pub fn Terms.is_constant(self) -> Bool { @coefficients.all((pattern, _) => pattern.is_empty()) }
+
 pub fn Terms.coefficient(self, pattern: Pattern) -> Fraction {
   @coefficients.get(pattern) else Fraction(0)
 }
@@ -34,6 +36,15 @@ pub fn Terms.add_term(edit self, pattern: Pattern, take coefficient: Fraction) {
 
   sum = sum.add(coefficient)
   if sum.is_zero() { @coefficients.swap_remove(pattern) }
+}
+
+pub fn Terms.add(edit self, take other: Terms) {
+  if @is_zero() {
+    self = other
+    return
+  }
+
+  for pattern, coefficient in other.coefficients { @add_term(pattern, coefficient) }
 }
 
 // Adds `factor` times `other`.

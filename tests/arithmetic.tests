@@ -19,11 +19,12 @@ test "every product of small monomials is what writing them out gives" {
 }
 
 test "sums and products are what writing them out gives" (a: Sample, b: Sample, count: Count) {
-  left = symmetric.from_terms(model.terms_of(a))
-  right = symmetric.from_terms(model.terms_of(b))
+  left = a.polynomial()
+  right = b.polynomial()
   (x, y) = (write_out(left, count), write_out(right, count))
   expect write_out(left.add(right), count) == model.plus(x, y)
   expect write_out(left.mul(right), count) == model.times(x, y)
+  expect write_out(left.with_variables(count).mul(right), count) == model.times(x, y)
 }
 
 test "a power is a repeated product" {

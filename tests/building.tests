@@ -14,7 +14,7 @@ test "terms are listed and printed with the highest first" {
     .sub(monomial([1]).scale(Fraction(2)))
   expect "{sum}" == "-m[3] + 3/2*m[2,1] - 2*m[1] + 7"
   expect sum.terms()[1] == Term { pattern: [2, 1], coefficient: Fraction.ratio(3, 2) }
-  expect symmetric.from_terms(sum.terms()) == sum
+  expect symmetric.from_terms(:monomial, sum.terms()) == sum
   expect sum.degree() == 3
   expect "{sum.sub(sum)}" == "0" and sum.sub(sum).is_zero() and sum.sub(sum).degree() is none
 }

@@ -1,7 +1,7 @@
 // The plain version that the package is tested against. It writes out every variable, straight from
 // the definitions, and shares only Fraction with the package.
 
-import symmetric { Fraction, Polynomial, Term }
+import symmetric { Form, Fraction, Polynomial, Term }
 
 // Each key has an exponent for every variable.
 pub type Written = Map<List<Int>, Fraction>
@@ -46,10 +46,20 @@ fn monomial(pattern: [Int], count: Int) -> Written {
   Map.of(orders(pattern + List.filled(count - pattern.size, 0)), order => (order, Fraction(1)))
 }
 
+fn meaning(form: Form, pattern: [Int], count: Int) -> Written {
+  var product = monomial([], count)
+  match form {
+    :monomial => return monomial(pattern, count)
+    :elementary => for k in pattern { product = times(product, monomial(List.filled(k, 1), count)) }
+  }
+
+  product
+}
+
 pub fn write_out(polynomial: Polynomial, count: Int) -> Written {
   var sum = Written()
   for term in polynomial.terms() {
-    for exponents, coefficient in monomial(term.pattern, count) {
+    for exponents, coefficient in meaning(polynomial.form, term.pattern, count) {
       add_term(edit sum, exponents, coefficient.mul(term.coefficient))
     }
   }
@@ -75,13 +85,19 @@ pub type Part = Int where 1 <= it <= 3
 pub type Parts = List<Part> where it.size <= 3
 pub type Denominator = Int where it > 0
 pub data Number { numerator: Int, denominator: Denominator }
-pub type Sample = List<(Parts, Number)> where it.size <= 3
+pub data Sample { form: Form, terms: List<(Parts, Number)> } where terms.size <= 3
 
 pub fn Number.fraction(self) -> Fraction { Fraction.ratio(@numerator, @denominator) }
 
-pub fn terms_of(sample: Sample) -> List<Term> {
-  sample.map(((parts, number)) => Term {
+pub fn Sample.polynomial(self) -> Polynomial {
+  terms = @terms.map(((parts, number)) => Term {
     pattern: parts.map(part => Int(part)),
     coefficient: number.fraction(),
   })
+
+  symmetric.from_terms(@form, terms)
+}
+
+pub fn single(form: Form, pattern: [Int]) -> Polynomial {
+  symmetric.from_terms(form, [Term { pattern, coefficient: Fraction(1) }])
 }

@@ -1,0 +1,8 @@
+// The ways to write a symmetric polynomial, which differ in what a pattern stands for.
+
+// In monomial form, [2, 1] is the sum of every x^2*y. In elementary form it's e2*e1, where e2 is
+// the sum of every x*y.
+pub table Form | letter: Str {
+  monomial     | "m"
+  elementary   | "e"
+}
