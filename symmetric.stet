@@ -51,18 +51,27 @@ pub fn elementary(k: Int) -> Polynomial fails Problem {
   from_terms(:elementary, [Term { pattern: [k], coefficient: Fraction(1) }])
 }
 
-// Adds up terms. A pattern's order doesn't matter, and its zeros are ignored.
+// Returns the sum of the k-th powers of the variables. k has to be at least 1.
+pub fn power_sum(k: Int) -> Polynomial fails Problem {
+  from_terms(:power_sum, [Term { pattern: [k], coefficient: Fraction(1) }])
+}
+
+// Adds up terms. A pattern's order doesn't matter. Its zeros are ignored, except in power sum form,
+// where they're refused.
 pub fn from_terms(form: Form, terms: [Term]) -> Polynomial fails Problem {
   var sum = Terms.zero()
   for term in terms {
-    sum.add_term(checked_pattern(term.pattern), term.coefficient)
+    sum.add_term(checked_pattern(form, term.pattern), term.coefficient)
   }
 
   Polynomial { form, variable_count: none, sum }
 }
 
-fn checked_pattern(parts: [Int]) -> Pattern fails Problem {
+fn checked_pattern(form: Form, parts: [Int]) -> Pattern fails Problem {
   problem.check_exponents(parts)
+
+  // p0 would be the number of variables, so ignoring it would give a wrong answer.
+  if form == :power_sum and parts.has(0) { fail :zeroth_power_sum }
   Pattern.of(parts)
 }
 
@@ -75,7 +84,7 @@ pub fn Polynomial.terms(self) -> List<Term> {
 
 // Returns the coefficient of a pattern, which is 0 if there's no such term.
 pub fn Polynomial.coefficient(self, parts: [Int]) -> Fraction fails Problem {
-  @sum.coefficient(checked_pattern(parts))
+  @sum.coefficient(checked_pattern(@form, parts))
 }
 
 pub fn Polynomial.is_zero(self) -> Bool { @sum.is_zero() }
@@ -83,9 +92,10 @@ pub fn Polynomial.is_zero(self) -> Bool { @sum.is_zero() }
 // Returns the total degree in the variables, or none for the zero polynomial.
 pub fn Polynomial.degree(self) -> Int? { @sum.degree() }
 
-// Fixes the number of variables, and drops the terms that need more. If it was already fixed, it
-// can be lowered, which sets the spare variables to 0. It can't be raised, since nothing says which
-// terms were dropped.
+// Fixes the number of variables. Monomial and elementary terms that need more are dropped, and
+// power sums above the count are rewritten with lower ones. A count that's already fixed can be
+// lowered, which sets the spare variables to 0. It can't be raised, since nothing says what was
+// dropped.
 pub fn Polynomial.with_variables(self, count: Size) -> Polynomial fails Problem {
   if @variable_count is some(current) and current < count {
     fail :variable_counts_differ(current, count)

@@ -1,7 +1,8 @@
 // Rewrites terms from one form to another.
 //
-// The *generators* of the elementary form are e1, e2 and so on. A pattern in that form is the
-// product of one generator for each of its parts.
+// The *generators* of the elementary form are e1, e2 and so on, and those of the power sum form are
+// p1, p2 and so on. A pattern in either form is the product of one generator for each of its parts.
+// In n variables only the first n generators are used, which gives each polynomial one spelling.
 
 import sorted { SortedMap }
 import ./form { Form }
@@ -10,28 +11,81 @@ import ./pattern { Pattern }
 import ./product
 import ./terms { Terms }
 
+type Generators = elementary | power_sum
+
+fn generators_of(form: Form) -> Generators? {
+  match form {
+    :monomial => none
+    :elementary => :elementary
+    :power_sum => :power_sum
+  }
+}
+
+// Returns the one monomial that a generator equals.
+fn Generators.monomial(self, index: Int) -> Pattern {
+  match self {
+    :elementary => Pattern.repeated(1, index)
+    :power_sum => Pattern.repeated(index, 1)
+  }
+}
+
 // The terms given may need more than `variable_count` variables, but those returned don't.
 pub fn rewrite(terms: Terms, from: Form, to: Form, variable_count: Size?) -> Terms {
-  match (from, to) {
-    (:monomial, :monomial) => terms.filter(pattern => is_within(pattern.length(), variable_count))
-    (:elementary, :elementary) =>
-      terms.filter(pattern => is_within(pattern.largest(), variable_count))
-    (:monomial, :elementary) => {
-      monomials = rewrite(terms, :monomial, :monomial, variable_count)
-      factor_out(monomials, variable_count, (sum, index) => times_generator(sum, index))
-    }
-    (:elementary, :monomial) => substitute(terms, (sum, index) => {
-      product.of_monomials(Terms.single(Pattern.repeated(1, index)), sum, variable_count)
+  if from == to { return restrict(terms, from, variable_count) }
+
+  // Power sums can be converted as they are, which is much faster than restricting them.
+  given = if from == :power_sum { terms } else { restrict(terms, from, variable_count) }
+  match (generators_of(from), generators_of(to)) {
+    (some(source), some(target)) => exchange(given, source, target, variable_count)
+    (some(source), none) => to_monomials(given, source, variable_count)
+    (none, some(target)) =>
+      restrict(from_monomials(given, target, variable_count), to, variable_count)
+    (none, none) => given
+  }
+}
+
+// Returns what the terms come to in that many variables.
+fn restrict(terms: Terms, form: Form, variable_count: Size?) -> Terms {
+  count = variable_count else return terms
+  match form {
+    :monomial => terms.filter(pattern => pattern.length() <= count)
+    :elementary => terms.filter(pattern => pattern.largest() <= count)
+    :power_sum => replace_generators(terms, index => {
+      power_sum = Terms.single(Pattern.repeated(index, 1))
+      if index <= count { return power_sum }
+
+      // A power sum above the last variable isn't zero, but the elementary generators there are.
+      exchange(exchange(power_sum, :power_sum, :elementary, count), :elementary, :power_sum, count)
     })
   }
 }
 
-fn is_within(needed: Int, variable_count: Size?) -> Bool {
-  variable_count is none or (variable_count is some(count) and needed <= count)
+fn to_monomials(terms: Terms, source: Generators, variable_count: Size?) -> Terms {
+  substitute(terms, (sum, index) => {
+    product.of_monomials(Terms.single(source.monomial(index)), sum, variable_count)
+  })
 }
 
-fn times_generator(terms: Terms, index: Int) -> Terms {
-  product.of_generators(terms, Terms.single(Pattern.repeated(index, 1)))
+fn from_monomials(monomials: Terms, target: Generators, variable_count: Size?) -> Terms {
+  factor_out(monomials, target, variable_count, (sum, index) => {
+    product.of_generators(sum, Terms.single(Pattern.repeated(index, 1)))
+  })
+}
+
+// Changes from one kind of generator to the other, without expanding any product into monomials.
+fn exchange(terms: Terms, source: Generators, target: Generators, variable_count: Size?) -> Terms {
+  replace_generators(terms, index => {
+    monomial = restrict(Terms.single(source.monomial(index)), :monomial, variable_count)
+    from_monomials(monomial, target, variable_count)
+  })
+}
+
+// `replacement(k)` returns a sum of products of generators, and is only asked once for each k.
+fn replace_generators(terms: Terms, replacement: fn(Int) -> Terms) -> Terms {
+  var known = Map<Int, Terms>()
+  substitute(terms, (sum, index) => {
+    product.of_generators(sum, known.get_or_insert_by(index, () => replacement(index)))
+  })
 }
 
 // Replaces the generators in `terms` with something else, by Horner's rule, so that terms with a
@@ -58,11 +112,16 @@ fn substitute(terms: Terms, multiply: fn(Terms, Int) -> Terms) -> Terms {
 // Writes monomials in terms of generators. Each monomial is a generator times a monomial of lower
 // degree, less the other terms of that product, and those are all rewritten in their turn.
 // `multiply` is as for `substitute`.
-fn factor_out(monomials: Terms, variable_count: Size?, multiply: fn(Terms, Int) -> Terms) -> Terms {
+fn factor_out(
+  monomials: Terms,
+  generators: Generators,
+  variable_count: Size?,
+  multiply: fn(Terms, Int) -> Terms,
+) -> Terms {
   // The answer is the sum of each key's monomial times its value.
   var pending = SortedMap<Turn, Terms>.new()
   for pattern, coefficient in monomials.coefficients {
-    _ = pending.put(turn_of(pattern), Terms.single(Pattern.empty(), coefficient))
+    _ = pending.put(generators.turn_of(pattern), Terms.single(Pattern.empty(), coefficient))
   }
 
   while pending.pop_last() is some(entry) {
@@ -70,22 +129,22 @@ fn factor_out(monomials: Terms, variable_count: Size?, multiply: fn(Terms, Int) 
     if pattern.is_empty() { return entry.value }
     if entry.value.is_zero() { continue }
 
-    (index, rest) = (pattern.length(), pattern.lowered())
+    (index, rest) = generators.split(pattern)
     var expanded = Terms.zero()
     product.add_monomial_product(
       edit expanded,
-      Pattern.repeated(1, index),
+      generators.monomial(index),
       rest,
       Fraction(1),
       variable_count,
     )
     share = expanded.coefficient(pattern).reciprocal() else panic("the product has the monomial")
 
-    pending.get_or_insert(turn_of(rest), Terms.zero())
+    pending.get_or_insert(generators.turn_of(rest), Terms.zero())
       .add_scaled(multiply(entry.value, index), share)
     for other, count in expanded.coefficients {
       if other == pattern { continue }
-      pending.get_or_insert(turn_of(other), Terms.zero())
+      pending.get_or_insert(generators.turn_of(other), Terms.zero())
         .add_scaled(entry.value, count.mul(share).neg())
     }
   }
@@ -93,12 +152,26 @@ fn factor_out(monomials: Terms, variable_count: Size?, multiply: fn(Terms, Int) 
   Terms.zero()
 }
 
+// Returns a generator's index and a monomial, whose product has `pattern` among its terms.
+fn Generators.split(self, pattern: Pattern) -> (Int, Pattern) {
+  match self {
+    :elementary => (pattern.length(), pattern.lowered())
+    :power_sum => (pattern.largest(), pattern.without_largest())
+  }
+}
+
 // Orders monomials so that `factor_out` only ever rewrites one in terms of earlier ones.
 data Turn { degree: Int, tiebreak: Int, pattern: Pattern }
 
 Turn is Ordered
 
-// The other terms of a product with an elementary generator are all longer.
-fn turn_of(pattern: Pattern) -> Turn {
-  Turn { degree: pattern.degree(), tiebreak: -pattern.length(), pattern }
+// The other terms of a product from `split` are all longer than the monomial if the generator is
+// elementary, and all shorter if it's a power sum.
+fn Generators.turn_of(self, pattern: Pattern) -> Turn {
+  tiebreak = match self {
+    :elementary => -pattern.length()
+    :power_sum => pattern.length()
+  }
+
+  Turn { degree: pattern.degree(), tiebreak, pattern }
 }

@@ -3,13 +3,18 @@
 // A degree is used as an exponent when a polynomial is evaluated, and those have to be Sizes.
 pub const max_degree = Size.largest()
 
-pub type Problem = negative_exponent(Int) | degree_too_large | variable_counts_differ(Int, Int)
+pub type Problem =
+  | negative_exponent(Int)
+  | degree_too_large
+  | zeroth_power_sum
+  | variable_counts_differ(Int, Int)
 
 Problem is Shown {
   fn text(self) -> Text {
     match self {
       :negative_exponent(exponent) => "an exponent can't be negative, as {exponent} is"
       :degree_too_large => "a degree can't be above {max_degree}"
+      :zeroth_power_sum => "there is no p0, since that would be the number of variables"
       :variable_counts_differ(has, given) =>
         "the polynomial has {has.with_noun("variable", "variables")}, and not {given}"
     }

@@ -1,4 +1,4 @@
-import symmetric { Form, Fraction, constant, elementary, monomial }
+import symmetric { Form, Fraction, constant, elementary, monomial, power_sum }
 import ./model { Count, Sample, write_out }
 
 expect "{monomial([3]).to(:elementary)}" == "e1^3 - 3*e1*e2 + 3*e3"
@@ -6,6 +6,19 @@ expect "{monomial([3]).with_variables(2).to(:elementary)}" == "e1^3 - 3*e1*e2"
 expect "{elementary(2).mul(elementary(1)).to(:monomial)}" == "m[2,1] + 3*m[1,1,1]"
 expect elementary(3).with_variables(2).is_zero()
 expect "{elementary(0)}" == "1"
+
+expect "{elementary(3).to(:power_sum)}" == "1/6*p1^3 - 1/2*p1*p2 + 1/3*p3"
+expect "{power_sum(4).to(:elementary)}" == "e1^4 - 4*e1^2*e2 + 2*e2^2 + 4*e1*e3 - 4*e4"
+expect "{monomial([2, 2]).to(:power_sum)}" == "1/2*p2^2 - 1/2*p4"
+expect "{power_sum(2).mul(power_sum(1)).to(:monomial)}" == "m[3] + m[2,1]"
+expect power_sum(0) fails :zeroth_power_sum
+
+test "a power sum above the number of variables is rewritten, and not dropped" {
+  expect "{power_sum(3).with_variables(2)}" == "-1/2*p1^3 + 3/2*p1*p2"
+  expect "{power_sum(3).with_variables(2).to(:monomial)}" == "m[3]"
+  expect "{power_sum(3).with_variables(1)}" == "p1^3"
+  expect power_sum(3).with_variables(0).is_zero()
+}
 
 test "every small pattern means the same in every form" {
   (from, count) = (each(Form.all), each(0..=6))

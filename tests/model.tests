@@ -51,6 +51,7 @@ fn meaning(form: Form, pattern: [Int], count: Int) -> Written {
   match form {
     :monomial => return monomial(pattern, count)
     :elementary => for k in pattern { product = times(product, monomial(List.filled(k, 1), count)) }
+    :power_sum => for k in pattern { product = times(product, monomial([k], count)) }
   }
 
   product
