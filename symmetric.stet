@@ -3,6 +3,7 @@
 pub module
 
 import ./src/convert
+import ./src/evaluate as evaluation
 import ./src/form as forms
 import ./src/fraction
 import ./src/notation
@@ -35,6 +36,9 @@ Polynomial is Equal
 Polynomial is Shown {
   fn text(self) -> Text { notation.text_of(@sum, @form) }
 }
+
+// Returns whole numbers as fractions, to use as data or as coefficients.
+pub fn fractions(numbers: [Int]) -> List<Fraction> { numbers.map(n => Fraction(n)) }
 
 pub fn constant(take value: Fraction) -> Polynomial {
   Polynomial { form: :monomial, variable_count: none, sum: Terms.single(Pattern.empty(), value) }
@@ -177,4 +181,17 @@ pub fn Polynomial.pow(self, exponent: Int) -> Polynomial fails Problem {
 
   for _ in 0..times { power = power.mul(base) }
   power
+}
+
+// Returns the value when the variables are the given numbers. If the number of variables is fixed,
+// it fails unless there are that many.
+pub fn Polynomial.evaluate(self, data: [Fraction]) -> Fraction fails Problem {
+  @check_count(data.size)
+  evaluation.at_data(@sum, @form, data)
+}
+
+fn Polynomial.check_count(self, given: Size) fails Problem {
+  if @variable_count is some(count) and count != given {
+    fail :variable_counts_differ(count, given)
+  }
 }

@@ -45,7 +45,7 @@ pub fn rewrite(terms: Terms, from: Form, to: Form, variable_count: Size?) -> Ter
 }
 
 // Returns what the terms come to in that many variables.
-fn restrict(terms: Terms, form: Form, variable_count: Size?) -> Terms {
+pub fn restrict(terms: Terms, form: Form, variable_count: Size?) -> Terms {
   count = variable_count else return terms
   match form {
     :monomial => terms.filter(pattern => pattern.length() <= count)
@@ -70,6 +70,12 @@ fn from_monomials(monomials: Terms, target: Generators, variable_count: Size?) -
   factor_out(monomials, target, variable_count, (sum, index) => {
     product.of_generators(sum, Terms.single(Pattern.repeated(index, 1)))
   })
+}
+
+// Converts to power sums with a number in place of each, so that no formula has to be built.
+pub fn value_of_monomials(monomials: Terms, power_sum: fn(Int) -> Fraction) -> Fraction {
+  constant = factor_out(monomials, :power_sum, none, (sum, index) => sum.scaled(power_sum(index)))
+  constant.coefficient(Pattern.empty())
 }
 
 // Changes from one kind of generator to the other, without expanding any product into monomials.

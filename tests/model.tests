@@ -68,6 +68,20 @@ pub fn write_out(polynomial: Polynomial, count: Int) -> Written {
   sum
 }
 
+pub fn value(written: Written, data: [Fraction]) -> Fraction {
+  var sum = Fraction(0)
+  for exponents, coefficient in written {
+    var product = coefficient
+    for at, exponent in exponents {
+      for _ in 0..exponent { product = product.mul(data[at]) }
+    }
+
+    sum = sum.add(product)
+  }
+
+  sum
+}
+
 // Returns every pattern whose degree is at most `degree`.
 pub fn patterns_up_to(degree: Int) -> List<List<Int>> {
   var all: List<List<Int>> = [[]], at = 0
@@ -86,6 +100,7 @@ pub type Part = Int where 1 <= it <= 3
 pub type Parts = List<Part> where it.size <= 3
 pub type Denominator = Int where it > 0
 pub data Number { numerator: Int, denominator: Denominator }
+pub type Data = List<Number> where it.size <= 4
 pub data Sample { form: Form, terms: List<(Parts, Number)> } where terms.size <= 3
 
 pub fn Number.fraction(self) -> Fraction { Fraction.ratio(@numerator, @denominator) }
