@@ -10,6 +10,7 @@ import ./src/notation
 import ./src/pattern { Pattern }
 import ./src/problem
 import ./src/product
+import ./src/roots { Roots }
 import ./src/terms { Terms }
 
 pub type Fraction = fraction.Fraction
@@ -188,6 +189,17 @@ pub fn Polynomial.pow(self, exponent: Int) -> Polynomial fails Problem {
 pub fn Polynomial.evaluate(self, data: [Fraction]) -> Fraction fails Problem {
   @check_count(data.size)
   evaluation.at_data(@sum, @form, data)
+}
+
+// Returns the value when the variables are the roots of an equation, which are never found. They
+// may be complex, and a repeated root counts each time. The coefficients start with the highest
+// power, so [2, 0, -1] is 2x^2 - 1 = 0. If the number of variables is fixed, it fails unless that's
+// the equation's degree.
+pub fn Polynomial.evaluate_at_roots(self, coefficients: [Fraction]) -> Fraction fails Problem {
+  // Skipping a leading zero would silently change the number of roots.
+  var equation = Roots.of(coefficients) else fail :no_leading_coefficient
+  @check_count(equation.count())
+  evaluation.at_roots(@sum, @form, edit equation)
 }
 
 fn Polynomial.check_count(self, given: Size) fails Problem {

@@ -3,6 +3,7 @@
 import ./convert
 import ./form { Form }
 import ./fraction { Fraction }
+import ./roots { Roots }
 import ./terms { Terms }
 
 pub fn at_data(terms: Terms, form: Form, data: [Fraction]) -> Fraction {
@@ -14,6 +15,13 @@ pub fn at_data(terms: Terms, form: Form, data: [Fraction]) -> Fraction {
   highest = kept.coefficients.map((pattern, _) => pattern.largest()).max() else 0
   elementary = elementary_of(data, highest)
   of_generators(kept, k => elementary[k])
+}
+
+pub fn at_roots(terms: Terms, form: Form, edit roots: Roots) -> Fraction {
+  if form == :elementary { return of_generators(terms, k => roots.elementary(k)) }
+
+  count = roots.count()
+  by_power_sums(terms, form, count, k => roots.power_sum(k))
 }
 
 fn power_sum_of(data: [Fraction], k: Int) -> Fraction {

@@ -7,6 +7,7 @@ pub type Problem =
   | negative_exponent(Int)
   | degree_too_large
   | zeroth_power_sum
+  | no_leading_coefficient
   | variable_counts_differ(Int, Int)
 
 Problem is Shown {
@@ -15,6 +16,7 @@ Problem is Shown {
       :negative_exponent(exponent) => "an exponent can't be negative, as {exponent} is"
       :degree_too_large => "a degree can't be above {max_degree}"
       :zeroth_power_sum => "there is no p0, since that would be the number of variables"
+      :no_leading_coefficient => "an equation has to start with a coefficient that isn't zero"
       :variable_counts_differ(has, given) =>
         "the polynomial has {has.with_noun("variable", "variables")}, and not {given}"
     }

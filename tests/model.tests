@@ -82,6 +82,18 @@ pub fn value(written: Written, data: [Fraction]) -> Fraction {
   sum
 }
 
+// Multiplies out -3/2 * (x - root) * (x - root) * …, and returns its coefficients, highest first.
+pub fn equation_with(roots: [Fraction]) -> List<Fraction> {
+  var coefficients: List<Fraction> = [Fraction.ratio(-3, 2)]
+  for root in roots {
+    times_x = coefficients + [Fraction(0)]
+    times_one = [Fraction(0)] + coefficients
+    coefficients = List.filled_by(times_x.size, i => times_x[i].sub(times_one[i].mul(root)))
+  }
+
+  coefficients
+}
+
 // Returns every pattern whose degree is at most `degree`.
 pub fn patterns_up_to(degree: Int) -> List<List<Int>> {
   var all: List<List<Int>> = [[]], at = 0
