@@ -12,16 +12,21 @@ import ./src/problem
 import ./src/product
 import ./src/roots { Roots }
 import ./src/terms { Terms }
+import ./src/written { Written }
 
 pub type Fraction = fraction.Fraction
 pub type DivisionByZero = fraction.DivisionByZero
 pub type Form = forms.Form
+pub type NotSymmetric = written.NotSymmetric
 pub type Problem = problem.Problem
 
 // The highest degree that a polynomial can have, which is 2^56.
 pub const max_degree: Size = problem.max_degree
 
 pub data Term { pattern: List<Int>, coefficient: Fraction }
+
+// A term with an exponent for every variable. In x, y and z, [2, 0, 1] is x^2*z.
+pub data WrittenTerm { exponents: List<Int>, coefficient: Fraction }
 
 // `==` compares the form and the number of variables as well as the terms. To compare across forms,
 // use `is_equivalent`.
@@ -78,6 +83,24 @@ fn checked_pattern(form: Form, parts: [Int]) -> Pattern fails Problem {
   // p0 would be the number of variables, so ignoring it would give a wrong answer.
   if form == :power_sum and parts.has(0) { fail :zeroth_power_sum }
   Pattern.of(parts)
+}
+
+// Takes a polynomial whose variables are written out, and returns it in monomial form, with that
+// number of variables. Like terms are added up first. If it isn't symmetric, the failure has a swap
+// that changes it.
+pub fn from_written(variable_count: Size, terms: [WrittenTerm]) -> Polynomial
+    fails Problem | NotSymmetric {
+  var sum = Written.zero()
+  for term in terms {
+    if term.exponents.size != variable_count {
+      fail Problem.variable_counts_differ(variable_count, term.exponents.size)
+    }
+
+    problem.check_exponents(term.exponents)
+    sum.add_term(term.exponents, term.coefficient)
+  }
+
+  Polynomial { form: :monomial, variable_count, sum: sum.to_monomials(at => "x{at + 1}") }
 }
 
 // Returns the terms that aren't zero, in the order that they print. Each pattern starts with its

@@ -82,6 +82,17 @@ pub fn value(written: Written, data: [Fraction]) -> Fraction {
   sum
 }
 
+pub fn swap(written: Written, first: Int, second: Int) -> Written {
+  var swapped = Written()
+  for exponents, coefficient in written {
+    var moved = exponents
+    (moved[first], moved[second]) = (exponents[second], exponents[first])
+    swapped[moved] = coefficient
+  }
+
+  swapped
+}
+
 // Multiplies out -3/2 * (x - root) * (x - root) * …, and returns its coefficients, highest first.
 pub fn equation_with(roots: [Fraction]) -> List<Fraction> {
   var coefficients: List<Fraction> = [Fraction.ratio(-3, 2)]

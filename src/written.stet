@@ -1,0 +1,101 @@
+// Polynomials with their variables written out. They're only used for input.
+
+import ./fraction { Fraction }
+import ./pattern { Pattern }
+import ./terms { Terms }
+
+// Each key has an exponent for every variable.
+pub type Written { coefficients: Map<List<Int>, Fraction> }
+
+// Swapping the variables at positions `first` and `second`, counted from 0, changes the input. The
+// term with these exponents shows it, since its coefficient would become `swapped_coefficient`.
+pub data NotSymmetric {
+  first: Size,
+  second: Size,
+  exponents: List<Int>,
+  coefficient: Fraction,
+  swapped_coefficient: Fraction,
+  names: List<Text>,  // What the message calls the variables.
+}
+
+NotSymmetric is Shown {
+  fn text(self) -> Text {
+    term = term_text(@exponents, @names)
+    other = term_text(swapped(@exponents, @first, @second), @names)
+    "swapping {@names[@first]} and {@names[@second]} changes the polynomial: "
+      + "{term} has coefficient {@coefficient}, but {other} has {@swapped_coefficient}"
+  }
+}
+
+fn term_text(exponents: [Int], names: [Text]) -> Text {
+  var factors = List<Text>()
+  for at, exponent in exponents {
+    if exponent > 0 {
+      factors.push(if exponent == 1 { names[at] } else { "{names[at]}^{exponent}" })
+    }
+  }
+
+  factors.join("*")
+}
+
+pub fn Written.zero() -> Written { Written { coefficients: Map() } }
+
+pub fn Written.add_term(edit self, exponents: [Int], coefficient: Fraction) {
+  sum = @coefficient(exponents).add(coefficient)
+  if sum.is_zero() { @coefficients.swap_remove(exponents) } else { @coefficients[exponents] = sum }
+}
+
+fn Written.coefficient(self, exponents: [Int]) -> Fraction {
+  @coefficients.get(exponents) else Fraction(0)
+}
+
+fn swapped(exponents: [Int], first: Int, second: Int) -> List<Int> {
+  var moved = copy exponents
+  moved.swap(first, second)
+  moved
+}
+
+// Returns a swap that changes the polynomial, if there is one. It only tries neighbors, since every
+// shuffle can be made of those.
+fn Written.find_swap(self, name_of: fn(Int) -> Text) -> NotSymmetric? {
+  claim if result is some(swap) {
+    swap.first < swap.second < swap.exponents.size
+      and swap.coefficient == @coefficient(swap.exponents)
+      and swap.swapped_coefficient == @coefficient(swapped(swap.exponents, swap.first, swap.second))
+      and swap.coefficient != swap.swapped_coefficient
+  }
+
+  claim if result is none {
+    every exponents, coefficient in @coefficients {
+      every i in 1..exponents.size { @coefficient(swapped(exponents, i - 1, i)) == coefficient }
+    }
+  }
+
+  for exponents, coefficient in @coefficients {
+    for second in 1..exponents.size {
+      first = second - 1
+      if exponents[first] == exponents[second] { continue }
+
+      swapped_coefficient = @coefficient(swapped(exponents, first, second))
+      if swapped_coefficient != coefficient {
+        names = List.filled_by(exponents.size, name_of)
+        return NotSymmetric { first, second, exponents, coefficient, swapped_coefficient, names }
+      }
+    }
+  }
+
+  none
+}
+
+// Returns the same polynomial in monomial form.
+pub fn Written.to_monomials(self, name_of: fn(Int) -> Text) -> Terms fails NotSymmetric {
+  if @find_swap(name_of) is some(swap) { fail swap }
+
+  // Of the terms that share a pattern, exactly one has its exponents in order.
+  var terms = Terms.zero()
+  for exponents, coefficient in @coefficients {
+    if exponents.is_sorted() { terms.add_term(Pattern.of(exponents), coefficient) }
+  }
+
+  terms
+}
