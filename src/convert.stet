@@ -31,16 +31,13 @@ fn Generators.monomial(self, index: Int) -> Pattern {
 
 // The terms given may need more than `variable_count` variables, but those returned don't.
 pub fn rewrite(terms: Terms, from: Form, to: Form, variable_count: Size?) -> Terms {
-  if from == to { return restrict(terms, from, variable_count) }
-
-  // Power sums can be converted as they are, which is much faster than restricting them.
-  given = if from == :power_sum { terms } else { restrict(terms, from, variable_count) }
   match (generators_of(from), generators_of(to)) {
-    (some(source), some(target)) => exchange(given, source, target, variable_count)
-    (some(source), none) => to_monomials(given, source, variable_count)
+    (some(source), some(target)) if source == target => restrict(terms, to, variable_count)
+    (some(source), some(target)) => exchange(terms, source, target, variable_count)
+    (some(source), none) => to_monomials(terms, source, variable_count)
     (none, some(target)) =>
-      restrict(from_monomials(given, target, variable_count), to, variable_count)
-    (none, none) => given
+      restrict(from_monomials(terms, target, variable_count), to, variable_count)
+    (none, none) => drop_long_monomials(terms, variable_count)
   }
 }
 
@@ -48,7 +45,7 @@ pub fn rewrite(terms: Terms, from: Form, to: Form, variable_count: Size?) -> Ter
 pub fn restrict(terms: Terms, form: Form, variable_count: Size?) -> Terms {
   count = variable_count else return terms
   match form {
-    :monomial => terms.filter(pattern => pattern.length() <= count)
+    :monomial => drop_long_monomials(terms, count)
     :elementary => terms.filter(pattern => pattern.largest() <= count)
     :power_sum => replace_generators(terms, index => {
       power_sum = Terms.single(Pattern.repeated(index, 1))
@@ -60,6 +57,11 @@ pub fn restrict(terms: Terms, form: Form, variable_count: Size?) -> Terms {
   }
 }
 
+fn drop_long_monomials(monomials: Terms, variable_count: Size?) -> Terms {
+  count = variable_count else return monomials
+  monomials.filter(pattern => pattern.length() <= count)
+}
+
 fn to_monomials(terms: Terms, source: Generators, variable_count: Size?) -> Terms {
   substitute(terms, (sum, index) => {
     product.of_monomials(Terms.single(source.monomial(index)), sum, variable_count)
@@ -67,9 +69,14 @@ fn to_monomials(terms: Terms, source: Generators, variable_count: Size?) -> Term
 }
 
 fn from_monomials(monomials: Terms, target: Generators, variable_count: Size?) -> Terms {
-  factor_out(monomials, target, variable_count, (sum, index) => {
-    product.of_generators(sum, Terms.single(Pattern.repeated(index, 1)))
-  })
+  factor_out(
+    drop_long_monomials(monomials, variable_count),
+    target,
+    variable_count,
+    (sum, index) => {
+      product.of_generators(sum, Terms.single(Pattern.repeated(index, 1)))
+    },
+  )
 }
 
 // Converts to power sums with a number in place of each, so that no formula has to be built.
@@ -81,8 +88,7 @@ pub fn value_of_monomials(monomials: Terms, power_sum: fn(Int) -> Fraction) -> F
 // Changes from one kind of generator to the other, without expanding any product into monomials.
 fn exchange(terms: Terms, source: Generators, target: Generators, variable_count: Size?) -> Terms {
   replace_generators(terms, index => {
-    monomial = restrict(Terms.single(source.monomial(index)), :monomial, variable_count)
-    from_monomials(monomial, target, variable_count)
+    from_monomials(Terms.single(source.monomial(index)), target, variable_count)
   })
 }
 

@@ -48,6 +48,10 @@ fn Pairing.extend(
   factor: Fraction,
   edit sum: Terms,
 ) {
+  claim terminates
+  claim @left.size == old @left.size and @right.size == old @right.size
+  decreases @left.size * @right.size - first_cell
+
   if pairs_needed <= 0 {
     (pattern, ways) = @term()
     sum.add_term(pattern, factor.mul(fraction.from_whole(ways)))
@@ -62,6 +66,9 @@ fn Pairing.extend(
       @left[row].count -= count
       @right[column].count -= count
       @paired.push(Run { part: @left[row].part + @right[column].part, count })
+
+      // allow(deep-input): Each level fills a cell, and a product that can fill d cells has far more
+      // pairings than that, so time runs out long before the stack does.
       @extend(cell + 1, pairs_needed - count, factor, edit sum)
       @paired.pop()
       @left[row].count += count
