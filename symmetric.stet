@@ -2,14 +2,17 @@
 
 pub module
 
+import scan
 import ./src/convert
 import ./src/evaluate as evaluation
 import ./src/form as forms
+import ./src/formula
 import ./src/fraction
 import ./src/notation
 import ./src/pattern { Pattern }
 import ./src/problem
 import ./src/product
+import ./src/reading
 import ./src/roots { Roots }
 import ./src/terms { Terms }
 import ./src/written { Written }
@@ -18,6 +21,7 @@ pub type Fraction = fraction.Fraction
 pub type DivisionByZero = fraction.DivisionByZero
 pub type Form = forms.Form
 pub type NotSymmetric = written.NotSymmetric
+pub type ParseError = scan.ParseError
 pub type Problem = problem.Problem
 
 // The highest degree that a polynomial can have, which is 2^56.
@@ -85,6 +89,12 @@ fn checked_pattern(form: Form, parts: [Int]) -> Pattern fails Problem {
   Pattern.of(parts)
 }
 
+// Reads a formula such as "(p1^2 - p2)/2" or "m[2,1] + 3*e3", with + - * / ^ and parentheses. Only
+// numbers can be divided by. Forms may be mixed, and combine as they do in `add`.
+pub fn parse(text: Str, variable_count: Size? = none) -> Polynomial fails ParseError | Problem {
+  reading.symmetric_value(formula.parse(text), text, variable_count)
+}
+
 // Takes a polynomial whose variables are written out, and returns it in monomial form, with that
 // number of variables. Like terms are added up first. If it isn't symmetric, the failure has a swap
 // that changes it.
@@ -135,19 +145,19 @@ pub fn Polynomial.with_variables(self, count: Size) -> Polynomial fails Problem 
 // Returns the same polynomial, written in another form.
 pub fn Polynomial.to(self, form: Form) -> Polynomial { @rewritten(form, @variable_count) }
 
-fn Polynomial.rewritten(self, form: Form, variable_count: Size?) -> Polynomial {
+fn Polynomial.rewritten(take self, form: Form, variable_count: Size?) -> Polynomial {
   if form == @form and variable_count == @variable_count { return self }
   Polynomial { form, variable_count, sum: convert.rewrite(@sum, @form, form, variable_count) }
 }
 
 // Returns the two polynomials in the same form and the same number of variables.
-fn aligned(left: Polynomial, right: Polynomial) -> (Polynomial, Polynomial) fails Problem {
+fn aligned(take left: Polynomial, right: Polynomial) -> (Polynomial, Polynomial) fails Problem {
   if left.variable_count is some(a) and right.variable_count is some(b) and a != b {
     fail :variable_counts_differ(a, b)
   }
 
   variable_count = left.variable_count else right.variable_count
-  form = if left.sum.is_constant() { right.form } else { left.form }
+  form = if left.sum.is_constant() and not right.sum.is_constant() { right.form } else { left.form }
   (left.rewritten(form, variable_count), right.rewritten(form, variable_count))
 }
 
@@ -156,16 +166,18 @@ pub fn Polynomial.is_equivalent(self, other: Polynomial) -> Bool fails Problem {
   @sub(other).is_zero()
 }
 
-// The result is in this polynomial's form, or in the other's if this one is a constant. If only one
-// side has a fixed number of variables, the result has that number. It fails if the two have
-// different fixed numbers.
-pub fn Polynomial.add(self, other: Polynomial) -> Polynomial fails Problem {
+// The result is in this polynomial's form, or in the other's if only this one is a constant. If
+// only one side has a fixed number of variables, the result has that number. It fails if the two
+// have different fixed numbers.
+pub fn Polynomial.add(take self, other: Polynomial) -> Polynomial fails Problem {
   var (total, addend) = aligned(self, other)
   total.sum.add(addend.sum)
   total
 }
 
-pub fn Polynomial.sub(self, other: Polynomial) -> Polynomial fails Problem { @add(other.neg()) }
+pub fn Polynomial.sub(take self, other: Polynomial) -> Polynomial fails Problem {
+  @add(other.neg())
+}
 
 pub fn Polynomial.neg(self) -> Polynomial { @scale(Fraction(-1)) }
 

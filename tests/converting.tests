@@ -62,6 +62,7 @@ test "a result is in the form of the left side, unless that's a constant" {
   expect "{elementary(2).add(monomial([2]))}" == "e1^2 - e2"
   expect "{monomial([2]).add(elementary(2))}" == "m[2] + m[1,1]"
   expect "{constant(Fraction(2)).mul(elementary(2))}" == "2*e2"
+  expect elementary(0).add(constant(Fraction(2))).form == :elementary
 }
 
 test "equivalence sees through forms" {
