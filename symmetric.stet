@@ -95,6 +95,23 @@ pub fn parse(text: Str, variable_count: Size? = none) -> Polynomial fails ParseE
   reading.symmetric_value(formula.parse(text), text, variable_count)
 }
 
+// Reads a formula in the variables that are listed, such as "(x - y)^2" in ["x", "y"], and then
+// does as `from_written` does. The formula is multiplied out, so this suits a few variables.
+pub fn parse_written(text: Str, variables: [Text]) -> Polynomial
+    fails ParseError | Problem | NotSymmetric {
+  var positions = Map<Text, Int>()
+  for at, name in variables {
+    if positions.put(name, at) is not none { fail Problem.repeated_variable(name) }
+  }
+
+  sum = reading.written_value(formula.parse(text), text, positions)
+  Polynomial {
+    form: :monomial,
+    variable_count: variables.size,
+    sum: sum.to_monomials(at => variables[at]),
+  }
+}
+
 // Takes a polynomial whose variables are written out, and returns it in monomial form, with that
 // number of variables. Like terms are added up first. If it isn't symmetric, the failure has a swap
 // that changes it.
@@ -202,8 +219,7 @@ pub fn Polynomial.mul(self, other: Polynomial) -> Polynomial fails Problem {
 
 // Anything to the power 0 is 1.
 pub fn Polynomial.pow(self, exponent: Int) -> Polynomial fails Problem {
-  problem.check_exponents([exponent])
-  if i128(@degree() else 0) * exponent > max_degree { fail :degree_too_large }
+  problem.check_power(@degree() else 0, exponent)
 
   var power = Polynomial { ..self, sum: Terms.single(Pattern.empty()) }
   var base = self, times = exponent

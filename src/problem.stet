@@ -8,6 +8,7 @@ pub type Problem =
   | degree_too_large
   | zeroth_power_sum
   | no_leading_coefficient
+  | repeated_variable(Text)
   | variable_counts_differ(Int, Int)
 
 Problem is Shown {
@@ -17,6 +18,7 @@ Problem is Shown {
       :degree_too_large => "a degree can't be above {max_degree}"
       :zeroth_power_sum => "there is no p0, since that would be the number of variables"
       :no_leading_coefficient => "an equation has to start with a coefficient that isn't zero"
+      :repeated_variable(name) => "the variable {name} is listed twice"
       :variable_counts_differ(has, given) =>
         "the polynomial has {has.with_noun("variable", "variables")}, and not {given}"
     }
@@ -30,4 +32,10 @@ pub fn check_exponents(exponents: [Int]) fails Problem {
     if exponent > max_degree - degree { fail :degree_too_large }
     degree += exponent
   }
+}
+
+// Checks that a polynomial of this degree can be raised to this power.
+pub fn check_power(degree: Int, exponent: Int) fails Problem {
+  check_exponents([exponent])
+  if i128(degree) * exponent > max_degree { fail :degree_too_large }
 }

@@ -4,6 +4,7 @@ import ../symmetric { Polynomial, Term }
 import ./form { Form }
 import ./formula { Formula, Symbol }
 import ./fraction { Fraction }
+import ./written { Written }
 
 // Reads a formula whose symbols are symmetric already. `text` is only used for errors.
 pub fn symmetric_value(node: Formula, text: Str, variable_count: Size?) -> Polynomial {
@@ -50,4 +51,37 @@ fn symbol_value(symbol: Symbol, text: Str) -> Polynomial {
 
 fn single(form: Form, pattern: [Int]) -> Polynomial {
   symmetric.from_terms(form, [Term { pattern, coefficient: Fraction(1) }])
+}
+
+// Multiplies out a formula whose symbols are variables. `positions` numbers those from 0.
+pub fn written_value(node: Formula, text: Str, positions: Map<Text, Int>) -> Written {
+  count = positions.size
+  match node {
+    :number(value) => Written.constant(count, value)
+    :symbol(symbol) => {
+      if symbol.pattern is none and positions.get(symbol.name) is some(position) {
+        return Written.single(List.filled_by(count, at => Int(at == position)), Fraction(1))
+      }
+
+      fail formula.error_at(text, symbol.offset, "expected one of the variables that were listed")
+    }
+    :power(base, exponent) => written_value(base, text, positions).pow(exponent, count)
+    :sum(terms) => {
+      var sum = Written.zero()
+      for term in terms { sum.add(written_value(term, text, positions)) }
+      sum
+    }
+    :product(factors) => {
+      var product = Written.constant(count, Fraction(1))
+      for factor in factors {
+        product = product.mul(written_value(factor, text, positions))
+      }
+
+      product
+    }
+    :reciprocal(inside, offset) => {
+      divisor = written_value(inside, text, positions).to_constant(count)
+      Written.constant(count, divisor?.reciprocal() else fail formula.bad_divisor(text, offset))
+    }
+  }
 }

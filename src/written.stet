@@ -2,6 +2,7 @@
 
 import ./fraction { Fraction }
 import ./pattern { Pattern }
+import ./problem { Problem }
 import ./terms { Terms }
 
 // Each key has an exponent for every variable.
@@ -43,6 +44,62 @@ pub fn Written.zero() -> Written { Written { coefficients: Map() } }
 pub fn Written.add_term(edit self, exponents: [Int], coefficient: Fraction) {
   sum = @coefficient(exponents).add(coefficient)
   if sum.is_zero() { @coefficients.swap_remove(exponents) } else { @coefficients[exponents] = sum }
+}
+
+pub fn Written.single(exponents: [Int], coefficient: Fraction) -> Written {
+  var written = Written.zero()
+  written.add_term(exponents, coefficient)
+  written
+}
+
+pub fn Written.constant(variable_count: Size, value: Fraction) -> Written {
+  Written.single(List.filled(variable_count, 0), value)
+}
+
+// Returns the value, or none if it depends on a variable.
+pub fn Written.to_constant(self, variable_count: Size) -> Fraction? {
+  if @degree() == 0 { @coefficient(List.filled(variable_count, 0)) } else { none }
+}
+
+fn Written.degree(self) -> Int {
+  @coefficients.map((exponents, _) => exponents.sum()).max() else 0
+}
+
+pub fn Written.add(edit self, other: Written) {
+  for exponents, coefficient in other.coefficients { @add_term(exponents, coefficient) }
+}
+
+pub fn Written.mul(self, other: Written) -> Written fails Problem {
+  if @degree() + other.degree() > problem.max_degree { fail :degree_too_large }
+
+  var product = Written.zero(), exponents = List<Int>()
+  for a, a_coefficient in @coefficients {
+    for b, b_coefficient in other.coefficients {
+      exponents.clear()
+      for at, exponent in a { exponents.push(exponent + b[at]) }
+      product.add_term(exponents, a_coefficient.mul(b_coefficient))
+    }
+  }
+
+  product
+}
+
+pub fn Written.pow(self, exponent: Int, variable_count: Size) -> Written fails Problem {
+  problem.check_power(@degree(), exponent)
+  if exponent == 0 { return Written.constant(variable_count, Fraction(1)) }
+
+  if @coefficients.size <= 1 {
+    var power = Written.zero()
+    for exponents, coefficient in @coefficients {
+      power.add_term(exponents.map(each => each * exponent), coefficient.pow(exponent))
+    }
+
+    return power
+  }
+
+  var power = self
+  for _ in 1..exponent { power = power.mul(self) }
+  power
 }
 
 fn Written.coefficient(self, exponents: [Int]) -> Fraction {

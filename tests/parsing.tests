@@ -1,4 +1,4 @@
-import symmetric { Fraction, ParseError, Problem, elementary, monomial, parse }
+import symmetric { NotSymmetric, ParseError, Problem, elementary, monomial, parse, parse_written }
 import ./model { Count, Sample }
 
 fn shown(text: Str) -> Text { "{parse(text) catch e { return "{e}" }}" }
@@ -53,4 +53,39 @@ test "what's printed reads back" (sample: Sample, count: Count) {
 test "deep parentheses are read up to the limit, and refused beyond it" {
   expect parse("(".repeat(500) + "e1" + ")".repeat(500)) == elementary(1)
   expect parse("(".repeat(501) + "e1" + ")".repeat(501)) fails ParseError { .. }
+}
+
+test "a cubic's discriminant is the one in the books" {
+  discriminant = parse_written("((a - b)*(a - c)*(b - c))^2", ["a", "b", "c"])
+  expect discriminant.to(:elementary)
+    == parse("e1^2*e2^2 - 4*e2^3 - 4*e1^3*e3 + 18*e1*e2*e3 - 27*e3^2", 3)
+}
+
+test "written-out formulas have powers, divisors and names in any script" {
+  expect parse_written("(α + β)^3/(α - α + 2) - 0^0", ["α", "β"]) == parse("m[1]^3/2 - 1", 2)
+  expect parse_written("(2*x_1*x_2)^50 + 0^9", ["x_1", "x_2"]) == parse("2^50*m[50,50]", 2)
+  expect parse_written("7", []) == parse("7", 0)
+}
+
+test "a formula that isn't symmetric is refused in its own names" {
+  expect parse_written("x + y", ["x", "y", "z"]) fails NotSymmetric { first: 1, second: 2, .. }
+
+  // A rotation leaves this alone, but a swap doesn't.
+  _ = parse_written("x^2*y + y^2*z + z^2*x", ["x", "y", "z"]) catch e {
+    expect "{e}"
+      == "swapping x and y changes the polynomial: x^2*y has coefficient 1, but x*y^2 has 0"
+    return
+  }
+
+  expect false
+}
+
+test "bad written-out formulas are refused" {
+  expect parse_written("x + w", ["x"]) fails ParseError { column: 5, .. }
+  expect parse_written("x[1]", ["x"]) fails ParseError { column: 1, .. }
+  expect parse_written("1/(x + 1)", ["x"]) fails ParseError { column: 3, .. }
+  expect parse_written("1/(x - x)", ["x"]) fails ParseError { column: 3, .. }
+  expect parse_written("x", ["x", "x"]) fails Problem.repeated_variable("x")
+  expect parse_written("x^72057594037927936*x", ["x"]) fails Problem.degree_too_large
+  expect parse_written("(x*x)^72057594037927936", ["x"]) fails Problem.degree_too_large
 }
