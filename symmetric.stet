@@ -168,7 +168,8 @@ fn Polynomial.rewritten(take self, form: Form, variable_count: Size?) -> Polynom
 }
 
 // Returns the two polynomials in the same form and the same number of variables.
-fn aligned(take left: Polynomial, right: Polynomial) -> (Polynomial, Polynomial) fails Problem {
+fn aligned(take left: Polynomial, take right: Polynomial) -> (Polynomial, Polynomial)
+    fails Problem {
   if left.variable_count is some(a) and right.variable_count is some(b) and a != b {
     fail :variable_counts_differ(a, b)
   }
@@ -204,7 +205,7 @@ pub fn Polynomial.scale(self, factor: Fraction) -> Polynomial {
 }
 
 // The result's form and number of variables are as for `add`.
-pub fn Polynomial.mul(self, other: Polynomial) -> Polynomial fails Problem {
+pub fn Polynomial.mul(take self, other: Polynomial) -> Polynomial fails Problem {
   (left, right) = aligned(self, other)
   if (left.degree() else 0) + (right.degree() else 0) > max_degree { fail :degree_too_large }
 

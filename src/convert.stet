@@ -63,9 +63,14 @@ fn drop_long_monomials(monomials: Terms, variable_count: Size?) -> Terms {
 }
 
 fn to_monomials(terms: Terms, source: Generators, variable_count: Size?) -> Terms {
-  substitute(terms, (sum, index) => {
-    product.of_monomials(Terms.single(source.monomial(index)), sum, variable_count)
-  })
+  // A large generator is the costliest to multiply by, so it goes while the sums are still short.
+  substitute(
+    terms,
+    pattern => pattern.split_largest(),
+    (sum, index) => {
+      product.of_monomials(Terms.single(source.monomial(index)), sum, variable_count)
+    },
+  )
 }
 
 fn from_monomials(monomials: Terms, target: Generators, variable_count: Size?) -> Terms {
@@ -95,15 +100,27 @@ fn exchange(terms: Terms, source: Generators, target: Generators, variable_count
 // `replacement(k)` returns a sum of products of generators, and is only asked once for each k.
 fn replace_generators(terms: Terms, replacement: fn(Int) -> Terms) -> Terms {
   var known = Map<Int, Terms>()
-  substitute(terms, (sum, index) => {
-    product.of_generators(sum, known.get_or_insert_by(index, () => replacement(index)))
-  })
+
+  // Small generators are replaced by few terms, so starting with them keeps the sums short. In few
+  // variables, the other order is slower by a factor that grows with the degree.
+  substitute(
+    terms,
+    pattern => pattern.split_smallest(),
+    (sum, index) => {
+      product.of_generators(sum, known.get_or_insert_by(index, () => replacement(index)))
+    },
+  )
 }
 
 // Replaces the generators in `terms` with something else, by Horner's rule, so that terms with a
 // common factor share the work of multiplying by it. `multiply(sum, k)` has to return `sum` times
-// whatever replaces the k-th generator.
-fn substitute(terms: Terms, multiply: fn(Terms, Int) -> Terms) -> Terms {
+// whatever replaces the k-th generator. `split` chooses which generator goes first, which only
+// affects the time.
+fn substitute(
+  terms: Terms,
+  split: fn(Pattern) -> (Int, Pattern),
+  multiply: fn(Terms, Int) -> Terms,
+) -> Terms {
   // The answer is the sum of each key's generators times its value.
   var pending = SortedMap<Pattern, Terms>.new()
   for pattern, coefficient in terms.coefficients {
@@ -114,8 +131,8 @@ fn substitute(terms: Terms, multiply: fn(Terms, Int) -> Terms) -> Terms {
   while pending.pop_last() is some(entry) {
     if entry.key.is_empty() { return entry.value }
 
-    multiplied = multiply(entry.value, entry.key.largest())
-    pending.get_or_insert(entry.key.without_largest(), Terms.zero()).add(multiplied)
+    (index, rest) = split(entry.key)
+    pending.get_or_insert(rest, Terms.zero()).add(multiply(entry.value, index))
   }
 
   Terms.zero()
@@ -168,7 +185,7 @@ fn factor_out(
 fn Generators.split(self, pattern: Pattern) -> (Int, Pattern) {
   match self {
     :elementary => (pattern.length(), pattern.lowered())
-    :power_sum => (pattern.largest(), pattern.without_largest())
+    :power_sum => pattern.split_largest()
   }
 }
 

@@ -64,13 +64,18 @@ pub fn Pattern.joined(self, other: Pattern) -> Pattern {
 // Returns the largest part, or 0 if there are none.
 pub fn Pattern.largest(self) -> Int { @runs.first()?.part else 0 }
 
-// Removes one copy of the largest part.
-pub fn Pattern.without_largest(self) -> Pattern {
-  require not @is_empty()
+// Returns the largest part, and the others.
+pub fn Pattern.split_largest(self) -> (Int, Pattern) { @split_run(0) }
+
+// Returns the smallest part, and the others.
+pub fn Pattern.split_smallest(self) -> (Int, Pattern) { @split_run(@runs.size - 1) }
+
+fn Pattern.split_run(self, at: Int) -> (Int, Pattern) {
+  require 0 <= at < @runs.size
 
   var runs = copy @runs
-  if runs[0].count > 1 { runs[0].count -= 1 } else { runs.remove(0) }
-  Pattern { runs }
+  if runs[at].count > 1 { runs[at].count -= 1 } else { runs.remove(at) }
+  (@runs[at].part, Pattern { runs })
 }
 
 // Subtracts 1 from every part.

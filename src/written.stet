@@ -42,8 +42,9 @@ fn term_text(exponents: [Int], names: [Text]) -> Text {
 pub fn Written.zero() -> Written { Written { coefficients: Map() } }
 
 pub fn Written.add_term(edit self, exponents: [Int], coefficient: Fraction) {
-  sum = @coefficient(exponents).add(coefficient)
-  if sum.is_zero() { @coefficients.swap_remove(exponents) } else { @coefficients[exponents] = sum }
+  edit sum = @coefficients.get_or_insert(exponents, Fraction(0))
+  sum = sum.add(coefficient)
+  if sum.is_zero() { @coefficients.swap_remove(exponents) }
 }
 
 pub fn Written.single(exponents: [Int], coefficient: Fraction) -> Written {
