@@ -152,6 +152,16 @@ pub fn Polynomial.degree(self) -> Int? { @sum.degree() }
 // lowered, which sets the spare variables to 0. It can't be raised, since nothing says what was
 // dropped.
 pub fn Polynomial.with_variables(self, count: Size) -> Polynomial fails Problem {
+  claim fails == (@variable_count is some(current) and current < count)
+  claim if succeeds { result.form == @form and result.variable_count == count }
+  claim if @variable_count == count { succeeds and identical(result, self) }
+  claim if succeeds and @form == :monomial and @variable_count != count {
+    every pattern: Pattern {
+      result.sum.coefficients.get(pattern)
+        == if pattern.length() <= count { @sum.coefficients.get(pattern) } else { none }
+    }
+  }
+
   if @variable_count is some(current) and current < count {
     fail :variable_counts_differ(current, count)
   }
@@ -209,31 +219,13 @@ pub fn Polynomial.mul(take self, other: Polynomial) -> Polynomial fails Problem 
   (left, right) = aligned(self, other)
   if (left.degree() else 0) + (right.degree() else 0) > max_degree { fail :degree_too_large }
 
-  sum = if left.form == :monomial {
-    product.of_monomials(left.sum, right.sum, left.variable_count)
-  } else {
-    product.of_generators(left.sum, right.sum)
-  }
-
-  Polynomial { ..left, sum }
+  Polynomial { ..left, sum: product.of(left.sum, right.sum, left.form, left.variable_count) }
 }
 
 // Anything to the power 0 is 1.
 pub fn Polynomial.pow(self, exponent: Int) -> Polynomial fails Problem {
   problem.check_power(@degree() else 0, exponent)
-
-  var power = Polynomial { ..self, sum: Terms.single(Pattern.empty()) }
-  var base = self, times = exponent
-
-  // Squaring only pays for a single term. With more, it costs less to keep one factor short.
-  while times > 1 and base.sum.coefficients.size <= 1 {
-    if times % 2 == 1 { power = power.mul(base) }
-    base = base.mul(base)
-    times /= 2
-  }
-
-  for _ in 0..times { power = power.mul(base) }
-  power
+  Polynomial { ..self, sum: product.power(@sum, exponent, @form, @variable_count) }
 }
 
 // Returns the value when the variables are the given numbers. If the number of variables is fixed,

@@ -4,6 +4,7 @@
 // from both. So the product's pattern only depends on how many parts of each size on the left are
 // paired with parts of each size on the right, and it's enough to go through those pairings.
 
+import ./form { Form }
 import ./fraction { Fraction }
 import ./pattern { Pattern, Run }
 import ./terms { Terms }
@@ -123,4 +124,26 @@ pub fn of_generators(left: Terms, right: Terms) -> Terms {
   }
 
   sum
+}
+
+pub fn of(left: Terms, right: Terms, form: Form, variable_count: Size?) -> Terms {
+  if form == :monomial {
+    of_monomials(left, right, variable_count)
+  } else {
+    of_generators(left, right)
+  }
+}
+
+pub fn power(terms: Terms, exponent: Size, form: Form, variable_count: Size?) -> Terms {
+  var product = Terms.single(Pattern.empty()), base = terms, times = exponent
+
+  // Squaring only pays for a single term. With more, it costs less to keep one factor short.
+  while times > 1 and base.coefficients.size <= 1 {
+    if times % 2 == 1 { product = of(product, base, form, variable_count) }
+    base = of(base, base, form, variable_count)
+    times /= 2
+  }
+
+  for _ in 0..times { product = of(product, base, form, variable_count) }
+  product
 }
