@@ -7,6 +7,7 @@ import ./terms { Terms }
 
 // Each key has an exponent for every variable.
 pub type Written { coefficients: Map<List<Int>, Fraction> }
+  claim every _, coefficient in @coefficients { not coefficient.is_zero() }
 
 // Swapping the variables at positions `first` and `second`, counted from 0, changes the input. The
 // term with these exponents shows it, since its coefficient would become `swapped_coefficient`.
@@ -108,9 +109,48 @@ fn Written.coefficient(self, exponents: [Int]) -> Fraction {
 }
 
 fn swapped(exponents: [Int], first: Int, second: Int) -> List<Int> {
+  claim result == exchanged(exponents, first, second)
+
   var moved = copy exponents
   moved.swap(first, second)
   moved
+}
+
+spec fn exchanged(exponents: [Int], first: Int, second: Int) -> [Int] {
+  require 0 <= first < exponents.size, 0 <= second < exponents.size
+
+  exponents.with_item_at(first, exponents[second]).with_item_at(second, exponents[first])
+}
+
+// Says that this term has the same coefficient as the one that a swap turns it into.
+spec fn Written.survives(self, exponents: [Int], first: Int, second: Int) -> Bool {
+  require 0 <= first < exponents.size, 0 <= second < exponents.size
+
+  @coefficients.get(exchanged(exponents, first, second)) == @coefficients.get(exponents)
+}
+
+spec fn Written.survives_neighbor_swaps(self) -> Bool {
+  every exponents, _ in @coefficients {
+    every i in 1..exponents.size { @survives(exponents, i - 1, i) }
+  }
+}
+
+// A distant swap is a shorter one between two swaps of neighbors.
+proof fn Written.survives_any_swap(self, exponents: [Int], first: Int, second: Int) {
+  require @survives_neighbor_swaps(),
+    @coefficients.has(exponents),
+    0 <= first < second < exponents.size
+  claim @survives(exponents, first, second)
+  decreases second
+
+  if first < second - 1 {
+    nearer = exchanged(exponents, second - 1, second)
+    prove @survives(exponents, second - 1, second)
+    @survives_any_swap(nearer, first, second - 1)
+    almost = exchanged(nearer, first, second - 1)
+    prove @survives(almost, second - 1, second)
+    prove exchanged(almost, second - 1, second) == exchanged(exponents, first, second)
+  }
 }
 
 // Returns a swap that changes the polynomial, if there is one. It only tries neighbors, since every
@@ -123,11 +163,7 @@ fn Written.find_swap(self, name_of: fn(Int) -> Text) -> NotSymmetric? {
       and swap.coefficient != swap.swapped_coefficient
   }
 
-  claim if result is none {
-    every exponents, coefficient in @coefficients {
-      every i in 1..exponents.size { @coefficient(swapped(exponents, i - 1, i)) == coefficient }
-    }
-  }
+  claim if result is none { @survives_neighbor_swaps() }
 
   for exponents, coefficient in @coefficients {
     for second in 1..exponents.size {
@@ -147,7 +183,28 @@ fn Written.find_swap(self, name_of: fn(Int) -> Text) -> NotSymmetric? {
 
 // Returns the same polynomial in monomial form.
 pub fn Written.to_monomials(self, name_of: fn(Int) -> Text) -> Terms fails NotSymmetric {
+  claim if succeeds {
+    every exponents, _ in @coefficients {
+      every second in 0..exponents.size {
+        every first in 0..second { @survives(exponents, first, second) }
+      }
+    }
+  }
+
+  claim if fails NotSymmetric(swap) {
+    swap.first < swap.second < swap.exponents.size
+      and not @survives(swap.exponents, swap.first, swap.second)
+  }
+
   if @find_swap(name_of) is some(swap) { fail swap }
+
+  prove every exponents, _ in @coefficients {
+    every second in 0..exponents.size {
+      every first in 0..second { @survives(exponents, first, second) }
+    }
+  } by {
+    @survives_any_swap(exponents, first, second)
+  }
 
   // Of the terms that share a pattern, exactly one has its exponents in order.
   var terms = Terms.zero()
