@@ -10,4 +10,14 @@
 3. Sums and products are exact. No number is ever rounded, and none overflows.
 4. When I fix the number of variables, the monomial terms that need more are dropped, and no others are.
 5. Input is refused as not symmetric only with a swap that really changes it, and input that some swap changes is never accepted.
-6. I never pay for writing out the variables: a million of them cost no more than a hundred, apart from reading the data.
+6. I never pay for writing out the variables. Once there are as many as the degree, more cost nothing, apart from reading the data.
+
+## Other rules
+- A polynomial with a fixed number of variables can be combined with an open one, and the result is fixed. Two different fixed numbers are refused, as is data or an equation of another size.
+- A fixed number of variables can be lowered, which sets the spare ones to 0, but not raised. To open it again, pass the polynomial's terms to `from_terms`.
+- Zeros in a pattern are ignored, so `e0` is 1. `p0` is refused, since it would be the number of variables.
+- An equation whose first coefficient is 0 is refused. A constant that isn't 0 is an equation with no roots.
+- Anything to the power 0 is 1, even 0. The zero polynomial has no degree.
+- A degree or an exponent above 2^56 is refused, since that's the largest exponent that big integers take.
+- A formula needs `*` between factors, can only divide by a number, and can nest parentheses 500 deep. Decimals are read exactly.
+- Printed text doesn't include the number of variables, and a constant reads back in monomial form.

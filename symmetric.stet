@@ -194,9 +194,9 @@ pub fn Polynomial.is_equivalent(self, other: Polynomial) -> Bool fails Problem {
   @sub(other).is_zero()
 }
 
-// The result is in this polynomial's form, or in the other's if only this one is a constant. If
-// only one side has a fixed number of variables, the result has that number. It fails if the two
-// have different fixed numbers.
+// Returns the sum. It's in this polynomial's form, or in the other's if only this one is a
+// constant. If only one side has a fixed number of variables, the sum has that number. It fails if
+// the two have different fixed numbers.
 pub fn Polynomial.add(take self, other: Polynomial) -> Polynomial fails Problem {
   var (total, addend) = aligned(self, other)
   total.sum.add(addend.sum)
@@ -214,7 +214,7 @@ pub fn Polynomial.scale(self, factor: Fraction) -> Polynomial {
   Polynomial { ..self, sum: @sum.scaled(factor) }
 }
 
-// The result's form and number of variables are as for `add`.
+// Returns the product. Its form and number of variables are as for `add`.
 pub fn Polynomial.mul(take self, other: Polynomial) -> Polynomial fails Problem {
   (left, right) = aligned(self, other)
   if (left.degree() else 0) + (right.degree() else 0) > max_degree { fail :degree_too_large }
@@ -222,7 +222,7 @@ pub fn Polynomial.mul(take self, other: Polynomial) -> Polynomial fails Problem 
   Polynomial { ..left, sum: product.of(left.sum, right.sum, left.form, left.variable_count) }
 }
 
-// Anything to the power 0 is 1.
+// Returns a power. Anything to the power 0 is 1.
 pub fn Polynomial.pow(self, exponent: Int) -> Polynomial fails Problem {
   problem.check_power(@degree() else 0, exponent)
   Polynomial { ..self, sum: product.power(@sum, exponent, @form, @variable_count) }
