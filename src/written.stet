@@ -145,10 +145,8 @@ proof fn Written.survives_any_swap(self, exponents: [Int], first: Int, second: I
 
   if first < second - 1 {
     nearer = exchanged(exponents, second - 1, second)
-    prove @survives(exponents, second - 1, second)
     @survives_any_swap(nearer, first, second - 1)
     almost = exchanged(nearer, first, second - 1)
-    prove @survives(almost, second - 1, second)
     prove exchanged(almost, second - 1, second) == exchanged(exponents, first, second)
   }
 }
