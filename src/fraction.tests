@@ -47,3 +47,5 @@ expect Fraction.ratio(1, 0) fails DivisionByZero {}
 expect "{Fraction.ratio(4, -6)} {Fraction.ratio(0, -6)}" == "-2/3 0"
 expect Fraction(0).pow(0) == Fraction(1)
 expect Fraction.ratio(1, 4).to_float() == 0.25 and Fraction(10).pow(400).to_float() is none
+expect "{DivisionByZero {}}" == "can't divide by zero"
+expect Fraction.from_big(big.Integer.from_int(-10).pow(31)) == Fraction(-10).pow(31)

@@ -1,0 +1,10 @@
+fn message(problem: Problem) -> Text { "{problem}" }
+
+test message {
+  :negative_exponent(-2)        => "an exponent can't be negative, as -2 is"
+  :degree_too_large             => "a degree can't be above 72057594037927936"
+  :zeroth_power_sum             => "there is no p0, since that would be the number of variables"
+  :no_leading_coefficient       => "an equation has to start with a coefficient that isn't zero"
+  :repeated_variable("x")       => "the variable x is listed twice"
+  :variable_counts_differ(1, 3) => "the polynomial has 1 variable, and not 3"
+}
