@@ -1,4 +1,4 @@
-import symmetric { Fraction, Term, constant, monomial }
+import symmetric { Form, Fraction, Term, constant, monomial, parse }
 
 test "a pattern's order and zeros don't matter" {
   expect monomial([1, 0, 2]) == monomial([2, 1])
@@ -40,4 +40,36 @@ test "a sum takes the fixed number of variables, and refuses two different ones"
   expect in_two.add(monomial([1, 1, 1])) == in_two
   expect monomial([1, 1, 1]).add(in_two) == in_two
   expect in_two.add(monomial([1]).with_variables(3)) fails :variable_counts_differ(2, 3)
+}
+
+test "lowering a fixed number of variables rewrites the terms" {
+  expect parse("e3", 3).with_variables(2).is_zero()
+  expect "{parse("p3", 3).with_variables(2)}" == "-1/2*p1^3 + 3/2*p1*p2"
+
+  open = parse("m[3,2] - 2*m[2,1,1] + m[1,1,1,1] + 5").to(each(Form.all))
+  for high in 0..=5 {
+    for low in 0..=high {
+      expect open.with_variables(high).with_variables(low) == open.with_variables(low)
+    }
+  }
+}
+
+test "scaling keeps the form and the number of variables" {
+  form = each(Form.all)
+  sum = parse("m[1]", 2).to(form)
+  expect sum.scale(Fraction(2)) == parse("2*m[1]", 2).to(form)
+  expect sum.scale(Fraction(0)) == parse("0", 2).to(form)
+  expect sum.neg() == parse("-m[1]", 2).to(form)
+  expect monomial([1]).sub(sum).variable_count == 2
+}
+
+test "looking up a coefficient checks the pattern as building a term does" {
+  expect parse("3*m[2]").coefficient([2, 0]) == Fraction(3)
+  expect parse("3*e2").coefficient([2, 0]) == Fraction(3)
+  expect parse("3*p2").coefficient([2]) == Fraction(3)
+  expect parse("3*p2").coefficient([2, 0]) fails :zeroth_power_sum
+  for form in Form.all {
+    expect parse("1").to(form).coefficient([-1]) fails :negative_exponent(-1)
+    expect parse("1").to(form).coefficient([symmetric.max_degree, 1]) fails :degree_too_large
+  }
 }

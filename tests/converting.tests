@@ -1,4 +1,4 @@
-import symmetric { Form, Fraction, constant, elementary, monomial, power_sum }
+import symmetric { Form, Fraction, constant, elementary, monomial, parse, power_sum }
 import ./model { Count, Sample, write_out }
 
 expect "{monomial([3]).to(:elementary)}" == "e1^3 - 3*e1*e2 + 3*e3"
@@ -68,6 +68,24 @@ test "a result is in the form of the left side, unless that's a constant" {
 test "equivalence sees through forms" {
   expect elementary(2) != monomial([1, 1]) and elementary(2).is_equivalent(monomial([1, 1]))
   expect not elementary(2).is_equivalent(monomial([2]))
+}
+
+test "polynomials that differ by any one term aren't equivalent" {
+  expect not parse("e1").is_equivalent(parse("e1 + 1"))
+
+  (left, right) = (each(Form.all), each(Form.all))
+  base = parse("m[2,1] - m[1]/2 + 3")
+  for pattern in model.patterns_up_to(3) {
+    other = base.add(monomial(pattern)).to(right)
+    expect not base.to(left).is_equivalent(other)
+
+    // In two variables, a term that needs three makes no difference.
+    expect base.to(left).with_variables(2).is_equivalent(other) == (pattern.size > 2)
+  }
+}
+
+test "equivalence refuses two different numbers of variables" {
+  expect parse("e1", 2).is_equivalent(parse("e1", 3)) fails :variable_counts_differ(2, 3)
 }
 
 test "a long pattern with a short answer converts at once" {
