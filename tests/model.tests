@@ -68,6 +68,20 @@ pub fn write_out(polynomial: Polynomial, count: Int) -> Written {
   sum
 }
 
+// Says that no term is zero, or needs more variables than the polynomial has. Writing the
+// polynomial out would hide such a term, but `==` would see it.
+pub fn is_tidy(polynomial: Polynomial) -> Bool {
+  polynomial.terms().all(term => {
+    needed = if polynomial.form == :monomial {
+      term.pattern.size
+    } else {
+      term.pattern.max() else 0
+    }
+
+    not term.coefficient.is_zero() and needed <= (polynomial.variable_count else needed)
+  })
+}
+
 pub fn value(written: Written, data: [Fraction]) -> Fraction {
   var sum = Fraction(0)
   for exponents, coefficient in written {
