@@ -9,6 +9,7 @@ expect power_sum(2).evaluate(fractions([1, 2, 3])) == Fraction(14)
 
 fn expect_written_out_value(polynomial: Polynomial, data: [Fraction]) {
   expected = model.value(model.write_out(polynomial, data.size), data)
+  expect model.value_at(polynomial, data) == expected
   for form in Form.all {
     for version in [polynomial.to(form), polynomial.with_variables(data.size).to(form)] {
       expect version.evaluate(data) == expected

@@ -96,6 +96,40 @@ pub fn value(written: Written, data: [Fraction]) -> Fraction {
   sum
 }
 
+// Gives each variable in turn one of the parts that are left, or none of them.
+fn monomial_at(pattern: [Int], data: [Fraction]) -> Fraction {
+  var by_parts_left = Map<List<Int>, Fraction>()
+  by_parts_left[pattern] = Fraction(1)
+  for x in data {
+    for left, product in copy by_parts_left {
+      for at, part in left {
+        if left[..at].has(part) { continue }
+        add_term(edit by_parts_left, left[..at] + left[at + 1..], product.mul(x.pow(part)))
+      }
+    }
+  }
+
+  by_parts_left.get([]) else Fraction(0)
+}
+
+// Returns what `value` would, for polynomials that are too large to write out.
+pub fn value_at(polynomial: Polynomial, data: [Fraction]) -> Fraction {
+  var sum = Fraction(0)
+  for term in polynomial.terms() {
+    monomials: List<List<Int>> = match polynomial.form {
+      :monomial => [term.pattern]
+      :elementary => term.pattern.map(k => List.filled(k, 1))
+      :power_sum => term.pattern.map(k => List.filled(1, k))
+    }
+
+    var product = term.coefficient
+    for pattern in monomials { product = product.mul(monomial_at(pattern, data)) }
+    sum = sum.add(product)
+  }
+
+  sum
+}
+
 pub fn swap(written: Written, first: Int, second: Int) -> Written {
   var swapped = Written()
   for exponents, coefficient in written {
