@@ -1,11 +1,13 @@
 // Exact fractions of any size.
 
 import big
-import ./whole { Whole }
+import ./divisors { are_coprime }
+import ./whole { Whole, big_gcd_is_right }
 
 // It's kept in lowest terms, so `==` compares values.
 pub type Fraction { top: Whole, bottom: Whole }
   claim @bottom.value() > 0
+  claim if big_gcd_is_right() { are_coprime(@top.value(), @bottom.value()) }
 
 Fraction is Equal
 
@@ -26,6 +28,22 @@ spec fn Fraction.is_ratio(self, top: Int, bottom: Int) -> Bool {
   @top.value() * bottom == top * @bottom.value()
 }
 
+pub proof fn Fraction.equals_by_value(self, other: Fraction) {
+  require big_gcd_is_right()
+  claim (self == other) == @is_ratio(other.top.value(), other.bottom.value())
+
+  @top.equals_by_value(other.top)
+  @bottom.equals_by_value(other.bottom)
+  if @is_ratio(other.top.value(), other.bottom.value()) {
+    divisors.lowest_terms_are_unique(
+      @top.value(),
+      @bottom.value(),
+      other.top.value(),
+      other.bottom.value(),
+    )
+  }
+}
+
 // Returns a whole number as a fraction.
 pub fn Fraction.new(n: Int) -> Fraction {
   claim result.is_ratio(n, 1)
@@ -33,7 +51,10 @@ pub fn Fraction.new(n: Int) -> Fraction {
   from_whole(Whole(n))
 }
 
-pub fn from_whole(take n: Whole) -> Fraction { Fraction { top: n, bottom: Whole(1) } }
+pub fn from_whole(take n: Whole) -> Fraction {
+  proof divisors.coprime_to_one(n.value())
+  Fraction { top: n, bottom: Whole(1) }
+}
 
 pub fn Fraction.ratio(numerator: Int, denominator: Int) -> Fraction fails DivisionByZero {
   Fraction(numerator).div(Fraction(denominator))
@@ -76,6 +97,7 @@ pub fn Fraction.is_zero(self) -> Bool { @sign() == 0 }
 pub fn Fraction.neg(self) -> Fraction {
   claim result.is_ratio(-@top.value(), @bottom.value())
 
+  proof if big_gcd_is_right() { divisors.signs_do_not_matter(@top.value(), @bottom.value()) }
   Fraction { top: @top.neg(), bottom: @bottom }
 }
 
@@ -93,7 +115,20 @@ pub fn Fraction.add(self, other: Fraction) -> Fraction {
   others = other.bottom.div_exact(shared)
   top = @top.mul(others).add(other.top.mul(own))
   common = top.gcd(shared)
-  Fraction { top: top.div_exact(common), bottom: own.mul(other.bottom.div_exact(common)) }
+  sum = Fraction { top: top.div_exact(common), bottom: own.mul(other.bottom.div_exact(common)) }
+  proof if big_gcd_is_right() {
+    divisors.sum_is_in_lowest_terms(
+      @top.value(),
+      own.value(),
+      other.top.value(),
+      others.value(),
+      shared.value(),
+      sum.top.value(),
+      common.value(),
+    )
+  }
+
+  sum
 }
 
 pub fn Fraction.sub(self, other: Fraction) -> Fraction {
@@ -113,10 +148,20 @@ pub fn Fraction.mul(self, other: Fraction) -> Fraction {
   // Each side is in lowest terms, so factors can only cancel crosswise.
   first = @top.gcd(other.bottom)
   second = other.top.gcd(@bottom)
-  Fraction {
-    top: @top.div_exact(first).mul(other.top.div_exact(second)),
-    bottom: @bottom.div_exact(second).mul(other.bottom.div_exact(first)),
+  (a, b) = (@top.div_exact(first), @bottom.div_exact(second))
+  (c, d) = (other.top.div_exact(second), other.bottom.div_exact(first))
+  proof if big_gcd_is_right() {
+    divisors.product_is_in_lowest_terms(
+      a.value(),
+      b.value(),
+      c.value(),
+      d.value(),
+      first.value(),
+      second.value(),
+    )
   }
+
+  Fraction { top: a.mul(c), bottom: b.mul(d) }
 }
 
 pub fn Fraction.div(self, divisor: Fraction) -> Fraction fails DivisionByZero {
@@ -130,6 +175,7 @@ pub fn Fraction.div(self, divisor: Fraction) -> Fraction fails DivisionByZero {
 
 // Returns 1 divided by this fraction, or none for zero.
 pub fn Fraction.reciprocal(self) -> Fraction? {
+  proof if big_gcd_is_right() { divisors.signs_do_not_matter(@top.value(), @bottom.value()) }
   match @sign() {
     0 => none
     1 => Fraction { top: @bottom, bottom: @top }
@@ -139,5 +185,12 @@ pub fn Fraction.reciprocal(self) -> Fraction? {
 
 // Anything to the power 0 is 1.
 pub fn Fraction.pow(self, exponent: Size) -> Fraction {
+  claim result.is_ratio(@top.value().power(exponent), @bottom.value().power(exponent))
+
+  proof if big_gcd_is_right() {
+    divisors.power_is_coprime(@top.value(), @bottom.value(), exponent)
+    divisors.power_is_coprime(@bottom.value().power(exponent), @top.value(), exponent)
+  }
+
   Fraction { top: @top.pow(exponent), bottom: @bottom.pow(exponent) }
 }

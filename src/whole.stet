@@ -2,6 +2,7 @@
 
 import big
 import system
+import ./divisors
 
 // The lowest Int is left out, so that negating a small number gives a small one.
 type Small = Int where it > Int.min_value()
@@ -19,6 +20,12 @@ pub spec fn Whole.value(self) -> Int {
     :small(n) => n
     :large(n) => n.value.value()
   }
+}
+
+pub proof fn Whole.equals_by_value(self, other: Whole) {
+  claim (self == other) == (@value() == other.value())
+
+  if self is :large(a) and other is :large(b) { a.value.equals_by_value(b.value) }
 }
 
 pub fn Whole.new(n: Int) -> Whole {
@@ -93,8 +100,15 @@ pub fn Whole.mul(self, other: Whole) -> Whole {
 }
 
 pub fn Whole.pow(self, exponent: Size) -> Whole {
+  claim result.value() == @value().power(exponent)
+
+  proof powers_agree(@value(), exponent)
   if self is :small(n) and n.checked_pow(exponent) is some(power) { return Whole(power) }
   Whole.from_big(@to_big().pow(exponent))
+}
+
+proof fn powers_agree(base: Int, exponent: Int) {
+  claim big.power(base, exponent) == base.power(exponent)
 }
 
 // Divides by a number that's known to be a factor, and panics if it isn't one.
@@ -109,12 +123,34 @@ pub fn Whole.div_exact(self, factor: Whole) -> Whole {
   Whole.from_big(division.quotient)
 }
 
+// The gcd in `big` is tested but has no claim, so what's proved about lowest terms has this as its
+// condition. A proved Euclid's algorithm would do without it, but takes up to nine times as long.
+pub spec fn big_gcd_is_right() -> Bool {
+  opaque
+  every a: big.Nat {
+    every b: big.Nat {
+      if a.gcd(b) returns found { found.value() == divisors.gcd(a.value(), b.value()) }
+    }
+  }
+}
+
 // Returns the greatest common divisor, which is never negative.
 pub fn Whole.gcd(self, other: Whole) -> Whole {
   claim result.value() >= 0
+  claim if big_gcd_is_right() { result.value() == divisors.gcd(@value(), other.value()) }
+
+  proof {
+    divisors.coprime_to_one(@value())
+    divisors.coprime_to_one(other.value())
+    divisors.gcd_ignores_signs(@value(), other.value())
+  }
 
   if @is_one() or other.is_one() { return Whole(1) }
-  if self is :small(a) and other is :small(b) { return Whole(a.gcd(b)) }
+  if self is :small(a) and other is :small(b) {
+    proof if a != 0 or b != 0 { divisors.gcd_is_greatest(a, b, a.gcd(b)) }
+    return Whole(a.gcd(b))
+  }
+
   Whole.from_big(@to_big().magnitude.gcd(other.to_big().magnitude).to_integer())
 }
 

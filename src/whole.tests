@@ -1,3 +1,5 @@
+import random
+
 // Numbers on both sides of the point where a machine word runs out.
 fn edges() -> List<big.Integer> {
   var numbers = List<big.Integer>()
@@ -23,6 +25,35 @@ test "arithmetic agrees with big integers, and gives each number one spelling" {
       expect x.mul(y) == Whole.from_big(a.mul(b))
       expect x.gcd(y) == Whole.from_big(a.magnitude.gcd(b.magnitude).to_integer())
       if not b.is_zero() { expect x.mul(y).div_exact(y) == x }
+    }
+  }
+}
+
+fn euclid(a: big.Nat, b: big.Nat) -> big.Nat {
+  var larger = a, smaller = b
+  while larger.div_rem(smaller) is some(division) {
+    larger = smaller
+    smaller = division.remainder
+  }
+
+  larger
+}
+
+// The proof of lowest terms takes this for granted.
+test "the gcd of big integers is the one that Euclid's algorithm finds" (seed: u64) {
+  var rng = random.new(seed)
+  numbers = List.filled_by(3, _ => {
+    big.Nat.from_bytes(List.filled_by(rng.below(80), _ => u8(rng.below(256))))
+  })
+
+  (a, b) = (numbers[0].mul(numbers[2]), numbers[1].mul(numbers[2]))
+  expect a.gcd(b) == euclid(a, b)
+}
+
+test "the gcd of big integers is right where a machine word runs out" {
+  for a in edges() {
+    for b in edges() {
+      expect a.magnitude.gcd(b.magnitude) == euclid(a.magnitude, b.magnitude)
     }
   }
 }
