@@ -241,9 +241,9 @@ pub fn Polynomial.evaluate(self, data: [Fraction]) -> Fraction fails Problem {
 // the equation's degree.
 pub fn Polynomial.evaluate_at_roots(self, coefficients: [Fraction]) -> Fraction fails Problem {
   // Skipping a leading zero would silently change the number of roots.
-  var equation = Roots.of(coefficients) else fail :no_leading_coefficient
+  equation = Roots.of(coefficients) else fail :no_leading_coefficient
   @check_count(equation.count())
-  evaluation.at_roots(@sum, @form, edit equation)
+  evaluation.at_roots(@sum, @form, equation)
 }
 
 fn Polynomial.check_count(self, given: Size) fails Problem {

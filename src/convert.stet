@@ -8,6 +8,7 @@ import sorted { SortedMap }
 import ./form { Form }
 import ./fraction { Fraction }
 import ./pattern { Pattern }
+import ./power_sums { PowerSums }
 import ./product
 import ./terms { Terms }
 
@@ -16,6 +17,13 @@ type Generators = elementary | power_sum
 fn generators_of(form: Form) -> Generators? {
   match form {
     :monomial => none
+    :elementary => :elementary
+    :power_sum => :power_sum
+  }
+}
+
+fn Generators.form(self) -> Form {
+  match self {
     :elementary => :elementary
     :power_sum => :power_sum
   }
@@ -47,14 +55,21 @@ pub fn restrict(terms: Terms, form: Form, variable_count: Size?) -> Terms {
   match form {
     :monomial => drop_long_monomials(terms, count)
     :elementary => terms.filter(pattern => pattern.largest() <= count)
-    :power_sum => replace_generators(terms, index => {
-      power_sum = Terms.single(Pattern.repeated(index, 1))
-      if index <= count { return power_sum }
-
-      // A power sum above the last variable isn't zero, but the elementary generators there are.
-      exchange(exchange(power_sum, :power_sum, :elementary, count), :elementary, :power_sum, count)
-    })
+    :power_sum => {
+      var replacements = Map<Int, Terms>()
+      for index in terms.parts() { replacements[index] = power_sum_in(count, index) }
+      substitute(terms, replacements, :power_sum, count)
+    }
   }
+}
+
+// Writes a power sum with only the first `count` of them.
+fn power_sum_in(count: Size, index: Int) -> Terms {
+  power_sum = Terms.single(Pattern.repeated(index, 1))
+  if index <= count { return power_sum }
+
+  // A power sum above the last variable isn't zero, but the elementary generators there are.
+  exchange(exchange(power_sum, :power_sum, :elementary, count), :elementary, :power_sum, count)
 }
 
 fn drop_long_monomials(monomials: Terms, variable_count: Size?) -> Terms {
@@ -63,99 +78,104 @@ fn drop_long_monomials(monomials: Terms, variable_count: Size?) -> Terms {
 }
 
 fn to_monomials(terms: Terms, source: Generators, variable_count: Size?) -> Terms {
-  // A large generator is the costliest to multiply by, so it goes while the sums are still short.
-  substitute(
-    terms,
-    pattern => pattern.split_largest(),
-    (sum, index) => {
-      product.of_monomials(Terms.single(source.monomial(index)), sum, variable_count)
-    },
-  )
+  var replacements = Map<Int, Terms>()
+  for index in terms.parts() { replacements[index] = Terms.single(source.monomial(index)) }
+  substitute(terms, replacements, :monomial, variable_count)
 }
 
 fn from_monomials(monomials: Terms, target: Generators, variable_count: Size?) -> Terms {
-  factor_out(
-    drop_long_monomials(monomials, variable_count),
-    target,
-    variable_count,
-    (sum, index) => {
-      product.of_generators(sum, Terms.single(Pattern.repeated(index, 1)))
-    },
-  )
+  var factors = Factors.symbols
+  factor_out(drop_long_monomials(monomials, variable_count), target, variable_count, edit factors)
 }
 
 // Converts to power sums with a number in place of each, so that no formula has to be built.
-pub fn value_of_monomials(monomials: Terms, power_sum: fn(Int) -> Fraction) -> Fraction {
-  constant = factor_out(monomials, :power_sum, none, (sum, index) => sum.scaled(power_sum(index)))
-  constant.coefficient(Pattern.empty())
+pub fn value_of_monomials(monomials: Terms, take power_sums: PowerSums) -> Fraction {
+  var factors = Factors.numbers(power_sums)
+  factor_out(monomials, :power_sum, none, edit factors).coefficient(Pattern.empty())
 }
 
 // Changes from one kind of generator to the other, without expanding any product into monomials.
 fn exchange(terms: Terms, source: Generators, target: Generators, variable_count: Size?) -> Terms {
-  replace_generators(terms, index => {
-    from_monomials(Terms.single(source.monomial(index)), target, variable_count)
-  })
+  var replacements = Map<Int, Terms>()
+  for index in terms.parts() {
+    generator = Terms.single(source.monomial(index))
+    replacements[index] = from_monomials(generator, target, variable_count)
+  }
+
+  substitute(terms, replacements, target.form(), variable_count)
 }
 
-// `replacement(k)` returns a sum of products of generators, and is only asked once for each k.
-fn replace_generators(terms: Terms, replacement: fn(Int) -> Terms) -> Terms {
-  var known = Map<Int, Terms>()
-
-  // Small generators are replaced by few terms, so starting with them keeps the sums short. In few
-  // variables, the other order is slower by a factor that grows with the degree.
-  substitute(
-    terms,
-    pattern => pattern.split_smallest(),
-    (sum, index) => {
-      product.of_generators(sum, known.get_or_insert_by(index, () => replacement(index)))
-    },
-  )
-}
-
-// Replaces the generators in `terms` with something else, by Horner's rule, so that terms with a
-// common factor share the work of multiplying by it. `multiply(sum, k)` has to return `sum` times
-// whatever replaces the k-th generator. `split` chooses which generator goes first, which only
-// affects the time.
+// Replaces each generator in `terms` by Horner's rule, so that terms with a common factor share the
+// work of multiplying by it. The replacements are in `form`, and so is the answer.
 fn substitute(
   terms: Terms,
-  split: fn(Pattern) -> (Int, Pattern),
-  multiply: fn(Terms, Int) -> Terms,
+  replacements: Map<Int, Terms>,
+  form: Form,
+  variable_count: Size?,
 ) -> Terms {
-  // The answer is the sum of each key's generators times its value.
-  var pending = SortedMap<Pattern, Terms>.new()
+  // What's still to be added to the answer is each key's generators times its value.
+  var answer = Terms.zero(), pending = SortedMap<Pattern, Terms>.new()
   for pattern, coefficient in terms.coefficients {
-    _ = pending.put(pattern, Terms.single(Pattern.empty(), coefficient))
+    pending.get_or_insert(pattern, Terms.zero()).add(Terms.single(Pattern.empty(), coefficient))
   }
 
   // Removing a part makes a pattern come earlier, so each one is only visited once.
   while pending.pop_last() is some(entry) {
-    if entry.key.is_empty() { return entry.value }
+    if entry.key.is_empty() {
+      answer.add(entry.value)
+      continue
+    }
 
-    (index, rest) = split(entry.key)
-    pending.get_or_insert(rest, Terms.zero()).add(multiply(entry.value, index))
+    // The order only affects the time. In monomials, a large generator is the costliest to multiply
+    // by, so it goes while the sums are still short. In the other forms, a small one is replaced by
+    // few terms, and in few variables the other order is slower by a factor that grows with the
+    // degree.
+    (index, rest) = if form == :monomial {
+      entry.key.split_largest()
+    } else {
+      entry.key.split_smallest()
+    }
+
+    multiplied = product.of(replacements[index], entry.value, form, variable_count)
+    pending.get_or_insert(rest, Terms.zero()).add(multiplied)
   }
 
-  Terms.zero()
+  answer
+}
+
+// What `factor_out` writes for each generator, which is either its symbol or its value.
+type Factors = symbols | numbers(PowerSums)
+
+// Returns `sum` times the generator with this index.
+fn Factors.multiply(edit self, sum: Terms, index: Int) -> Terms {
+  match edit self {
+    :symbols => product.of_generators(sum, Terms.single(Pattern.repeated(index, 1)))
+    :numbers(power_sums) => sum.scaled(power_sums.get(index))
+  }
 }
 
 // Writes monomials in terms of generators. Each monomial is a generator times a monomial of lower
 // degree, less the other terms of that product, and those are all rewritten in their turn.
-// `multiply` is as for `substitute`.
 fn factor_out(
   monomials: Terms,
   generators: Generators,
   variable_count: Size?,
-  multiply: fn(Terms, Int) -> Terms,
+  edit factors: Factors,
 ) -> Terms {
-  // The answer is the sum of each key's monomial times its value.
-  var pending = SortedMap<Turn, Terms>.new()
+  // What's still to be added to the answer is each key's monomial times its value.
+  var answer = Terms.zero(), pending = SortedMap<Turn, Terms>.new()
   for pattern, coefficient in monomials.coefficients {
-    _ = pending.put(generators.turn_of(pattern), Terms.single(Pattern.empty(), coefficient))
+    pending.get_or_insert(generators.turn_of(pattern), Terms.zero())
+      .add(Terms.single(Pattern.empty(), coefficient))
   }
 
   while pending.pop_last() is some(entry) {
     pattern = entry.key.pattern
-    if pattern.is_empty() { return entry.value }
+    if pattern.is_empty() {
+      answer.add(entry.value)
+      continue
+    }
+
     if entry.value.is_zero() { continue }
 
     (index, rest) = generators.split(pattern)
@@ -170,7 +190,7 @@ fn factor_out(
     share = expanded.coefficient(pattern).reciprocal() else panic("the product has the monomial")
 
     pending.get_or_insert(generators.turn_of(rest), Terms.zero())
-      .add_scaled(multiply(entry.value, index), share)
+      .add_scaled(factors.multiply(entry.value, index), share)
     for other, count in expanded.coefficients {
       if other == pattern { continue }
       pending.get_or_insert(generators.turn_of(other), Terms.zero())
@@ -178,7 +198,7 @@ fn factor_out(
     }
   }
 
-  Terms.zero()
+  answer
 }
 
 // Returns a generator's index and a monomial, whose product has `pattern` among its terms.

@@ -3,31 +3,31 @@
 import ./convert
 import ./form { Form }
 import ./fraction { Fraction }
+import ./power_sums { PowerSums }
 import ./roots { Roots }
 import ./terms { Terms }
 
 pub fn at_data(terms: Terms, form: Form, data: [Fraction]) -> Fraction {
   if form != :elementary {
-    return by_power_sums(terms, form, data.size, k => power_sum_of(data, k))
+    return by_power_sums(terms, form, data.size, PowerSums.of_data(data))
   }
 
   kept = convert.restrict(terms, form, data.size)
-  highest = kept.coefficients.map((pattern, _) => pattern.largest()).max() else 0
-  elementary = elementary_of(data, highest)
-  of_generators(kept, k => elementary[k])
+  indexes = kept.parts()
+  elementary = elementary_of(data, indexes.keys().max() else 0)
+  var values = Map<Int, Fraction>()
+  for k in indexes { values[k] = elementary[k] }
+  of_generators(kept, values)
 }
 
-pub fn at_roots(terms: Terms, form: Form, edit roots: Roots) -> Fraction {
-  if form == :elementary { return of_generators(terms, k => roots.elementary(k)) }
+pub fn at_roots(terms: Terms, form: Form, take roots: Roots) -> Fraction {
+  if form != :elementary {
+    return by_power_sums(terms, form, roots.count(), PowerSums.of_roots(roots))
+  }
 
-  count = roots.count()
-  by_power_sums(terms, form, count, k => roots.power_sum(k))
-}
-
-fn power_sum_of(data: [Fraction], k: Int) -> Fraction {
-  var sum = Fraction(0)
-  for x in data { sum = sum.add(x.pow(k)) }
-  sum
+  var values = Map<Int, Fraction>()
+  for k in terms.parts() { values[k] = roots.elementary(k) }
+  of_generators(terms, values)
 }
 
 // Returns e0 to e(highest), which are the first coefficients of the product of every 1 + x*t.
@@ -42,29 +42,23 @@ fn elementary_of(data: [Fraction], highest: Int) -> List<Fraction> {
   values
 }
 
-// Evaluates the monomial form or the power sum form. It asks for each power sum at most once.
-fn by_power_sums(
-  terms: Terms,
-  form: Form,
-  count: Size,
-  power_sum: fn(Int) -> Fraction,
-) -> Fraction {
-  var known = Map<Int, Fraction>()
-  if form == :power_sum {
-    return of_generators(terms, k => known.get_or_insert_by(k, () => power_sum(k)))
+// Evaluates the monomial form or the power sum form.
+fn by_power_sums(terms: Terms, form: Form, count: Size, take power_sums: PowerSums) -> Fraction {
+  if form == :monomial {
+    return convert.value_of_monomials(convert.restrict(terms, form, count), power_sums)
   }
 
-  convert.value_of_monomials(
-    convert.restrict(terms, form, count),
-    k => known.get_or_insert_by(k, () => power_sum(k)),
-  )
+  var values = Map<Int, Fraction>(), sums = power_sums
+  for k in terms.parts() { values[k] = sums.get(k) }
+  of_generators(terms, values)
 }
 
-fn of_generators(terms: Terms, generator: fn(Int) -> Fraction) -> Fraction {
+// `values` has the value of each generator that the terms use.
+fn of_generators(terms: Terms, values: Map<Int, Fraction>) -> Fraction {
   var sum = Fraction(0)
   for pattern, coefficient in terms.coefficients {
     var product = coefficient
-    for run in pattern.runs { product = product.mul(generator(run.part).pow(run.count)) }
+    for run in pattern.runs { product = product.mul(values[run.part].pow(run.count)) }
     sum = sum.add(product)
   }
 

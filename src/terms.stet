@@ -22,6 +22,16 @@ pub fn Terms.degree(self) -> Int? { @coefficients.map((pattern, _) => pattern.de
 
 pub fn Terms.is_constant(self) -> Bool { @coefficients.all((pattern, _) => pattern.is_empty()) }
 
+// Returns every part that any term has.
+pub fn Terms.parts(self) -> Set<Int> {
+  var parts = Set<Int>()
+  for pattern, _ in @coefficients {
+    for run in pattern.runs { parts.add(run.part) }
+  }
+
+  parts
+}
+
 pub fn Terms.coefficient(self, pattern: Pattern) -> Fraction {
   @coefficients.get(pattern) else Fraction(0)
 }
