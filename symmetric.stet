@@ -40,6 +40,8 @@ pub type Polynomial {
   pub readonly variable_count: Size?,
   sum: Terms,
 }
+  // No term needs more variables than there are.
+  claim @sum.fits(@form, @variable_count)
 
 Polynomial is Equal
 
@@ -117,7 +119,7 @@ pub fn parse_written(text: Str, variables: [Text]) -> Polynomial
 // that changes it.
 pub fn from_written(variable_count: Size, terms: [WrittenTerm]) -> Polynomial
     fails Problem | NotSymmetric {
-  var sum = Written.zero()
+  var sum = Written.zero(variable_count)
   for term in terms {
     if term.exponents.size != variable_count {
       fail Problem.variable_counts_differ(variable_count, term.exponents.size)

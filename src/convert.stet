@@ -4,10 +4,10 @@
 // p1, p2 and so on. A pattern in either form is the product of one generator for each of its parts.
 // In n variables only the first n generators are used, which gives each polynomial one spelling.
 
-import sorted { SortedMap }
 import ./form { Form }
 import ./fraction { Fraction }
 import ./pattern { Pattern }
+import ./pending { Order, Pending }
 import ./power_sums { PowerSums }
 import ./product
 import ./terms { Terms }
@@ -39,6 +39,8 @@ fn Generators.monomial(self, index: Int) -> Pattern {
 
 // The terms given may need more than `variable_count` variables, but those returned don't.
 pub fn rewrite(terms: Terms, from: Form, to: Form, variable_count: Size?) -> Terms {
+  claim result.fits(to, variable_count)
+
   match (generators_of(from), generators_of(to)) {
     (some(source), some(target)) if source == target => restrict(terms, to, variable_count)
     (some(source), some(target)) => exchange(terms, source, target, variable_count)
@@ -51,6 +53,8 @@ pub fn rewrite(terms: Terms, from: Form, to: Form, variable_count: Size?) -> Ter
 
 // Returns what the terms come to in that many variables.
 pub fn restrict(terms: Terms, form: Form, variable_count: Size?) -> Terms {
+  claim result.fits(form, variable_count)
+
   count = variable_count else return terms
   match form {
     :monomial => drop_long_monomials(terms, count)
@@ -65,6 +69,8 @@ pub fn restrict(terms: Terms, form: Form, variable_count: Size?) -> Terms {
 
 // Writes a power sum with only the first `count` of them.
 fn power_sum_in(count: Size, index: Int) -> Terms {
+  claim result.fits(:power_sum, count)
+
   power_sum = Terms.single(Pattern.repeated(index, 1))
   if index <= count { return power_sum }
 
@@ -73,6 +79,10 @@ fn power_sum_in(count: Size, index: Int) -> Terms {
 }
 
 fn drop_long_monomials(monomials: Terms, variable_count: Size?) -> Terms {
+  claim every pattern, _ in result.coefficients {
+    monomials.coefficients.has(pattern) and pattern.fits(:monomial, variable_count)
+  }
+
   count = variable_count else return monomials
   monomials.filter(pattern => pattern.length() <= count)
 }
@@ -84,6 +94,12 @@ fn to_monomials(terms: Terms, source: Generators, variable_count: Size?) -> Term
 }
 
 fn from_monomials(monomials: Terms, target: Generators, variable_count: Size?) -> Terms {
+  claim if every pattern, _ in monomials.coefficients {
+    if pattern.fits(:monomial, variable_count) { target.reaches(pattern, variable_count) }
+  } {
+    result.fits(target.form(), variable_count)
+  }
+
   var factors = Factors.symbols
   factor_out(drop_long_monomials(monomials, variable_count), target, variable_count, edit factors)
 }
@@ -96,8 +112,15 @@ pub fn value_of_monomials(monomials: Terms, take power_sums: PowerSums) -> Fract
 
 // Changes from one kind of generator to the other, without expanding any product into monomials.
 fn exchange(terms: Terms, source: Generators, target: Generators, variable_count: Size?) -> Terms {
+  require source != target
+  claim result.fits(target.form(), variable_count)
+
   var replacements = Map<Int, Terms>()
   for index in terms.parts() {
+    invariant every _, replacement in replacements {
+      replacement.fits(target.form(), variable_count)
+    }
+
     generator = Terms.single(source.monomial(index))
     replacements[index] = from_monomials(generator, target, variable_count)
   }
@@ -113,16 +136,18 @@ fn substitute(
   form: Form,
   variable_count: Size?,
 ) -> Terms {
-  // What's still to be added to the answer is each key's generators times its value.
-  var answer = Terms.zero(), pending = SortedMap<Pattern, Terms>.new()
-  for pattern, coefficient in terms.coefficients {
-    pending.get_or_insert(pattern, Terms.zero()).add(Terms.single(Pattern.empty(), coefficient))
-  }
+  proved require form == :monomial
+    or every _, replacement in replacements { replacement.fits(form, variable_count) }
+  claim result.fits(form, variable_count)
 
-  // Removing a part makes a pattern come earlier, so each one is only visited once.
-  while pending.pop_last() is some(entry) {
-    if entry.key.is_empty() {
-      answer.add(entry.value)
+  // What's still to be added to the answer is each pattern's generators times its terms. Removing a
+  // part makes a pattern come out later, so each one is only visited once.
+  var answer = Terms.zero(), pending = Pending.of(terms, :largest_parts)
+  while pending.pop() is some((pattern, sum)) {
+    invariant answer.fits(form, variable_count) and pending.fits(form, variable_count)
+
+    if pattern.is_empty() {
+      answer.add(sum)
       continue
     }
 
@@ -131,13 +156,12 @@ fn substitute(
     // few terms, and in few variables the other order is slower by a factor that grows with the
     // degree.
     (index, rest) = if form == :monomial {
-      entry.key.split_largest()
+      pattern.split_largest()
     } else {
-      entry.key.split_smallest()
+      pattern.split_smallest()
     }
 
-    multiplied = product.of(replacements[index], entry.value, form, variable_count)
-    pending.get_or_insert(rest, Terms.zero()).add(multiplied)
+    pending.add(rest, product.of(replacements[index], sum, form, variable_count))
   }
 
   answer
@@ -148,6 +172,14 @@ type Factors = symbols | numbers(PowerSums)
 
 // Returns `sum` times the generator with this index.
 fn Factors.multiply(edit self, sum: Terms, index: Int) -> Terms {
+  claim every form: Form {
+    every count: Size? {
+      if sum.fits(form, count) and form != :monomial and index <= (count else index) {
+        result.fits(form, count)
+      }
+    }
+  }
+
   match edit self {
     :symbols => product.of_generators(sum, Terms.single(Pattern.repeated(index, 1)))
     :numbers(power_sums) => sum.scaled(power_sums.get(index))
@@ -162,21 +194,26 @@ fn factor_out(
   variable_count: Size?,
   edit factors: Factors,
 ) -> Terms {
-  // What's still to be added to the answer is each key's monomial times its value.
-  var answer = Terms.zero(), pending = SortedMap<Turn, Terms>.new()
-  for pattern, coefficient in monomials.coefficients {
-    pending.get_or_insert(generators.turn_of(pattern), Terms.zero())
-      .add(Terms.single(Pattern.empty(), coefficient))
+  spec form = generators.form()
+  spec is_in_reach = every pattern, _ in monomials.coefficients {
+    generators.reaches(pattern, variable_count)
   }
 
-  while pending.pop_last() is some(entry) {
-    pattern = entry.key.pattern
+  claim if is_in_reach { result.fits(form, variable_count) }
+
+  // What's still to be added to the answer is each pattern's monomial times its terms.
+  var answer = Terms.zero(), pending = Pending.of(monomials, generators.order())
+  while pending.pop() is some((pattern, sum)) {
+    invariant if is_in_reach {
+      answer.fits(form, variable_count) and generators.reaches_all(pending, variable_count)
+    }
+
     if pattern.is_empty() {
-      answer.add(entry.value)
+      answer.add(sum)
       continue
     }
 
-    if entry.value.is_zero() { continue }
+    if sum.is_zero() { continue }
 
     (index, rest) = generators.split(pattern)
     var expanded = Terms.zero()
@@ -189,38 +226,49 @@ fn factor_out(
     )
     share = expanded.coefficient(pattern).reciprocal() else panic("the product has the monomial")
 
-    pending.get_or_insert(generators.turn_of(rest), Terms.zero())
-      .add_scaled(factors.multiply(entry.value, index), share)
+    pending.add_scaled(rest, factors.multiply(sum, index), share)
     for other, count in expanded.coefficients {
-      if other == pattern { continue }
-      pending.get_or_insert(generators.turn_of(other), Terms.zero())
-        .add_scaled(entry.value, count.mul(share).neg())
+      invariant if is_in_reach { generators.reaches_all(pending, variable_count) }
+
+      if other != pattern { pending.add_scaled(other, sum, count.mul(share).neg()) }
     }
   }
 
   answer
 }
 
+// Says that this monomial is written without any generator above the number of variables.
+spec fn Generators.reaches(self, pattern: Pattern, variable_count: Size?) -> Bool {
+  count = variable_count else return true
+  match self {
+    :elementary => pattern.exact_length() <= count
+    :power_sum => pattern.exact_degree() <= count
+  }
+}
+
+spec fn Generators.reaches_all(self, pending: Pending, variable_count: Size?) -> Bool {
+  pending.fits(@form(), variable_count) and every pattern: Pattern {
+    if pending.has(pattern) { @reaches(pattern, variable_count) }
+  }
+}
+
 // Returns a generator's index and a monomial, whose product has `pattern` among its terms.
 fn Generators.split(self, pattern: Pattern) -> (Int, Pattern) {
+  claim every count: Size {
+    if @reaches(pattern, count) { result.0 <= count and @reaches(result.1, count) }
+  }
+
   match self {
     :elementary => (pattern.length(), pattern.lowered())
     :power_sum => pattern.split_largest()
   }
 }
 
-// Orders monomials so that `factor_out` only ever rewrites one in terms of earlier ones.
-data Turn { degree: Int, tiebreak: Int, pattern: Pattern }
-
-Turn is Ordered
-
 // The other terms of a product from `split` are all longer than the monomial if the generator is
-// elementary, and all shorter if it's a power sum.
-fn Generators.turn_of(self, pattern: Pattern) -> Turn {
-  tiebreak = match self {
-    :elementary => -pattern.length()
-    :power_sum => pattern.length()
+// elementary, and all shorter if it's a power sum. So in this order, each is only visited once.
+fn Generators.order(self) -> Order {
+  match self {
+    :elementary => :shortest
+    :power_sum => :longest
   }
-
-  Turn { degree: pattern.degree(), tiebreak, pattern }
 }

@@ -1,5 +1,7 @@
 // A pattern is a term's exponents with their order forgotten, which is a partition of its degree.
 
+import ./form { Form }
+
 // A part, and how many times it's repeated.
 pub data Run { part: Int, count: Int } where part > 0 and count > 0
 
@@ -12,6 +14,28 @@ pub type Pattern { pub readonly runs: List<Run> }
 
 Pattern is Ordered
 
+pub spec fn Pattern.exact_length(self) -> Int {
+  claim result >= 0
+
+  @runs.sum(run => run.count)
+}
+
+pub spec fn Pattern.exact_degree(self) -> Int {
+  claim result >= 0
+
+  @runs.sum(run => run.part * run.count)
+}
+
+pub spec fn Pattern.has_no_part_above(self, limit: Int) -> Bool {
+  every run in @runs { run.part <= limit }
+}
+
+// Says that a polynomial in that many variables may have this term.
+pub spec fn Pattern.fits(self, form: Form, variable_count: Size?) -> Bool {
+  count = variable_count else return true
+  if form == :monomial { @exact_length() <= count } else { @has_no_part_above(count) }
+}
+
 // The pattern of a constant.
 pub fn Pattern.empty() -> Pattern { Pattern { runs: [] } }
 
@@ -22,6 +46,7 @@ pub fn Pattern.repeated(part: Int, count: Int) -> Pattern {
 // Takes parts in any order, and leaves out zeros.
 pub fn Pattern.of(parts: [Int]) -> Pattern {
   require parts.all(part => part >= 0)
+  claim result.exact_length() <= parts.size
 
   var pattern = Pattern.empty()
   for part in parts {
@@ -37,13 +62,27 @@ pub fn Pattern.parts(self) -> List<Int> { @runs.flat_map(run => List.filled(run.
 pub fn Pattern.is_empty(self) -> Bool { @runs.is_empty() }
 
 // Returns the number of parts.
-pub fn Pattern.length(self) -> Int { @runs.sum(run => run.count) }
+pub fn Pattern.length(self) -> Int {
+  claim result == @exact_length()
+
+  @runs.sum(run => run.count)
+}
 
 // Returns the sum of the parts.
-pub fn Pattern.degree(self) -> Int { @runs.sum(run => run.part * run.count) }
+pub fn Pattern.degree(self) -> Int {
+  claim result == @exact_degree()
+
+  @runs.sum(run => run.part * run.count)
+}
 
 // Adds parts, and returns how many of that size there are now.
 pub fn Pattern.insert(edit self, run: Run) -> ignorable Int {
+  claim @exact_length() == (old self).exact_length() + run.count
+  claim @exact_degree() == (old self).exact_degree() + run.part * run.count
+  claim every limit: Int {
+    if (old self).has_no_part_above(limit) and run.part <= limit { @has_no_part_above(limit) }
+  }
+
   at = @runs.find_where(other => other.part <= run.part) else @runs.size
   if at < @runs.size and @runs[at].part == run.part {
     @runs[at].count += run.count
@@ -56,13 +95,23 @@ pub fn Pattern.insert(edit self, run: Run) -> ignorable Int {
 
 // Returns the parts of both patterns.
 pub fn Pattern.joined(self, other: Pattern) -> Pattern {
+  claim every limit: Int {
+    if @has_no_part_above(limit) and other.has_no_part_above(limit) {
+      result.has_no_part_above(limit)
+    }
+  }
+
   var both = copy self
   for run in other.runs { both.insert(run) }
   both
 }
 
 // Returns the largest part, or 0 if there are none.
-pub fn Pattern.largest(self) -> Int { @runs.first()?.part else 0 }
+pub fn Pattern.largest(self) -> Int {
+  claim @has_no_part_above(result)
+
+  @runs.first()?.part else 0
+}
 
 // Returns the largest part, and the others.
 pub fn Pattern.split_largest(self) -> (Int, Pattern) { @split_run(0) }
@@ -72,6 +121,7 @@ pub fn Pattern.split_smallest(self) -> (Int, Pattern) { @split_run(@runs.size - 
 
 fn Pattern.split_run(self, at: Int) -> (Int, Pattern) {
   require 0 <= at < @runs.size
+  claim result.0 == @runs[at].part and result.0 + result.1.exact_degree() == @exact_degree()
 
   var runs = copy @runs
   if runs[at].count > 1 { runs[at].count -= 1 } else { runs.remove(at) }
@@ -80,6 +130,8 @@ fn Pattern.split_run(self, at: Int) -> (Int, Pattern) {
 
 // Subtracts 1 from every part.
 pub fn Pattern.lowered(self) -> Pattern {
+  claim result.exact_length() <= @exact_length()
+
   kept = if @runs.last()?.part == 1 { @runs[..@runs.size - 1] } else { @runs[..] }
   Pattern { runs: kept.map(run => Run { part: run.part - 1, count: run.count }) }
 }

@@ -18,6 +18,12 @@ pub fn add_monomial_product(
   factor: Fraction,
   variable_count: Size?,
 ) {
+  claim every pattern, _ in sum.coefficients {
+    (old sum).coefficients.has(pattern)
+      or (pattern.fits(:monomial, variable_count)
+        and pattern.exact_degree() == left.exact_degree() + right.exact_degree())
+  }
+
   // Each pair saves one variable.
   pairs_needed = if variable_count is some(count) {
     left.length() + right.length() - count
@@ -35,6 +41,17 @@ data Unpaired { part: Int, count: Int }
 // Each run in `paired` has the sum of a left part and a right part.
 type Pairing { left: List<Unpaired>, right: List<Unpaired>, paired: List<Run> }
 
+// The number of variables that the pairing's term needs.
+spec fn Pairing.length(self) -> Int {
+  @paired.sum(run => run.count) + @left.sum(run => run.count) + @right.sum(run => run.count)
+}
+
+spec fn Pairing.degree(self) -> Int {
+  @paired.sum(run => run.part * run.count)
+    + @left.sum(run => run.part * run.count)
+    + @right.sum(run => run.part * run.count)
+}
+
 fn unpaired(pattern: Pattern) -> List<Unpaired> {
   pattern.runs.map(run => Unpaired { part: run.part, count: run.count })
 }
@@ -50,7 +67,13 @@ fn Pairing.extend(
   edit sum: Terms,
 ) {
   claim terminates
-  claim @left.size == old @left.size and @right.size == old @right.size
+  claim identical(self, old self)
+  claim every pattern, _ in sum.coefficients {
+    (old sum).coefficients.has(pattern)
+      or (pattern.exact_length() <= @length() - pairs_needed
+        and pattern.exact_degree() == @degree())
+  }
+
   decreases @left.size * @right.size - first_cell
 
   if pairs_needed <= 0 {
@@ -89,6 +112,8 @@ fn total(runs: [Unpaired]) -> Int { runs.sum(run => run.count) }
 // Returns the pairing's pattern, and how many products of terms give any one term of that pattern.
 // Equal exponents that came about in different ways can be dealt to their variables in any order.
 fn Pairing.term(self) -> (Pattern, Whole) {
+  claim result.0.exact_length() == @length() and result.0.exact_degree() == @degree()
+
   var pattern = Pattern.empty(), ways = Whole(1)
   for run in @paired { deal(edit pattern, edit ways, run.part, run.count) }
   for run in @left { deal(edit pattern, edit ways, run.part, run.count) }
@@ -97,6 +122,9 @@ fn Pairing.term(self) -> (Pattern, Whole) {
 }
 
 fn deal(edit pattern: Pattern, edit ways: Whole, part: Int, count: Int) {
+  claim pattern.exact_length() == (old pattern).exact_length() + count
+  claim pattern.exact_degree() == (old pattern).exact_degree() + part * count
+
   if count == 0 { return }
 
   equal_parts = pattern.insert(Run { part, count })
@@ -104,6 +132,8 @@ fn deal(edit pattern: Pattern, edit ways: Whole, part: Int, count: Int) {
 }
 
 pub fn of_monomials(left: Terms, right: Terms, variable_count: Size?) -> Terms {
+  claim result.fits(:monomial, variable_count)
+
   var sum = Terms.zero()
   for a, a_coefficient in left.coefficients {
     for b, b_coefficient in right.coefficients {
@@ -116,6 +146,12 @@ pub fn of_monomials(left: Terms, right: Terms, variable_count: Size?) -> Terms {
 
 // Multiplies in a form whose patterns stand for products, where it's enough to join them.
 pub fn of_generators(left: Terms, right: Terms) -> Terms {
+  claim every count: Size? {
+    if left.fits(:power_sum, count) and right.fits(:power_sum, count) {
+      result.fits(:power_sum, count)
+    }
+  }
+
   var sum = Terms.zero()
   for a, a_coefficient in left.coefficients {
     for b, b_coefficient in right.coefficients {
@@ -127,6 +163,10 @@ pub fn of_generators(left: Terms, right: Terms) -> Terms {
 }
 
 pub fn of(left: Terms, right: Terms, form: Form, variable_count: Size?) -> Terms {
+  claim if left.fits(form, variable_count) and right.fits(form, variable_count) {
+    result.fits(form, variable_count)
+  }
+
   if form == :monomial {
     of_monomials(left, right, variable_count)
   } else {
@@ -135,6 +175,8 @@ pub fn of(left: Terms, right: Terms, form: Form, variable_count: Size?) -> Terms
 }
 
 pub fn power(terms: Terms, exponent: Size, form: Form, variable_count: Size?) -> Terms {
+  claim if terms.fits(form, variable_count) { result.fits(form, variable_count) }
+
   var product = Terms.single(Pattern.empty()), base = terms, times = exponent
 
   // Squaring only pays for a single term. With more, it costs less to keep one factor short.

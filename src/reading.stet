@@ -55,6 +55,8 @@ fn single(form: Form, pattern: [Int]) -> Polynomial {
 
 // Multiplies out a formula whose symbols are variables. `positions` numbers those from 0.
 pub fn written_value(node: Formula, text: Str, positions: Map<Text, Int>) -> Written {
+  claim if succeeds { result.variable_count == positions.size }
+
   count = positions.size
   match node {
     :number(value) => Written.constant(count, value)
@@ -65,9 +67,9 @@ pub fn written_value(node: Formula, text: Str, positions: Map<Text, Int>) -> Wri
 
       fail formula.error_at(text, symbol.offset, "expected one of the variables that were listed")
     }
-    :power(base, exponent) => written_value(base, text, positions).pow(exponent, count)
+    :power(base, exponent) => written_value(base, text, positions).pow(exponent)
     :sum(terms) => {
-      var sum = Written.zero()
+      var sum = Written.zero(count)
       for term in terms { sum.add(written_value(term, text, positions)) }
       sum
     }
@@ -80,7 +82,7 @@ pub fn written_value(node: Formula, text: Str, positions: Map<Text, Int>) -> Wri
       product
     }
     :reciprocal(inside, offset) => {
-      divisor = written_value(inside, text, positions).to_constant(count)
+      divisor = written_value(inside, text, positions).to_constant()
       Written.constant(count, divisor?.reciprocal() else fail formula.bad_divisor(text, offset))
     }
   }

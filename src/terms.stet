@@ -1,11 +1,23 @@
 // A sum of patterns with coefficients. What a pattern stands for is up to the form that it's in.
 
+import ./form { Form }
 import ./fraction { Fraction }
 import ./pattern { Pattern }
 
 // A term that cancels is removed, so `==` compares values.
 pub type Terms { pub readonly coefficients: Map<Pattern, Fraction> }
   claim every _, coefficient in @coefficients { not coefficient.is_zero() }
+
+pub spec fn Terms.fits(self, form: Form, variable_count: Size?) -> Bool {
+  every pattern, _ in @coefficients { pattern.fits(form, variable_count) }
+}
+
+// Says that each of these terms has a pattern that's in one of the others.
+spec fn Terms.comes_from(self, first: Terms, second: Terms) -> Bool {
+  every pattern, _ in @coefficients {
+    first.coefficients.has(pattern) or second.coefficients.has(pattern)
+  }
+}
 
 pub fn Terms.zero() -> Terms { Terms { coefficients: Map() } }
 
@@ -37,6 +49,8 @@ pub fn Terms.coefficient(self, pattern: Pattern) -> Fraction {
 }
 
 pub fn Terms.add_term(edit self, pattern: Pattern, take coefficient: Fraction) {
+  claim every other, _ in @coefficients { other == pattern or (old @coefficients).has(other) }
+
   if coefficient.is_zero() { return }
 
   edit sum = @coefficients.get(pattern) else {
@@ -49,6 +63,8 @@ pub fn Terms.add_term(edit self, pattern: Pattern, take coefficient: Fraction) {
 }
 
 pub fn Terms.add(edit self, take other: Terms) {
+  claim @comes_from(old self, old other)
+
   if @is_zero() {
     self = other
     return
@@ -59,6 +75,8 @@ pub fn Terms.add(edit self, take other: Terms) {
 
 // Adds `factor` times `other`.
 pub fn Terms.add_scaled(edit self, other: Terms, factor: Fraction) {
+  claim @comes_from(old self, other)
+
   for pattern, coefficient in other.coefficients { @add_term(pattern, coefficient.mul(factor)) }
 }
 

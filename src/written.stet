@@ -5,8 +5,8 @@ import ./pattern { Pattern }
 import ./problem { Problem }
 import ./terms { Terms }
 
-// Each key has an exponent for every variable.
-pub type Written { coefficients: Map<List<Int>, Fraction> }
+pub type Written { pub readonly variable_count: Size, coefficients: Map<List<Int>, Fraction> }
+  claim every exponents, _ in @coefficients { exponents.size == @variable_count }
   claim every _, coefficient in @coefficients { not coefficient.is_zero() }
 
 // Swapping the variables at positions `first` and `second`, counted from 0, changes the input. The
@@ -40,16 +40,20 @@ fn term_text(exponents: [Int], names: [Text]) -> Text {
   factors.join("*")
 }
 
-pub fn Written.zero() -> Written { Written { coefficients: Map() } }
+pub fn Written.zero(variable_count: Size) -> Written {
+  Written { variable_count, coefficients: Map() }
+}
 
 pub fn Written.add_term(edit self, exponents: [Int], coefficient: Fraction) {
+  require exponents.size == @variable_count
+
   edit sum = @coefficients.get_or_insert(exponents, Fraction(0))
   sum = sum.add(coefficient)
   if sum.is_zero() { @coefficients.swap_remove(exponents) }
 }
 
 pub fn Written.single(exponents: [Int], coefficient: Fraction) -> Written {
-  var written = Written.zero()
+  var written = Written.zero(exponents.size)
   written.add_term(exponents, coefficient)
   written
 }
@@ -59,8 +63,8 @@ pub fn Written.constant(variable_count: Size, value: Fraction) -> Written {
 }
 
 // Returns the value, or none if it depends on a variable.
-pub fn Written.to_constant(self, variable_count: Size) -> Fraction? {
-  if @degree() == 0 { @coefficient(List.filled(variable_count, 0)) } else { none }
+pub fn Written.to_constant(self) -> Fraction? {
+  if @degree() == 0 { @coefficient(List.filled(@variable_count, 0)) } else { none }
 }
 
 fn Written.degree(self) -> Int {
@@ -74,7 +78,7 @@ pub fn Written.add(edit self, other: Written) {
 pub fn Written.mul(self, other: Written) -> Written fails Problem {
   if @degree() + other.degree() > problem.max_degree { fail :degree_too_large }
 
-  var product = Written.zero(), exponents = List<Int>()
+  var product = Written.zero(@variable_count), exponents = List<Int>()
   for a, a_coefficient in @coefficients {
     for b, b_coefficient in other.coefficients {
       exponents.clear()
@@ -86,12 +90,12 @@ pub fn Written.mul(self, other: Written) -> Written fails Problem {
   product
 }
 
-pub fn Written.pow(self, exponent: Int, variable_count: Size) -> Written fails Problem {
+pub fn Written.pow(self, exponent: Int) -> Written fails Problem {
   problem.check_power(@degree(), exponent)
-  if exponent == 0 { return Written.constant(variable_count, Fraction(1)) }
+  if exponent == 0 { return Written.constant(@variable_count, Fraction(1)) }
 
   if @coefficients.size <= 1 {
-    var power = Written.zero()
+    var power = Written.zero(@variable_count)
     for exponents, coefficient in @coefficients {
       power.add_term(exponents.map(each => each * exponent), coefficient.pow(exponent))
     }
@@ -181,6 +185,7 @@ fn Written.find_swap(self, name_of: fn(Int) -> Text) -> NotSymmetric? {
 
 // Returns the same polynomial in monomial form.
 pub fn Written.to_monomials(self, name_of: fn(Int) -> Text) -> Terms fails NotSymmetric {
+  claim if succeeds { result.fits(:monomial, @variable_count) }
   claim if succeeds {
     every exponents, _ in @coefficients {
       every second in 0..exponents.size {
