@@ -12,6 +12,7 @@ import ./src/notation
 import ./src/pattern { Pattern }
 import ./src/problem
 import ./src/product
+import ./src/rational
 import ./src/reading
 import ./src/roots { Roots }
 import ./src/terms { Terms }
@@ -23,6 +24,9 @@ pub type Form = forms.Form
 pub type NotSymmetric = written.NotSymmetric
 pub type ParseError = scan.ParseError
 pub type Problem = problem.Problem
+
+// What a Fraction's `value()` is, in a claim.
+pub type Rational = rational.Rational
 
 // The highest degree that a polynomial can have, which is 2^56.
 pub const max_degree: Size = problem.max_degree

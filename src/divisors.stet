@@ -85,6 +85,17 @@ pub proof fn coprime_to_one(a: Int) {
   coprime_by(a, 1, 0, 1)
 }
 
+pub spec fn lowest_terms(top: Int, bottom: Int) -> (Int, Int) {
+  opaque
+
+  require bottom > 0
+  claim result.1 > 0 and result.0 * bottom == top * result.1 and are_coprime(result.0, result.1)
+
+  found = euclid(top, bottom)
+  shares_are_coprime(found.a_share, found.b_share, found.gcd)
+  (found.a_share, found.b_share)
+}
+
 // Dividing two numbers by their gcd leaves nothing in common.
 proof fn shares_are_coprime(a_share: Int, b_share: Int, divisor: Int) {
   require divisor > 0, gcd(a_share * divisor, b_share * divisor) == divisor

@@ -2,6 +2,7 @@
 
 import big
 import ./divisors { are_coprime }
+import ./rational { Rational, ratio }
 import ./whole { Whole, big_gcd_is_right }
 
 // It's kept in lowest terms, so `==` compares values.
@@ -28,10 +29,40 @@ spec fn Fraction.is_ratio(self, top: Int, bottom: Int) -> Bool {
   @top.value() * bottom == top * @bottom.value()
 }
 
+// The number that the fraction stands for, which other modules' claims are about.
+pub spec fn Fraction.value(self) -> Rational {
+  opaque
+  ratio(@top.value(), @bottom.value())
+}
+
+proof fn Fraction.has_value(self, top: Int, bottom: Int) {
+  require bottom > 0
+  claim (@value() == ratio(top, bottom)) == @is_ratio(top, bottom)
+
+  unfold @value()
+  rational.ratios_are_equal(@top.value(), @bottom.value(), top, bottom)
+}
+
+// Says what the schoolbook rules for a sum and a product mean for the values.
+proof fn Fraction.follows_from(self, x: Fraction, y: Fraction) {
+  spec (a, b, c, d) = (x.top.value(), x.bottom.value(), y.top.value(), y.bottom.value())
+  claim if @is_ratio(a * d + c * b, b * d) { @value() == x.value().plus(y.value()) }
+  claim if @is_ratio(a * c, b * d) { @value() == x.value().times(y.value()) }
+
+  x.has_value(a, b)
+  y.has_value(c, d)
+  @has_value(a * d + c * b, b * d)
+  @has_value(a * c, b * d)
+  rational.ratios_add(a, b, c, d)
+  rational.ratios_multiply(a, b, c, d)
+}
+
 pub proof fn Fraction.equals_by_value(self, other: Fraction) {
   require big_gcd_is_right()
-  claim (self == other) == @is_ratio(other.top.value(), other.bottom.value())
+  claim (self == other) == (@value() == other.value())
 
+  unfold other.value()
+  @has_value(other.top.value(), other.bottom.value())
   @top.equals_by_value(other.top)
   @bottom.equals_by_value(other.bottom)
   if @is_ratio(other.top.value(), other.bottom.value()) {
@@ -47,11 +78,14 @@ pub proof fn Fraction.equals_by_value(self, other: Fraction) {
 // Returns a whole number as a fraction.
 pub fn Fraction.new(n: Int) -> Fraction {
   claim result.is_ratio(n, 1)
+  claim result.value() == ratio(n, 1)
 
   from_whole(Whole(n))
 }
 
 pub fn from_whole(take n: Whole) -> Fraction {
+  claim result.value() == ratio((old n).value(), 1) by { unfold result.value() }
+
   proof divisors.coprime_to_one(n.value())
   Fraction { top: n, bottom: Whole(1) }
 }
@@ -92,10 +126,19 @@ pub fn Fraction.to_float(self) -> F64? { @numerator().divide_to_float(@denominat
 // Returns -1, 0 or 1.
 pub fn Fraction.sign(self) -> Int { @top.sign() }
 
-pub fn Fraction.is_zero(self) -> Bool { @sign() == 0 }
+pub fn Fraction.is_zero(self) -> Bool {
+  claim result == (@value() == rational.zero()) by { @has_value(0, 1) }
+
+  @sign() == 0
+}
 
 pub fn Fraction.neg(self) -> Fraction {
   claim result.is_ratio(-@top.value(), @bottom.value())
+  claim result.value() == @value().negated() by {
+    unfold @value()
+    result.has_value(-@top.value(), @bottom.value())
+    rational.ratios_multiply(@top.value(), @bottom.value(), -1, 1)
+  }
 
   proof if big_gcd_is_right() { divisors.signs_do_not_matter(@top.value(), @bottom.value()) }
   Fraction { top: @top.neg(), bottom: @bottom }
@@ -106,6 +149,7 @@ pub fn Fraction.add(self, other: Fraction) -> Fraction {
     @top.value() * other.bottom.value() + other.top.value() * @bottom.value(),
     @bottom.value() * other.bottom.value(),
   )
+  claim result.value() == @value().plus(other.value()) by { result.follows_from(self, other) }
 
   if @bottom.is_one() and other.bottom.is_one() { return from_whole(@top.add(other.top)) }
 
@@ -136,12 +180,14 @@ pub fn Fraction.sub(self, other: Fraction) -> Fraction {
     @top.value() * other.bottom.value() - other.top.value() * @bottom.value(),
     @bottom.value() * other.bottom.value(),
   )
+  claim result.value() == @value().plus(other.value().negated())
 
   @add(other.neg())
 }
 
 pub fn Fraction.mul(self, other: Fraction) -> Fraction {
   claim result.is_ratio(@top.value() * other.top.value(), @bottom.value() * other.bottom.value())
+  claim result.value() == @value().times(other.value()) by { result.follows_from(self, other) }
 
   if @bottom.is_one() and other.bottom.is_one() { return from_whole(@top.mul(other.top)) }
 
@@ -175,6 +221,18 @@ pub fn Fraction.div(self, divisor: Fraction) -> Fraction fails DivisionByZero {
 
 // Returns 1 divided by this fraction, or none for zero.
 pub fn Fraction.reciprocal(self) -> Fraction? {
+  claim (result is none) == (@value() == rational.zero()) by { @has_value(0, 1) }
+  claim if result is some(inverse) { @value().times(inverse.value()) == rational.one() } by {
+    if result is some(inverse) {
+      unfold @value()
+      unfold inverse.value()
+      (a, b) = (@top.value(), @bottom.value())
+      (c, d) = (inverse.top.value(), inverse.bottom.value())
+      rational.ratios_multiply(a, b, c, d)
+      rational.ratios_are_equal(a * c, b * d, 1, 1)
+    }
+  }
+
   proof if big_gcd_is_right() { divisors.signs_do_not_matter(@top.value(), @bottom.value()) }
   match @sign() {
     0 => none
@@ -186,6 +244,11 @@ pub fn Fraction.reciprocal(self) -> Fraction? {
 // Anything to the power 0 is 1.
 pub fn Fraction.pow(self, exponent: Size) -> Fraction {
   claim result.is_ratio(@top.value().power(exponent), @bottom.value().power(exponent))
+  claim result.value() == @value().power(exponent) by {
+    unfold @value()
+    result.has_value(@top.value().power(exponent), @bottom.value().power(exponent))
+    rational.power_of_ratio(@top.value(), @bottom.value(), exponent)
+  }
 
   proof if big_gcd_is_right() {
     divisors.power_is_coprime(@top.value(), @bottom.value(), exponent)

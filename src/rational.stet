@@ -1,0 +1,208 @@
+// The rational numbers that claims are about, and the laws of their arithmetic. Nothing here is
+// built, and it shares no code with Fraction.
+
+import ./divisors { are_coprime }
+
+// It's in lowest terms, so `==` compares values.
+pub spec type Rational { top: Int, bottom: Int } where bottom > 0 and are_coprime(top, bottom)
+
+pub spec fn ratio(top: Int, bottom: Int) -> Rational {
+  opaque
+
+  require bottom > 0
+
+  (reduced_top, reduced_bottom) = divisors.lowest_terms(top, bottom)
+  Rational { top: reduced_top, bottom: reduced_bottom }
+}
+
+pub spec fn zero() -> Rational { ratio(0, 1) }
+pub spec fn one() -> Rational { ratio(1, 1) }
+
+pub spec fn Rational.plus(self, other: Rational) -> Rational {
+  opaque
+  ratio(@top * other.bottom + other.top * @bottom, @bottom * other.bottom)
+}
+
+pub spec fn Rational.times(self, other: Rational) -> Rational {
+  opaque
+  ratio(@top * other.top, @bottom * other.bottom)
+}
+
+pub spec fn Rational.negated(self) -> Rational { @times(ratio(-1, 1)) }
+
+pub spec fn Rational.power(self, exponent: Int) -> Rational {
+  opaque
+
+  decreases exponent
+
+  if exponent <= 0 { one() } else { @times(@power(exponent - 1)) }
+}
+
+proof fn ratio_is(top: Int, bottom: Int) {
+  require bottom > 0
+  claim ratio(top, bottom).top * bottom == top * ratio(top, bottom).bottom
+
+  unfold ratio(top, bottom)
+}
+
+pub proof fn ratios_are_equal(a: Int, b: Int, c: Int, d: Int) {
+  require b > 0, d > 0
+  claim (ratio(a, b) == ratio(c, d)) == (a * d == c * b)
+
+  (x, y) = (ratio(a, b), ratio(c, d))
+  ratio_is(a, b)
+  ratio_is(c, d)
+  if a * d == c * b {
+    divisors.cancel(x.top * y.bottom, y.top * x.bottom, b * d)
+    divisors.lowest_terms_are_unique(x.top, x.bottom, y.top, y.bottom)
+  } else if x == y {
+    divisors.cancel(a * d, c * b, x.bottom)
+  }
+}
+
+proof fn is_own_ratio(x: Rational) {
+  claim x == ratio(x.top, x.bottom)
+
+  y = ratio(x.top, x.bottom)
+  ratio_is(x.top, x.bottom)
+  divisors.lowest_terms_are_unique(x.top, x.bottom, y.top, y.bottom)
+}
+
+pub proof fn ratios_add(a: Int, b: Int, c: Int, d: Int) {
+  require b > 0, d > 0
+  claim ratio(a, b).plus(ratio(c, d)) == ratio(a * d + c * b, b * d)
+
+  (x, y) = (ratio(a, b), ratio(c, d))
+  ratio_is(a, b)
+  ratio_is(c, d)
+  unfold x.plus(y)
+  ratios_are_equal(x.top * y.bottom + y.top * x.bottom, x.bottom * y.bottom, a * d + c * b, b * d)
+}
+
+pub proof fn ratios_multiply(a: Int, b: Int, c: Int, d: Int) {
+  require b > 0, d > 0
+  claim ratio(a, b).times(ratio(c, d)) == ratio(a * c, b * d)
+
+  (x, y) = (ratio(a, b), ratio(c, d))
+  ratio_is(a, b)
+  ratio_is(c, d)
+  unfold x.times(y)
+  ratios_are_equal(x.top * y.top, x.bottom * y.bottom, a * c, b * d)
+}
+
+pub proof fn numerators_add(a: Int, c: Int, bottom: Int) {
+  require bottom > 0
+  claim ratio(a, bottom).plus(ratio(c, bottom)) == ratio(a + c, bottom)
+
+  ratios_add(a, bottom, c, bottom)
+  ratios_are_equal(a * bottom + c * bottom, bottom * bottom, a + c, bottom)
+}
+
+pub proof fn power_of_ratio(top: Int, bottom: Int, exponent: Int) {
+  require bottom > 0
+  claim ratio(top, bottom).power(exponent) == ratio(top.power(exponent), bottom.power(exponent))
+  decreases exponent
+
+  unfold ratio(top, bottom).power(exponent)
+  if exponent > 0 {
+    power_of_ratio(top, bottom, exponent - 1)
+    ratios_multiply(top, bottom, top.power(exponent - 1), bottom.power(exponent - 1))
+  }
+}
+
+pub proof fn identities(x: Rational) {
+  claim x.plus(zero()) == x and zero().plus(x) == x
+  claim x.times(one()) == x and one().times(x) == x
+  claim x.times(zero()) == zero() and zero().times(x) == zero()
+  claim x.plus(x.negated()) == zero()
+
+  is_own_ratio(x)
+  ratios_add(x.top, x.bottom, 0, 1)
+  ratios_multiply(x.top, x.bottom, 1, 1)
+  ratios_multiply(x.top, x.bottom, 0, 1)
+  ratios_multiply(x.top, x.bottom, -1, 1)
+  numerators_add(x.top, -x.top, x.bottom)
+  ratios_are_equal(0, x.bottom, 0, 1)
+  commute(x, zero())
+  commute(x, one())
+}
+
+pub proof fn commute(x: Rational, y: Rational) {
+  claim x.plus(y) == y.plus(x) and x.times(y) == y.times(x)
+
+  unfold x.plus(y)
+  unfold y.plus(x)
+  unfold x.times(y)
+  unfold y.times(x)
+}
+
+pub proof fn regroup_sum(x: Rational, y: Rational, z: Rational) {
+  claim x.plus(y).plus(z) == x.plus(y.plus(z)) and x.plus(y).plus(z) == x.plus(z).plus(y)
+
+  sums_associate(x, y, z)
+  sums_associate(x, z, y)
+  commute(y, z)
+}
+
+proof fn sums_associate(x: Rational, y: Rational, z: Rational) {
+  claim x.plus(y).plus(z) == x.plus(y.plus(z))
+
+  is_own_ratio(x)
+  is_own_ratio(z)
+  unfold x.plus(y)
+  unfold y.plus(z)
+  ratios_add(x.top * y.bottom + y.top * x.bottom, x.bottom * y.bottom, z.top, z.bottom)
+  ratios_add(x.top, x.bottom, y.top * z.bottom + z.top * y.bottom, y.bottom * z.bottom)
+}
+
+pub proof fn regroup_product(x: Rational, y: Rational, z: Rational) {
+  claim x.times(y).times(z) == x.times(y.times(z)) and x.times(y).times(z) == x.times(z).times(y)
+
+  products_associate(x, y, z)
+  products_associate(x, z, y)
+  commute(y, z)
+}
+
+proof fn products_associate(x: Rational, y: Rational, z: Rational) {
+  claim x.times(y).times(z) == x.times(y.times(z))
+
+  is_own_ratio(x)
+  is_own_ratio(z)
+  unfold x.times(y)
+  unfold y.times(z)
+  ratios_multiply(x.top * y.top, x.bottom * y.bottom, z.top, z.bottom)
+  ratios_multiply(x.top, x.bottom, y.top * z.top, y.bottom * z.bottom)
+}
+
+pub proof fn distribute(x: Rational, y: Rational, z: Rational) {
+  claim x.plus(y).times(z) == x.times(z).plus(y.times(z))
+  claim z.times(x.plus(y)) == z.times(x).plus(z.times(y))
+
+  (top, bottom) = (x.top * y.bottom + y.top * x.bottom, x.bottom * y.bottom)
+  is_own_ratio(z)
+  unfold x.plus(y)
+  unfold x.times(z)
+  unfold y.times(z)
+  ratios_multiply(top, bottom, z.top, z.bottom)
+  ratios_add(x.top * z.top, x.bottom * z.bottom, y.top * z.top, y.bottom * z.bottom)
+  ratios_are_equal(
+    top * z.top,
+    bottom * z.bottom,
+    top * z.top * z.bottom,
+    bottom * z.bottom * z.bottom,
+  )
+  commute(x.plus(y), z)
+  commute(x, z)
+  commute(y, z)
+}
+
+pub proof fn cancel_sum(x: Rational, y: Rational, z: Rational) {
+  require x.plus(z) == y.plus(z)
+  claim x == y
+
+  regroup_sum(x, z, z.negated())
+  regroup_sum(y, z, z.negated())
+  identities(x)
+  identities(y)
+  identities(z)
+}
