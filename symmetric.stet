@@ -8,6 +8,7 @@ import ./src/evaluate as evaluation
 import ./src/form as forms
 import ./src/formula
 import ./src/fraction
+import ./src/meaning { Point, Valuation }
 import ./src/notation
 import ./src/pattern { Pattern }
 import ./src/problem
@@ -51,6 +52,31 @@ Polynomial is Equal
 
 Polynomial is Shown {
   fn text(self) -> Text { notation.text_of(@sum, @form) }
+}
+
+// The value that writing out the variables would give, when they're the point's numbers.
+spec fn Polynomial.value(self, point: Point) -> Rational {
+  @sum.value(Valuation { form: @form, point })
+}
+
+spec fn Polynomial.coefficient_value(self, pattern: Pattern) -> Rational {
+  @sum.coefficient_value(pattern)
+}
+
+spec fn Polynomial.is_like(self, other: Polynomial) -> Bool {
+  @form == other.form and @variable_count == other.variable_count
+}
+
+// Says that the two have different fixed numbers of variables.
+spec fn Polynomial.clashes_with(self, other: Polynomial) -> Bool {
+  @variable_count is some(a) and other.variable_count is some(b) and a != b
+}
+
+// Says that this has the form and the number of variables that combining the two should give.
+spec fn Polynomial.is_shaped_by(self, left: Polynomial, right: Polynomial) -> Bool {
+  has_own_form = left.sum.has_variables() or not right.sum.has_variables()
+  @form == (if has_own_form { left.form } else { right.form })
+    and @variable_count == (left.variable_count else right.variable_count)
 }
 
 // Returns whole numbers as fractions, to use as data or as coefficients.
@@ -145,6 +171,8 @@ pub fn Polynomial.terms(self) -> List<Term> {
 
 // Returns the coefficient of a pattern, which is 0 if there's no such term.
 pub fn Polynomial.coefficient(self, parts: [Int]) -> Fraction fails Problem {
+  claim if @form == :power_sum and parts.has(0) { fails }
+
   @sum.coefficient(checked_pattern(@form, parts))
 }
 
@@ -186,6 +214,13 @@ fn Polynomial.rewritten(take self, form: Form, variable_count: Size?) -> Polynom
 // Returns the two polynomials in the same form and the same number of variables.
 fn aligned(take left: Polynomial, take right: Polynomial) -> (Polynomial, Polynomial)
     fails Problem {
+  claim fails == (old left).clashes_with(old right)
+  claim if succeeds {
+    result.0.is_shaped_by(old left, old right) and result.1.is_like(result.0)
+  }
+
+  claim if (old left).is_like(old right) { succeeds and identical(result, (old left, old right)) }
+
   if left.variable_count is some(a) and right.variable_count is some(b) and a != b {
     fail :variable_counts_differ(a, b)
   }
@@ -197,26 +232,96 @@ fn aligned(take left: Polynomial, take right: Polynomial) -> (Polynomial, Polyno
 
 // Says whether the difference between the two is zero, whatever their forms.
 pub fn Polynomial.is_equivalent(self, other: Polynomial) -> Bool fails Problem {
-  @sub(other).is_zero()
+  claim fails == @clashes_with(other)
+  claim if succeeds and @is_like(other) {
+    result == every pattern: Pattern {
+      @coefficient_value(pattern) == other.coefficient_value(pattern)
+    }
+  }
+
+  difference = @sub(other)
+  proof if @is_like(other) {
+    prove every pattern: Pattern {
+      difference.sum.coefficients.has(pattern)
+        == (@coefficient_value(pattern) != other.coefficient_value(pattern))
+    } by {
+      rational.difference_is_zero(@coefficient_value(pattern), other.coefficient_value(pattern))
+    }
+  }
+
+  difference.is_zero()
 }
 
 // Returns the sum. It's in this polynomial's form, or in the other's if only this one is a
 // constant. If only one side has a fixed number of variables, the sum has that number. It fails if
 // the two have different fixed numbers.
 pub fn Polynomial.add(take self, other: Polynomial) -> Polynomial fails Problem {
+  spec left = old self
+  claim fails == left.clashes_with(other)
+  claim if succeeds { result.is_shaped_by(left, other) }
+  claim if succeeds and left.is_like(other) {
+    every pattern: Pattern {
+      result.coefficient_value(pattern)
+        == left.coefficient_value(pattern).plus(other.coefficient_value(pattern))
+    }
+  }
+
+  claim if succeeds and left.is_like(other) {
+    every point: Point {
+      result.value(point) == left.value(point).plus(other.value(point))
+    }
+  }
+
   var (total, addend) = aligned(self, other)
   total.sum.add(addend.sum)
   total
 }
 
 pub fn Polynomial.sub(take self, other: Polynomial) -> Polynomial fails Problem {
+  spec left = old self
+  claim fails == left.clashes_with(other)
+  claim if succeeds { result.is_shaped_by(left, other) }
+  claim if succeeds and left.is_like(other) {
+    every pattern: Pattern {
+      result.coefficient_value(pattern)
+        == left.coefficient_value(pattern).plus(other.coefficient_value(pattern).negated())
+    }
+  }
+
+  claim if succeeds and left.is_like(other) {
+    every point: Point {
+      result.value(point) == left.value(point).plus(other.value(point).negated())
+    }
+  }
+
   @add(other.neg())
 }
 
-pub fn Polynomial.neg(self) -> Polynomial { @scale(Fraction(-1)) }
+pub fn Polynomial.neg(self) -> Polynomial {
+  claim result.is_like(self)
+  claim every pattern: Pattern {
+    result.coefficient_value(pattern) == @coefficient_value(pattern).negated()
+  }
+
+  claim every pattern, _ in @sum.coefficients { result.sum.coefficients.has(pattern) } by {
+    rational.difference_is_zero(rational.zero(), @coefficient_value(pattern))
+    rational.identities(@coefficient_value(pattern).negated())
+  }
+
+  claim every point: Point { result.value(point) == @value(point).negated() }
+
+  @scale(Fraction(-1))
+}
 
 // Multiplies by a number.
 pub fn Polynomial.scale(self, factor: Fraction) -> Polynomial {
+  claim result.is_like(self)
+  claim every pattern: Pattern {
+    result.coefficient_value(pattern) == @coefficient_value(pattern).times(factor.value())
+  }
+
+  claim every point: Point { result.value(point) == @value(point).times(factor.value()) }
+
   Polynomial { ..self, sum: @sum.scaled(factor) }
 }
 

@@ -196,6 +196,29 @@ pub proof fn distribute(x: Rational, y: Rational, z: Rational) {
   commute(y, z)
 }
 
+// This is a step of any loop that adds `factor` times each term to `start`.
+pub proof fn add_next(
+  start: Rational,
+  so_far: Rational,
+  coefficient: Rational,
+  worth: Rational,
+  factor: Rational,
+) {
+  claim start.plus(so_far.times(factor)).plus(coefficient.times(factor).times(worth))
+    == start.plus(so_far.plus(coefficient.times(worth)).times(factor))
+
+  distribute(so_far, coefficient.times(worth), factor)
+  regroup_product(coefficient, factor, worth)
+  regroup_sum(start, so_far.times(factor), coefficient.times(worth).times(factor))
+}
+
+pub proof fn difference_is_zero(x: Rational, y: Rational) {
+  claim (x.plus(y.negated()) == zero()) == (x == y)
+
+  identities(y)
+  if x.plus(y.negated()) == zero() { cancel_sum(x, y, y.negated()) }
+}
+
 pub proof fn cancel_sum(x: Rational, y: Rational, z: Rational) {
   require x.plus(z) == y.plus(z)
   claim x == y
@@ -205,4 +228,66 @@ pub proof fn cancel_sum(x: Rational, y: Rational, z: Rational) {
   identities(x)
   identities(y)
   identities(z)
+}
+
+pub spec fn total(numbers: [Rational]) -> Rational {
+  opaque
+  last = numbers.last() else return zero()
+  total(numbers[..numbers.size - 1]).plus(last)
+}
+
+pub proof fn total_of_nothing(numbers: [Rational]) {
+  require numbers.size == 0
+  claim total(numbers) == zero()
+
+  unfold total(numbers)
+}
+
+// Any one number can be added last.
+pub proof fn total_without(numbers: [Rational], at: Int) {
+  require 0 <= at < numbers.size
+  claim total(numbers) == total(numbers.without(at)).plus(numbers[at])
+  decreases numbers.size
+
+  (front, last) = (numbers[..numbers.size - 1], numbers[numbers.size - 1])
+  unfold total(numbers)
+  if at < numbers.size - 1 {
+    total_without(front, at)
+    unfold total(numbers.without(at))
+    prove numbers.without(at)[..numbers.size - 2] == front.without(at)
+    regroup_sum(total(front.without(at)), numbers[at], last)
+  } else {
+    prove numbers.without(at) == front
+  }
+}
+
+// Says how the total changes when one number grows.
+pub proof fn total_after_change(before: [Rational], after: [Rational], at: Int, gain: Rational) {
+  require 0 <= at < before.size, after == before.with_item_at(at, before[at].plus(gain))
+  claim total(after) == total(before).plus(gain)
+
+  total_without(before, at)
+  total_without(after, at)
+  prove after.without(at) == before.without(at)
+  regroup_sum(total(before.without(at)), before[at], gain)
+}
+
+pub proof fn total_after_insert(before: [Rational], after: [Rational], at: Int) {
+  require 0 <= at < after.size, after.without(at) == before
+  claim total(after) == total(before).plus(after[at])
+
+  total_without(after, at)
+}
+
+pub proof fn total_after_swap_remove(before: [Rational], after: [Rational], at: Int) {
+  require 0 <= at < before.size, after == before.swap_removed(at)
+  claim total(before) == total(after).plus(before[at])
+
+  total_without(before, at)
+  if at < after.size {
+    total_without(after, at)
+    total_after_insert(after.without(at), before.without(at), after.size - 1)
+  } else {
+    prove after == before.without(at)
+  }
 }

@@ -2,11 +2,94 @@
 
 import ./form { Form }
 import ./fraction { Fraction }
+import ./meaning { Valuation }
 import ./pattern { Pattern }
+import ./rational { Rational, total, zero }
 
 // A term that cancels is removed, so `==` compares values.
 pub type Terms { pub readonly coefficients: Map<Pattern, Fraction> }
   claim every _, coefficient in @coefficients { not coefficient.is_zero() }
+
+pub spec fn Terms.coefficient_value(self, pattern: Pattern) -> Rational {
+  if @coefficients.get(pattern) is some(coefficient) { coefficient.value() } else { zero() }
+}
+
+pub spec fn Terms.has_variables(self) -> Bool {
+  any pattern, _ in @coefficients { pattern.runs.size > 0 }
+}
+
+spec fn Terms.term_values(self, at: Valuation) -> [Rational] {
+  @coefficients.entry_list().map(term => term.value.value().times(at.of(term.key)))
+}
+
+pub spec fn Terms.value(self, at: Valuation) -> Rational {
+  opaque
+  total(@term_values(at))
+}
+
+// The value of the first `count` terms, for a loop that's been through those.
+pub spec fn Terms.value_so_far(self, count: Int, at: Valuation) -> Rational {
+  opaque
+
+  require 0 <= count <= @coefficients.size
+  claim if count == 0 { result == zero() }
+  claim if count == @coefficients.size { result == @value(at) }
+
+  unfold @value(at)
+  if count == 0 { rational.total_of_nothing(@term_values(at)[..count]) }
+  prove if count == @coefficients.size { @term_values(at)[..count] == @term_values(at) }
+  total(@term_values(at)[..count])
+}
+
+pub proof fn Terms.next_term(self, done: Int, at: Valuation) {
+  require 0 <= done < @coefficients.size
+
+  spec term = @coefficients.entry_list()[done]
+  claim @value_so_far(done + 1, at)
+    == @value_so_far(done, at).plus(term.value.value().times(at.of(term.key)))
+
+  unfold @value_so_far(done, at)
+  unfold @value_so_far(done + 1, at)
+  rational.total_after_insert(@term_values(at)[..done], @term_values(at)[..done + 1], done)
+}
+
+pub proof fn Terms.zero_has_no_value(self, at: Valuation) {
+  require @coefficients.is_empty()
+  claim @value(at) == zero()
+
+  prove @value_so_far(0, at) == zero()
+}
+
+// Says how the value changes in each of the three ways that `add_term` can go.
+proof fn Terms.after_adding(self, before: Terms, pattern: Pattern, gain: Rational, at: Valuation) {
+  spec (was, now) = (before.coefficients.entry_list(), @coefficients.entry_list())
+
+  require @coefficient_value(pattern) == before.coefficient_value(pattern).plus(gain)
+  require if @coefficients.get(pattern) is some(sum) {
+    identical(now, map_with_entry(was, pattern, sum))
+  } else {
+    before.coefficients.has(pattern) and identical(now, map_without_key(was, pattern))
+  }
+
+  claim @value(at) == before.value(at).plus(gain.times(at.of(pattern)))
+
+  (earlier, later, worth) = (before.term_values(at), @term_values(at), at.of(pattern))
+  index = map_index(was, pattern)
+  unfold @value(at)
+  unfold before.value(at)
+  rational.distribute(before.coefficient_value(pattern), gain, worth)
+  if index < 0 {
+    rational.identities(gain)
+    rational.total_after_insert(earlier, later, earlier.size)
+  } else if @coefficients.has(pattern) {
+    rational.total_after_change(earlier, later, index, gain.times(worth))
+  } else {
+    rational.total_after_swap_remove(earlier, later, index)
+    rational.regroup_sum(total(later), earlier[index], gain.times(worth))
+    rational.identities(worth)
+    rational.identities(total(later))
+  }
+}
 
 pub spec fn Terms.fits(self, form: Form, variable_count: Size?) -> Bool {
   every pattern, _ in @coefficients { pattern.fits(form, variable_count) }
@@ -19,15 +102,35 @@ spec fn Terms.comes_from(self, first: Terms, second: Terms) -> Bool {
   }
 }
 
-pub fn Terms.zero() -> Terms { Terms { coefficients: Map() } }
+pub fn Terms.zero() -> Terms {
+  claim result.coefficients.is_empty()
+  claim every at: Valuation { result.value(at) == zero() } by { result.zero_has_no_value(at) }
+
+  Terms { coefficients: Map() }
+}
 
 pub fn Terms.single(pattern: Pattern, take coefficient: Fraction = Fraction(1)) -> Terms {
+  claim every other, _ in result.coefficients { other == pattern }
+  claim every at: Valuation {
+    result.value(at) == (old coefficient).value().times(at.of(pattern))
+  } by {
+    rational.identities((old coefficient).value().times(at.of(pattern)))
+  }
+
   var terms = Terms.zero()
   terms.add_term(pattern, coefficient)
   terms
 }
 
-pub fn Terms.is_zero(self) -> Bool { @coefficients.is_empty() }
+pub fn Terms.is_zero(self) -> Bool {
+  claim every at: Valuation {
+    if result { @value(at) == zero() }
+  } by {
+    if result { @zero_has_no_value(at) }
+  }
+
+  @coefficients.is_empty()
+}
 
 // Returns the highest degree of any term, or none if there are no terms.
 pub fn Terms.degree(self) -> Int? { @coefficients.map((pattern, _) => pattern.degree()).max() }
@@ -45,11 +148,33 @@ pub fn Terms.parts(self) -> Set<Int> {
 }
 
 pub fn Terms.coefficient(self, pattern: Pattern) -> Fraction {
+  claim result.value() == @coefficient_value(pattern)
+
   @coefficients.get(pattern) else Fraction(0)
 }
 
 pub fn Terms.add_term(edit self, pattern: Pattern, take coefficient: Fraction) {
   claim every other, _ in @coefficients { other == pattern or (old @coefficients).has(other) }
+  claim every other: Pattern {
+    other == pattern or @coefficients.get(other) == (old @coefficients).get(other)
+  }
+
+  claim @coefficient_value(pattern)
+      == (old self).coefficient_value(pattern).plus((old coefficient).value()) by {
+    rational.identities((old self).coefficient_value(pattern))
+    rational.identities((old coefficient).value())
+  }
+
+  claim every at: Valuation {
+    @value(at) == (old self).value(at).plus((old coefficient).value().times(at.of(pattern)))
+  } by {
+    if (old coefficient).is_zero() {
+      rational.identities(at.of(pattern))
+      rational.identities(@value(at))
+    } else {
+      @after_adding(old self, pattern, (old coefficient).value(), at)
+    }
+  }
 
   if coefficient.is_zero() { return }
 
@@ -63,24 +188,128 @@ pub fn Terms.add_term(edit self, pattern: Pattern, take coefficient: Fraction) {
 }
 
 pub fn Terms.add(edit self, take other: Terms) {
-  claim @comes_from(old self, old other)
+  spec start = old self
+  spec addend = old other
+  claim @comes_from(start, addend)
+  claim every pattern: Pattern {
+    @coefficient_value(pattern)
+      == start.coefficient_value(pattern).plus(addend.coefficient_value(pattern))
+  } by {
+    rational.identities(start.coefficient_value(pattern))
+    rational.identities(addend.coefficient_value(pattern))
+  }
+
+  claim every at: Valuation { @value(at) == start.value(at).plus(addend.value(at)) } by {
+    rational.identities(addend.value(at))
+  }
 
   if @is_zero() {
     self = other
     return
   }
 
-  for pattern, coefficient in other.coefficients { @add_term(pattern, coefficient) }
+  spec var done = 0
+  prove every at: Valuation { @value(at) == @value(at).plus(other.value_so_far(0, at)) } by {
+    rational.identities(@value(at))
+  }
+
+  for pattern, coefficient in other.coefficients {
+    invariant done == other.coefficients.size - _rest.size()
+    invariant every each: Pattern {
+      if other.coefficients.has(each) and not _rest.has(each) {
+        @coefficient_value(each)
+          == start.coefficient_value(each).plus(other.coefficient_value(each))
+      } else {
+        @coefficient_value(each) == start.coefficient_value(each)
+      }
+    }
+
+    invariant every at: Valuation {
+      @value(at) == start.value(at).plus(other.value_so_far(done, at))
+    }
+
+    @add_term(pattern, coefficient)
+    spec done += 1
+    prove every at: Valuation {
+      @value(at) == start.value(at).plus(other.value_so_far(done, at))
+    } by {
+      other.next_term(done - 1, at)
+      rational.regroup_sum(
+        start.value(at),
+        other.value_so_far(done - 1, at),
+        coefficient.value().times(at.of(pattern)),
+      )
+    }
+  }
 }
 
 // Adds `factor` times `other`.
 pub fn Terms.add_scaled(edit self, other: Terms, factor: Fraction) {
   claim @comes_from(old self, other)
+  claim every pattern: Pattern {
+    @coefficient_value(pattern) == (old self).coefficient_value(pattern)
+      .plus(other.coefficient_value(pattern).times(factor.value()))
+  } by {
+    rational.identities((old self).coefficient_value(pattern))
+    rational.identities(factor.value())
+  }
 
-  for pattern, coefficient in other.coefficients { @add_term(pattern, coefficient.mul(factor)) }
+  claim every at: Valuation {
+    @value(at) == (old self).value(at).plus(other.value(at).times(factor.value()))
+  }
+
+  spec var done = 0
+  prove every at: Valuation {
+    @value(at) == @value(at).plus(other.value_so_far(0, at).times(factor.value()))
+  } by {
+    rational.identities(factor.value())
+    rational.identities(@value(at))
+  }
+
+  for pattern, coefficient in other.coefficients {
+    invariant done == other.coefficients.size - _rest.size()
+    invariant every each: Pattern {
+      if other.coefficients.has(each) and not _rest.has(each) {
+        @coefficient_value(each) == (old self).coefficient_value(each)
+          .plus(other.coefficient_value(each).times(factor.value()))
+      } else {
+        @coefficient_value(each) == (old self).coefficient_value(each)
+      }
+    }
+
+    invariant every at: Valuation {
+      @value(at) == (old self).value(at).plus(other.value_so_far(done, at).times(factor.value()))
+    }
+
+    @add_term(pattern, coefficient.mul(factor))
+    spec done += 1
+    prove every at: Valuation {
+      @value(at) == (old self).value(at).plus(other.value_so_far(done, at).times(factor.value()))
+    } by {
+      other.next_term(done - 1, at)
+      rational.add_next(
+        (old self).value(at),
+        other.value_so_far(done - 1, at),
+        coefficient.value(),
+        at.of(pattern),
+        factor.value(),
+      )
+    }
+  }
 }
 
 pub fn Terms.scaled(self, factor: Fraction) -> Terms {
+  claim every pattern, _ in result.coefficients { @coefficients.has(pattern) }
+  claim every pattern: Pattern {
+    result.coefficient_value(pattern) == @coefficient_value(pattern).times(factor.value())
+  } by {
+    rational.identities(@coefficient_value(pattern).times(factor.value()))
+  }
+
+  claim every at: Valuation { result.value(at) == @value(at).times(factor.value()) } by {
+    rational.identities(@value(at).times(factor.value()))
+  }
+
   var scaled = Terms.zero()
   scaled.add_scaled(self, factor)
   scaled

@@ -1,0 +1,69 @@
+// What a pattern is worth when the variables are given numbers. Claims about values rest on these
+// definitions, and nothing here is built.
+
+import ./form { Form }
+import ./pattern { Pattern, Run }
+import ./rational { Rational, ratio }
+
+// A number for each variable. They're over a common denominator, so that most of the reasoning is
+// about whole numbers.
+pub spec data Point { numerators: List<Int>, denominator: Int } where denominator > 0
+
+// These two settle what every pattern is worth.
+pub spec data Valuation { form: Form, point: Point }
+
+// An exponent, and how many variables have yet to get it.
+pub spec data Slot { part: Int, count: Int }
+
+pub spec fn slots_of(runs: [Run]) -> [Slot] {
+  runs.map(run => Slot { part: run.part, count: run.count })
+}
+
+pub spec fn taken(slots: [Slot], at: Int, count: Int) -> [Slot] {
+  require 0 <= at < slots.size
+
+  slots.with_item_at(at, Slot { part: slots[at].part, count: slots[at].count - count })
+}
+
+// Writes out a monomial, as the sum over every way to deal its exponents to different variables.
+// The last variable either gets none of them, or one from any slot.
+pub spec fn written_out(slots: [Slot], xs: [Int]) -> Int {
+  opaque
+
+  decreases xs.size
+
+  x = xs.last() else return if slots.all(slot => slot.count == 0) { 1 } else { 0 }
+  others = xs[..xs.size - 1]
+  written_out(slots, others) + range_list(0, slots.size)
+    .sum(i => x.power(slots[i].part) * written_out(taken(slots, i, 1), others))
+}
+
+pub spec fn degree_of(slots: [Slot]) -> Int { slots.sum(slot => slot.part * slot.count) }
+
+// Returns the value of terms of this degree, given their value at the numerators.
+pub spec fn Point.scaled(self, whole: Int, degree: Int) -> Rational {
+  opaque
+  ratio(whole, @denominator.power(degree))
+}
+
+pub spec fn Point.monomial(self, slots: [Slot]) -> Rational {
+  @scaled(written_out(slots, @numerators), degree_of(slots))
+}
+
+// The k-th elementary generator is m[1,1,…] with k ones, and the k-th power sum is m[k].
+pub spec fn Valuation.generator(self, k: Int) -> Rational {
+  opaque
+  slot = if @form == :elementary { Slot { part: 1, count: k } } else { Slot { part: k, count: 1 } }
+  @point.monomial([slot])
+}
+
+pub spec fn Valuation.product(self, runs: [Run]) -> Rational {
+  opaque
+  last = runs.last() else return rational.one()
+  @product(runs[..runs.size - 1]).times(@generator(last.part).power(last.count))
+}
+
+pub spec fn Valuation.of(self, pattern: Pattern) -> Rational {
+  opaque
+  if @form == :monomial { @point.monomial(slots_of(pattern.runs)) } else { @product(pattern.runs) }
+}
