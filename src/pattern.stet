@@ -36,6 +36,45 @@ pub spec fn Pattern.fits(self, form: Form, variable_count: Size?) -> Bool {
   if form == :monomial { @exact_length() <= count } else { @has_no_part_above(count) }
 }
 
+pub spec fn Pattern.count_of(self, part: Int) -> Int {
+  @runs.sum(run => if run.part == part { run.count } else { 0 })
+}
+
+// Says that this pattern is `before` with `count` more of the part at this position.
+pub spec fn Pattern.grew_at(self, at: Int, before: Pattern, part: Int, count: Int) -> Bool {
+  if not (0 <= at < @runs.size and @runs[at].part == part) { return false }
+  if @runs[at].count == count { return @runs.without(at) == before.runs }
+
+  before.runs.size == @runs.size
+    and before.runs[at].part == part
+    and before.runs[at].count + count == @runs[at].count
+    and before.runs.without(at) == @runs.without(at)
+}
+
+pub proof fn Pattern.count_after_growing(
+  self,
+  at: Int,
+  before: Pattern,
+  part: Int,
+  count: Int,
+  any_part: Int,
+) {
+  require @grew_at(at, before, part, count)
+  claim @count_of(any_part) == before.count_of(any_part) + if any_part == part { count } else { 0 }
+
+  sum_without(@runs, at, run => if run.part == any_part { run.count } else { 0 })
+  if @runs[at].count != count {
+    sum_without(before.runs, at, run => if run.part == any_part { run.count } else { 0 })
+  }
+}
+
+pub proof fn Pattern.count_of_run(self, at: Int) {
+  require 0 <= at < @runs.size
+  claim @count_of(@runs[at].part) == @runs[at].count
+
+  prove every i in 0..@runs.size { i == at or @runs[i].part != @runs[at].part }
+}
+
 // The pattern of a constant.
 pub fn Pattern.empty() -> Pattern { Pattern { runs: [] } }
 
@@ -83,6 +122,14 @@ pub fn Pattern.insert(edit self, run: Run) -> ignorable Int {
     if (old self).has_no_part_above(limit) and run.part <= limit { @has_no_part_above(limit) }
   }
 
+  claim any at in 0..@runs.size {
+    @grew_at(at, old self, run.part, run.count) and result == @runs[at].count
+  }
+
+  claim every part: Int {
+    @count_of(part) == (old self).count_of(part) + if part == run.part { run.count } else { 0 }
+  }
+
   at = @runs.find_where(other => other.part <= run.part) else @runs.size
   if at < @runs.size and @runs[at].part == run.part {
     @runs[at].count += run.count
@@ -90,6 +137,7 @@ pub fn Pattern.insert(edit self, run: Run) -> ignorable Int {
     @runs.insert(at, run)
   }
 
+  prove @grew_at(at, old self, run.part, run.count)
   @runs[at].count
 }
 

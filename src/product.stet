@@ -4,9 +4,15 @@
 // from both. So the product's pattern only depends on how many parts of each size on the left are
 // paired with parts of each size on the right, and it's enough to go through those pairings.
 
+part proofs/product
+
+import ./counting_laws
 import ./form { Form }
 import ./fraction { Fraction }
+import ./meaning { Slot, Valuation, degree_of, slots_of, written_out }
+import ./pairing_laws { Pair, length_of, paired_off, with_pairs }
 import ./pattern { Pattern, Run }
+import ./rational { Rational }
 import ./terms { Terms }
 import ./whole { Whole }
 
@@ -24,6 +30,13 @@ pub fn add_monomial_product(
         and pattern.exact_degree() == left.exact_degree() + right.exact_degree())
   }
 
+  claim every at: Valuation {
+    if at.suits(:monomial, variable_count) {
+      sum.value(at)
+        == (old sum).value(at).plus(factor.value().times(at.of(left).times(at.of(right))))
+    }
+  }
+
   // Each pair saves one variable.
   pairs_needed = if variable_count is some(count) {
     left.length() + right.length() - count
@@ -32,27 +45,28 @@ pub fn add_monomial_product(
   }
 
   var pairing = Pairing { left: unpaired(left), right: unpaired(right), paired: [] }
+  spec job = Job { pairing, first_cell: 0, pairs_needed, factor: factor.value(), start: sum }
   pairing.extend(0, pairs_needed, factor, edit sum)
+  proof job.whole_product(left, right, sum, variable_count)
 }
 
 // What's left of a run, which may be nothing.
-data Unpaired { part: Int, count: Int }
+data Unpaired { part: Int, count: Int } where part > 0 and count >= 0
 
 // Each run in `paired` has the sum of a left part and a right part.
 type Pairing { left: List<Unpaired>, right: List<Unpaired>, paired: List<Run> }
 
-// The number of variables that the pairing's term needs.
-spec fn Pairing.length(self) -> Int {
-  @paired.sum(run => run.count) + @left.sum(run => run.count) + @right.sum(run => run.count)
+spec fn unpaired_slots(runs: [Unpaired]) -> [Slot] {
+  runs.map(run => Slot { part: run.part, count: run.count })
 }
 
-spec fn Pairing.degree(self) -> Int {
-  @paired.sum(run => run.part * run.count)
-    + @left.sum(run => run.part * run.count)
-    + @right.sum(run => run.part * run.count)
+spec fn Pairing.slots(self) -> [Slot] {
+  unpaired_slots(@left) + unpaired_slots(@right) + slots_of(@paired)
 }
 
 fn unpaired(pattern: Pattern) -> List<Unpaired> {
+  claim unpaired_slots(result) == slots_of(pattern.runs)
+
   pattern.runs.map(run => Unpaired { part: run.part, count: run.count })
 }
 
@@ -66,43 +80,77 @@ fn Pairing.extend(
   factor: Fraction,
   edit sum: Terms,
 ) {
-  claim terminates
-  claim identical(self, old self)
-  claim every pattern, _ in sum.coefficients {
-    (old sum).coefficients.has(pattern)
-      or (pattern.exact_length() <= @length() - pairs_needed
-        and pattern.exact_degree() == @degree())
+  spec job = Job {
+    pairing: old self,
+    first_cell,
+    pairs_needed,
+    factor: factor.value(),
+    start: old sum,
   }
 
+  proved require 0 <= first_cell <= @left.size * @right.size
+  claim terminates
+  claim identical(self, old self)
+  claim job.has_only_added_fitting_terms(sum)
+  claim job.is_done(sum)
   decreases @left.size * @right.size - first_cell
 
   if pairs_needed <= 0 {
-    (pattern, ways) = @term()
-    sum.add_term(pattern, factor.mul(fraction.from_whole(ways)))
+    term = @term()
+    spec dealt = term
+    sum.add_term(term.pattern, factor.mul(fraction.from_whole(term.ways)))
+    proof job.own_term_is_added(dealt, sum)
+  } else {
+    proof job.own_term_is_zero()
   }
 
   for cell in first_cell..@left.size * @right.size {
+    invariant identical(self, old self) and job.has_only_added_fitting_terms(sum)
+    invariant job.has_reached(sum, cell, 0)
+
     row = cell / @right.size
     column = cell % @right.size
-    if pairs_needed > 0 and pairs_needed > @most_pairs_from(row, column) { return }
+    if pairs_needed > 0 and pairs_needed > @most_pairs_from(row, column) {
+      proof job.rest_is_zero(sum, cell)
+      return
+    }
 
-    for count in 1..=min(@left[row].count, @right[column].count) {
+    proof job.start_cell(sum, cell)
+    most = min(@left[row].count, @right[column].count)
+    for count in 1..most + 1 {
+      invariant identical(self, old self) and job.has_only_added_fitting_terms(sum)
+      invariant job.has_reached(sum, cell, count)
+
       @left[row].count -= count
       @right[column].count -= count
       @paired.push(Run { part: @left[row].part + @right[column].part, count })
+      spec inner = Job {
+        pairing: self,
+        first_cell: cell + 1,
+        pairs_needed: pairs_needed - count,
+        factor: factor.value(),
+        start: sum,
+      }
 
       // allow(deep-input): Each level fills a cell, and a product that can fill d cells has far more
       // pairings than that, so time runs out long before the stack does.
       @extend(cell + 1, pairs_needed - count, factor, edit sum)
+      proof job.next_count(inner, sum, cell, count)
       @paired.pop()
       @left[row].count += count
       @right[column].count += count
     }
+
+    proof job.finish_cell(sum, cell, most + 1)
   }
+
+  proof job.finish(sum)
 }
 
 // Returns how many more pairs could be made in this cell and those after it.
 fn Pairing.most_pairs_from(self, row: Int, column: Int) -> Int {
+  claim result == @pairs_left(row, column)
+
   in_this_row = min(@left[row].count, total(@right[column..]))
   min(in_this_row + total(@left[row + 1..]), total(@right))
 }
@@ -110,25 +158,71 @@ fn Pairing.most_pairs_from(self, row: Int, column: Int) -> Int {
 fn total(runs: [Unpaired]) -> Int { runs.sum(run => run.count) }
 
 // Returns the pairing's pattern, and how many products of terms give any one term of that pattern.
-// Equal exponents that came about in different ways can be dealt to their variables in any order.
-fn Pairing.term(self) -> (Pattern, Whole) {
-  claim result.0.exact_length() == @length() and result.0.exact_degree() == @degree()
+fn Pairing.term(self) -> Deal {
+  claim result.slots == @slots()
 
-  var pattern = Pattern.empty(), ways = Whole(1)
-  for run in @paired { deal(edit pattern, edit ways, run.part, run.count) }
-  for run in @left { deal(edit pattern, edit ways, run.part, run.count) }
-  for run in @right { deal(edit pattern, edit ways, run.part, run.count) }
-  (pattern, ways)
+  proof counting_laws.nothing_dealt(Pattern.empty())
+  var deal = Deal { pattern: Pattern.empty(), ways: Whole(1), slots: proof_only([]) }
+  for at, run in @left {
+    invariant deal.slots == unpaired_slots(@left[..at])
+
+    deal.add(run.part, run.count)
+  }
+
+  for at, run in @right {
+    invariant deal.slots == unpaired_slots(@left) + unpaired_slots(@right[..at])
+
+    deal.add(run.part, run.count)
+  }
+
+  for at, run in @paired {
+    invariant deal.slots == unpaired_slots(@left) + unpaired_slots(@right) + slots_of(@paired[..at])
+
+    deal.add(run.part, run.count)
+  }
+
+  deal
 }
 
-fn deal(edit pattern: Pattern, edit ways: Whole, part: Int, count: Int) {
-  claim pattern.exact_length() == (old pattern).exact_length() + count
-  claim pattern.exact_degree() == (old pattern).exact_degree() + part * count
+// Equal exponents that came about in different ways can be dealt to their variables in any order.
+type Deal { pattern: Pattern, ways: Whole, slots: ProofOnly<List<Slot>> }
+  claim counting_laws.is_dealt(@pattern, @ways.value(), @slots)
+  claim @pattern.exact_length() == length_of(@slots)
+    and @pattern.exact_degree() == degree_of(@slots)
 
-  if count == 0 { return }
+fn Deal.add(edit self, part: Int, count: Int) {
+  claim @slots == old @slots + [Slot { part, count }]
 
-  equal_parts = pattern.insert(Run { part, count })
-  if equal_parts > count { ways = ways.mul(whole.binomial(equal_parts, count)) }
+  spec before = self
+  @slots = proof_only(@slots + [Slot { part, count }])
+  if count == 0 {
+    proof counting_laws.empty_slot_dealt(before.pattern, before.ways.value(), before.slots, part)
+    return
+  }
+
+  equal_parts = @pattern.insert(Run { part, count })
+  spec var choices = 1
+  if equal_parts > count {
+    binomial = whole.binomial(equal_parts, count)
+    spec choices = binomial.value()
+    @ways = @ways.mul(binomial)
+  }
+
+  proof {
+    unfold counting_laws.factorial(0)
+    at = range_list(0, @pattern.runs.size)
+        .first_where(at => @pattern.grew_at(at, before.pattern, part, count))
+      else 0
+    counting_laws.slot_dealt(
+      before.pattern,
+      @pattern,
+      at,
+      before.ways.value(),
+      before.slots,
+      Slot { part, count },
+      choices,
+    )
+  }
 }
 
 pub fn of_monomials(left: Terms, right: Terms, variable_count: Size?) -> Terms {

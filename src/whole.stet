@@ -2,6 +2,7 @@
 
 import big
 import system
+import ./counting_laws { factorial }
 import ./divisors
 
 // The lowest Int is left out, so that negating a small number gives a small one.
@@ -157,10 +158,16 @@ pub fn Whole.gcd(self, other: Whole) -> Whole {
 // Returns the number of ways to choose k things from n.
 pub fn binomial(n: Int, k: Int) -> Whole {
   require 0 <= k <= n
+  claim result.value() * factorial(k) * factorial(n - k) == factorial(n)
 
   var ways = Whole(1)
+  proof unfold factorial(0)
   for chosen in 0..min(k, n - k) {
+    invariant ways.value() * factorial(chosen) * factorial(n - chosen) == factorial(n)
+
+    spec before = ways.value()
     ways = ways.mul(Whole(n - chosen)).div_exact(Whole(chosen + 1))
+    proof counting_laws.next_binomial(n, chosen, before, ways.value())
   }
 
   ways
