@@ -327,6 +327,16 @@ pub fn Polynomial.scale(self, factor: Fraction) -> Polynomial {
 
 // Returns the product. Its form and number of variables are as for `add`.
 pub fn Polynomial.mul(take self, other: Polynomial) -> Polynomial fails Problem {
+  spec first = old self
+  claim if succeeds { result.is_shaped_by(first, other) }
+  claim if succeeds and first.is_like(other) {
+    every point: Point {
+      if point.has_at_most(result.variable_count) {
+        result.value(point) == first.value(point).times(other.value(point))
+      }
+    }
+  }
+
   (left, right) = aligned(self, other)
   if (left.degree() else 0) + (right.degree() else 0) > max_degree { fail :degree_too_large }
 
@@ -335,6 +345,13 @@ pub fn Polynomial.mul(take self, other: Polynomial) -> Polynomial fails Problem 
 
 // Returns a power. Anything to the power 0 is 1.
 pub fn Polynomial.pow(self, exponent: Int) -> Polynomial fails Problem {
+  claim if succeeds { result.is_like(self) }
+  claim if succeeds {
+    every point: Point {
+      if point.has_at_most(@variable_count) { result.value(point) == @value(point).power(exponent) }
+    }
+  }
+
   problem.check_power(@degree() else 0, exponent)
   Polynomial { ..self, sum: product.power(@sum, exponent, @form, @variable_count) }
 }

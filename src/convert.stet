@@ -171,17 +171,15 @@ fn substitute(
 type Factors = symbols | numbers(PowerSums)
 
 // Returns `sum` times the generator with this index.
-fn Factors.multiply(edit self, sum: Terms, index: Int) -> Terms {
-  claim every form: Form {
-    every count: Size? {
-      if sum.fits(form, count) and form != :monomial and index <= (count else index) {
-        result.fits(form, count)
-      }
-    }
+fn Factors.multiply(edit self, sum: Terms, index: Int, form: Form, variable_count: Size?) -> Terms {
+  claim if sum.fits(form, variable_count)
+      and form != :monomial
+      and index <= (variable_count else index) {
+    result.fits(form, variable_count)
   }
 
   match edit self {
-    :symbols => product.of_generators(sum, Terms.single(Pattern.repeated(index, 1)))
+    :symbols => product.of(Terms.single(Pattern.repeated(index, 1)), sum, form, variable_count)
     :numbers(power_sums) => sum.scaled(power_sums.get(index))
   }
 }
@@ -226,7 +224,7 @@ fn factor_out(
     )
     share = expanded.coefficient(pattern).reciprocal() else panic("the product has the monomial")
 
-    pending.add_scaled(rest, factors.multiply(sum, index), share)
+    pending.add_scaled(rest, factors.multiply(sum, index, generators.form(), variable_count), share)
     for other, count in expanded.coefficients {
       invariant if is_in_reach { generators.reaches_all(pending, variable_count) }
 

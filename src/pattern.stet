@@ -1,6 +1,9 @@
 // A pattern is a term's exponents with their order forgotten, which is a partition of its degree.
 
 import ./form { Form }
+import ./generator_laws
+import ./meaning { Valuation }
+import ./rational
 
 // A part, and how many times it's repeated.
 pub data Run { part: Int, count: Int } where part > 0 and count > 0
@@ -76,7 +79,14 @@ pub proof fn Pattern.count_of_run(self, at: Int) {
 }
 
 // The pattern of a constant.
-pub fn Pattern.empty() -> Pattern { Pattern { runs: [] } }
+pub fn Pattern.empty() -> Pattern {
+  claim result.runs.size == 0
+  claim every at: Valuation { at.of(result) == rational.one() } by {
+    generator_laws.empty_pattern(result, at)
+  }
+
+  Pattern { runs: [] }
+}
 
 pub fn Pattern.repeated(part: Int, count: Int) -> Pattern {
   Pattern { runs: [Run { part, count }] }
@@ -130,6 +140,10 @@ pub fn Pattern.insert(edit self, run: Run) -> ignorable Int {
     @count_of(part) == (old self).count_of(part) + if part == run.part { run.count } else { 0 }
   }
 
+  claim every at: Valuation {
+    at.product(@runs) == at.product(old @runs).times(generator_laws.factor(run, at))
+  }
+
   at = @runs.find_where(other => other.part <= run.part) else @runs.size
   if at < @runs.size and @runs[at].part == run.part {
     @runs[at].count += run.count
@@ -138,6 +152,12 @@ pub fn Pattern.insert(edit self, run: Run) -> ignorable Int {
   }
 
   prove @grew_at(at, old self, run.part, run.count)
+  prove every each: Valuation {
+    each.product(@runs) == each.product(old @runs).times(generator_laws.factor(run, each))
+  } by {
+    generator_laws.after_growing(self, at, old self, run.part, run.count, each)
+  }
+
   @runs[at].count
 }
 
@@ -149,8 +169,41 @@ pub fn Pattern.joined(self, other: Pattern) -> Pattern {
     }
   }
 
+  claim every at: Valuation {
+    if at.form != :monomial { at.of(result) == at.of(self).times(at.of(other)) }
+  } by {
+    unfold at.of(result)
+    unfold at.of(self)
+    unfold at.of(other)
+    prove other.runs[..other.runs.size] == other.runs
+  }
+
   var both = copy self
-  for run in other.runs { both.insert(run) }
+  prove every at: Valuation {
+    at.product(both.runs) == at.product(@runs).times(at.product(other.runs[..0]))
+  } by {
+    unfold at.product(other.runs[..0])
+    rational.identities(at.product(@runs))
+  }
+
+  for done, run in other.runs {
+    invariant every at: Valuation {
+      at.product(both.runs) == at.product(@runs).times(at.product(other.runs[..done]))
+    }
+
+    both.insert(run)
+    prove every at: Valuation {
+      at.product(both.runs) == at.product(@runs).times(at.product(other.runs[..done + 1]))
+    } by {
+      generator_laws.next_run(other.runs, done, at)
+      rational.regroup_product(
+        at.product(@runs),
+        at.product(other.runs[..done]),
+        generator_laws.factor(run, at),
+      )
+    }
+  }
+
   both
 }
 

@@ -225,61 +225,175 @@ fn Deal.add(edit self, part: Int, count: Int) {
   }
 }
 
-pub fn of_monomials(left: Terms, right: Terms, variable_count: Size?) -> Terms {
-  claim result.fits(:monomial, variable_count)
-
-  var sum = Terms.zero()
-  for a, a_coefficient in left.coefficients {
-    for b, b_coefficient in right.coefficients {
-      add_monomial_product(edit sum, a, b, a_coefficient.mul(b_coefficient), variable_count)
+// Adds `factor` times a pattern times some terms to `sum`.
+fn add_multiple(
+  edit sum: Terms,
+  pattern: Pattern,
+  factor: Fraction,
+  terms: Terms,
+  form: Form,
+  variable_count: Size?,
+) {
+  spec start = old sum
+  spec is_fitting = start.fits(form, variable_count)
+    and (form == :monomial
+      or pattern.fits(form, variable_count) and terms.fits(form, variable_count))
+  claim if is_fitting { sum.fits(form, variable_count) }
+  claim every at: Valuation {
+    if at.suits(form, variable_count) {
+      sum.value(at)
+        == start.value(at).plus(factor.value().times(at.of(pattern)).times(terms.value(at)))
     }
   }
 
-  sum
-}
-
-// Multiplies in a form whose patterns stand for products, where it's enough to join them.
-pub fn of_generators(left: Terms, right: Terms) -> Terms {
-  claim every count: Size? {
-    if left.fits(:power_sum, count) and right.fits(:power_sum, count) {
-      result.fits(:power_sum, count)
-    }
+  spec var done = 0
+  prove every at: Valuation {
+    sum.value(at)
+      == start.value(at).plus(factor.value().times(at.of(pattern)).times(terms.value_so_far(0, at)))
+  } by {
+    rational.identities(factor.value().times(at.of(pattern)))
+    rational.identities(start.value(at))
   }
 
-  var sum = Terms.zero()
-  for a, a_coefficient in left.coefficients {
-    for b, b_coefficient in right.coefficients {
-      sum.add_term(a.joined(b), a_coefficient.mul(b_coefficient))
+  for other, coefficient in terms.coefficients {
+    invariant done == terms.coefficients.size - _rest.size()
+    invariant if is_fitting { sum.fits(form, variable_count) }
+    invariant every at: Valuation {
+      if at.suits(form, variable_count) {
+        sum.value(at) == start.value(at)
+          .plus(factor.value().times(at.of(pattern)).times(terms.value_so_far(done, at)))
+      }
+    }
+
+    // In the other forms a pattern stands for a product, so it's enough to join the two.
+    if form == :monomial {
+      add_monomial_product(edit sum, pattern, other, factor.mul(coefficient), variable_count)
+    } else {
+      sum.add_term(pattern.joined(other), factor.mul(coefficient))
+    }
+
+    spec done += 1
+    prove every at: Valuation {
+      if at.suits(form, variable_count) {
+        sum.value(at) == start.value(at)
+          .plus(factor.value().times(at.of(pattern)).times(terms.value_so_far(done, at)))
+      }
+    } by {
+      (left, right) =
+        (factor.value().times(at.of(pattern)), coefficient.value().times(at.of(other)))
+      so_far = terms.value_so_far(done - 1, at)
+      terms.next_term(done - 1, at)
+      rational.swap_middle(factor.value(), coefficient.value(), at.of(pattern), at.of(other))
+      rational.distribute(so_far, right, left)
+      rational.regroup_sum(start.value(at), left.times(so_far), left.times(right))
     }
   }
-
-  sum
 }
 
 pub fn of(left: Terms, right: Terms, form: Form, variable_count: Size?) -> Terms {
-  claim if left.fits(form, variable_count) and right.fits(form, variable_count) {
-    result.fits(form, variable_count)
+  spec is_fitting = left.fits(form, variable_count) and right.fits(form, variable_count)
+  claim if is_fitting or form == :monomial { result.fits(form, variable_count) }
+  claim every at: Valuation {
+    if at.suits(form, variable_count) { result.value(at) == left.value(at).times(right.value(at)) }
   }
 
-  if form == :monomial {
-    of_monomials(left, right, variable_count)
-  } else {
-    of_generators(left, right)
+  var sum = Terms.zero()
+  spec var done = 0
+  prove every at: Valuation {
+    sum.value(at) == left.value_so_far(0, at).times(right.value(at))
+  } by {
+    rational.identities(right.value(at))
   }
+
+  for pattern, coefficient in left.coefficients {
+    invariant done == left.coefficients.size - _rest.size()
+    invariant if is_fitting or form == :monomial { sum.fits(form, variable_count) }
+    invariant every at: Valuation {
+      if at.suits(form, variable_count) {
+        sum.value(at) == left.value_so_far(done, at).times(right.value(at))
+      }
+    }
+
+    add_multiple(edit sum, pattern, coefficient, right, form, variable_count)
+    spec done += 1
+    prove every at: Valuation {
+      if at.suits(form, variable_count) {
+        sum.value(at) == left.value_so_far(done, at).times(right.value(at))
+      }
+    } by {
+      left.next_term(done - 1, at)
+      rational.distribute(
+        left.value_so_far(done - 1, at),
+        coefficient.value().times(at.of(pattern)),
+        right.value(at),
+      )
+    }
+  }
+
+  sum
 }
 
 pub fn power(terms: Terms, exponent: Size, form: Form, variable_count: Size?) -> Terms {
   claim if terms.fits(form, variable_count) { result.fits(form, variable_count) }
+  claim every at: Valuation {
+    if at.suits(form, variable_count) { result.value(at) == terms.value(at).power(exponent) }
+  } by {
+    rational.identities(result.value(at))
+  }
 
   var product = Terms.single(Pattern.empty()), base = terms, times = exponent
+  prove every at: Valuation {
+    product.value(at).times(base.value(at).power(times)) == terms.value(at).power(exponent)
+  } by {
+    rational.identities(rational.one())
+    rational.identities(terms.value(at).power(exponent))
+  }
 
   // Squaring only pays for a single term. With more, it costs less to keep one factor short.
   while times > 1 and base.coefficients.size <= 1 {
+    invariant every at: Valuation {
+      if at.suits(form, variable_count) {
+        product.value(at).times(base.value(at).power(times)) == terms.value(at).power(exponent)
+      }
+    }
+
+    prove every at: Valuation {
+      product.value(at).times(base.value(at).power(times))
+        == (if times % 2 == 1 {
+          product.value(at).times(base.value(at))
+        } else {
+          product.value(at)
+        }).times(base.value(at).times(base.value(at)).power(times / 2))
+    } by {
+      rational.halve_exponent(product.value(at), base.value(at), times)
+    }
+
     if times % 2 == 1 { product = of(product, base, form, variable_count) }
     base = of(base, base, form, variable_count)
     times /= 2
   }
 
-  for _ in 0..times { product = of(product, base, form, variable_count) }
+  for done in 0..times {
+    invariant every at: Valuation {
+      if at.suits(form, variable_count) {
+        product.value(at).times(base.value(at).power(times - done))
+          == terms.value(at).power(exponent)
+      }
+    }
+
+    prove every at: Valuation {
+      product.value(at).times(base.value(at).power(times - done))
+        == product.value(at).times(base.value(at)).times(base.value(at).power(times - done - 1))
+    } by {
+      rational.lower_exponent(product.value(at), base.value(at), times - done)
+    }
+
+    product = of(product, base, form, variable_count)
+  }
+
+  prove every at: Valuation { base.value(at).power(0) == rational.one() } by {
+    rational.small_powers(base.value(at))
+  }
+
   product
 }

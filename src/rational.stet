@@ -212,6 +212,69 @@ pub proof fn add_next(
   regroup_sum(start, so_far.times(factor), coefficient.times(worth).times(factor))
 }
 
+pub proof fn small_powers(x: Rational) {
+  claim x.power(0) == one() and x.power(1) == x
+
+  unfold x.power(0)
+  unfold x.power(1)
+  identities(x)
+}
+
+pub proof fn exponents_add(x: Rational, m: Int, n: Int) {
+  require m >= 0, n >= 0
+  claim x.power(m + n) == x.power(m).times(x.power(n))
+  decreases m
+
+  unfold x.power(m)
+  if m == 0 {
+    identities(x.power(n))
+  } else {
+    unfold x.power(m + n)
+    exponents_add(x, m - 1, n)
+    regroup_product(x, x.power(m - 1), x.power(n))
+  }
+}
+
+proof fn power_of_square(x: Rational, n: Int) {
+  require n >= 0
+  claim x.times(x).power(n) == x.power(2 * n)
+  decreases n
+
+  unfold x.times(x).power(n)
+  unfold x.power(2 * n)
+  if n > 0 {
+    unfold x.power(2 * n - 1)
+    power_of_square(x, n - 1)
+    regroup_product(x, x, x.power(2 * n - 2))
+  }
+}
+
+// This is a step of raising to a power by squaring.
+pub proof fn halve_exponent(product: Rational, x: Rational, n: Int) {
+  require n >= 0
+  claim product.times(x.power(n))
+    == (if n % 2 == 1 { product.times(x) } else { product }).times(x.times(x).power(n / 2))
+
+  power_of_square(x, n / 2)
+  if n % 2 == 1 { lower_exponent(product, x, n) }
+}
+
+pub proof fn lower_exponent(product: Rational, x: Rational, n: Int) {
+  require n > 0
+  claim product.times(x.power(n)) == product.times(x).times(x.power(n - 1))
+
+  unfold x.power(n)
+  regroup_product(product, x, x.power(n - 1))
+}
+
+pub proof fn swap_middle(a: Rational, b: Rational, c: Rational, d: Rational) {
+  claim a.times(b).times(c.times(d)) == a.times(c).times(b.times(d))
+
+  regroup_product(a.times(b), c, d)
+  regroup_product(a, b, c)
+  regroup_product(a.times(c), b, d)
+}
+
 pub proof fn difference_is_zero(x: Rational, y: Rational) {
   claim (x.plus(y.negated()) == zero()) == (x == y)
 

@@ -1,0 +1,92 @@
+// How a pattern's value changes with its parts. Nothing here is built.
+
+import ./meaning { Slot, Valuation, slots_of, taken, written_out }
+import ./pairing_laws
+import ./pattern { Pattern, Run }
+import ./rational { one }
+
+// With no exponents left to deal, there's just one way.
+pub proof fn nothing_left(slots: [Slot], xs: [Int]) {
+  require every slot in slots { slot.count == 0 }
+  claim written_out(slots, xs) == 1
+  decreases xs.size
+
+  unfold written_out(slots, xs)
+  if xs.last() is some(x) {
+    others = xs[..xs.size - 1]
+    nothing_left(slots, others)
+    prove every i in 0..slots.size {
+      x.power(slots[i].part) * written_out(taken(slots, i, 1), others) == 0
+    } by {
+      pairing_laws.overdrawn(taken(slots, i, 1), [], 0, others, i)
+      pairing_laws.without_pairs(taken(slots, i, 1), [], others)
+    }
+  }
+}
+
+pub proof fn empty_pattern(pattern: Pattern, at: Valuation) {
+  require pattern.runs.size == 0
+  claim at.of(pattern) == one()
+
+  unfold at.of(pattern)
+  unfold at.product(pattern.runs)
+  nothing_left(slots_of(pattern.runs), at.point.numerators)
+  at.point.scaled_constants(1, 0)
+}
+
+pub spec fn factor(run: Run, at: Valuation) -> rational.Rational {
+  at.generator(run.part).power(run.count)
+}
+
+pub proof fn next_run(runs: [Run], done: Int, at: Valuation) {
+  require 0 <= done < runs.size
+  claim at.product(runs[..done + 1]) == at.product(runs[..done]).times(factor(runs[done], at))
+
+  unfold at.product(runs[..done + 1])
+  prove runs[..done + 1][..done] == runs[..done]
+}
+
+// Any one run can be multiplied in last.
+pub proof fn product_without(runs: [Run], index: Int, at: Valuation) {
+  require 0 <= index < runs.size
+  claim at.product(runs) == at.product(runs.without(index)).times(factor(runs[index], at))
+  decreases runs.size
+
+  (front, last) = (runs[..runs.size - 1], runs[runs.size - 1])
+  unfold at.product(runs)
+  if index < runs.size - 1 {
+    product_without(front, index, at)
+    unfold at.product(runs.without(index))
+    prove runs.without(index)[..runs.size - 2] == front.without(index)
+    rational.regroup_product(
+      at.product(front.without(index)),
+      factor(runs[index], at),
+      factor(last, at),
+    )
+  } else {
+    prove runs.without(index) == front
+  }
+}
+
+pub proof fn after_growing(
+  after: Pattern,
+  index: Int,
+  before: Pattern,
+  part: Int,
+  count: Int,
+  at: Valuation,
+) {
+  require after.grew_at(index, before, part, count), count > 0
+  claim at.product(after.runs) == at.product(before.runs).times(at.generator(part).power(count))
+
+  product_without(after.runs, index, at)
+  if after.runs[index].count != count {
+    product_without(before.runs, index, at)
+    rational.exponents_add(at.generator(part), before.runs[index].count, count)
+    rational.regroup_product(
+      at.product(before.runs.without(index)),
+      factor(before.runs[index], at),
+      at.generator(part).power(count),
+    )
+  }
+}
