@@ -63,6 +63,13 @@ spec fn Polynomial.coefficient_value(self, pattern: Pattern) -> Rational {
   @sum.coefficient_value(pattern)
 }
 
+// Says that the two have the same value at every point that this one has enough variables for.
+spec fn Polynomial.agrees_with(self, other: Polynomial) -> Bool {
+  every point: Point {
+    if point.has_at_most(@variable_count) { @value(point) == other.value(point) }
+  }
+}
+
 spec fn Polynomial.is_like(self, other: Polynomial) -> Bool {
   @form == other.form and @variable_count == other.variable_count
 }
@@ -189,10 +196,11 @@ pub fn Polynomial.with_variables(self, count: Size) -> Polynomial fails Problem 
   claim fails == (@variable_count is some(current) and current < count)
   claim if succeeds { result.form == @form and result.variable_count == count }
   claim if @variable_count == count { succeeds and identical(result, self) }
-  claim if succeeds and @form == :monomial and @variable_count != count {
+  claim if succeeds { result.agrees_with(self) }
+  claim if succeeds and @form != :power_sum {
     every pattern: Pattern {
       result.sum.coefficients.get(pattern)
-        == if pattern.length() <= count { @sum.coefficients.get(pattern) } else { none }
+        == if pattern.fits(@form, count) { @sum.coefficients.get(pattern) } else { none }
     }
   }
 
@@ -204,9 +212,17 @@ pub fn Polynomial.with_variables(self, count: Size) -> Polynomial fails Problem 
 }
 
 // Returns the same polynomial, written in another form.
-pub fn Polynomial.to(self, form: Form) -> Polynomial { @rewritten(form, @variable_count) }
+pub fn Polynomial.to(self, form: Form) -> Polynomial {
+  claim result.form == form and result.variable_count == @variable_count
+  claim result.agrees_with(self)
+
+  @rewritten(form, @variable_count)
+}
 
 fn Polynomial.rewritten(take self, form: Form, variable_count: Size?) -> Polynomial {
+  claim result.form == form and result.variable_count == variable_count
+  claim result.agrees_with(old self)
+
   if form == @form and variable_count == @variable_count { return self }
   Polynomial { form, variable_count, sum: convert.rewrite(@sum, @form, form, variable_count) }
 }
@@ -217,6 +233,10 @@ fn aligned(take left: Polynomial, take right: Polynomial) -> (Polynomial, Polyno
   claim fails == (old left).clashes_with(old right)
   claim if succeeds {
     result.0.is_shaped_by(old left, old right) and result.1.is_like(result.0)
+  }
+
+  claim if succeeds {
+    result.0.agrees_with(old left) and result.1.agrees_with(old right)
   }
 
   claim if (old left).is_like(old right) { succeeds and identical(result, (old left, old right)) }
@@ -233,6 +253,22 @@ fn aligned(take left: Polynomial, take right: Polynomial) -> (Polynomial, Polyno
 // Says whether the difference between the two is zero, whatever their forms.
 pub fn Polynomial.is_equivalent(self, other: Polynomial) -> Bool fails Problem {
   claim fails == @clashes_with(other)
+  claim if succeeds and result {
+    every point: Point {
+      if point.has_at_most(@variable_count else other.variable_count) {
+        @value(point) == other.value(point)
+      }
+    }
+  } by {
+    prove every point: Point {
+      if point.has_at_most(@variable_count else other.variable_count) {
+        @value(point) == other.value(point)
+      }
+    } by {
+      rational.difference_is_zero(@value(point), other.value(point))
+    }
+  }
+
   claim if succeeds and @is_like(other) {
     result == every pattern: Pattern {
       @coefficient_value(pattern) == other.coefficient_value(pattern)
@@ -266,9 +302,11 @@ pub fn Polynomial.add(take self, other: Polynomial) -> Polynomial fails Problem 
     }
   }
 
-  claim if succeeds and left.is_like(other) {
+  claim if succeeds {
     every point: Point {
-      result.value(point) == left.value(point).plus(other.value(point))
+      if point.has_at_most(result.variable_count) {
+        result.value(point) == left.value(point).plus(other.value(point))
+      }
     }
   }
 
@@ -288,9 +326,11 @@ pub fn Polynomial.sub(take self, other: Polynomial) -> Polynomial fails Problem 
     }
   }
 
-  claim if succeeds and left.is_like(other) {
+  claim if succeeds {
     every point: Point {
-      result.value(point) == left.value(point).plus(other.value(point).negated())
+      if point.has_at_most(result.variable_count) {
+        result.value(point) == left.value(point).plus(other.value(point).negated())
+      }
     }
   }
 
@@ -329,7 +369,12 @@ pub fn Polynomial.scale(self, factor: Fraction) -> Polynomial {
 pub fn Polynomial.mul(take self, other: Polynomial) -> Polynomial fails Problem {
   spec first = old self
   claim if succeeds { result.is_shaped_by(first, other) }
-  claim if succeeds and first.is_like(other) {
+  claim if first.clashes_with(other) { fails }
+  claim if fails and first.is_like(other) {
+    first.sum.exact_degree() + other.sum.exact_degree() > max_degree
+  }
+
+  claim if succeeds {
     every point: Point {
       if point.has_at_most(result.variable_count) {
         result.value(point) == first.value(point).times(other.value(point))
@@ -345,6 +390,7 @@ pub fn Polynomial.mul(take self, other: Polynomial) -> Polynomial fails Problem 
 
 // Returns a power. Anything to the power 0 is 1.
 pub fn Polynomial.pow(self, exponent: Int) -> Polynomial fails Problem {
+  claim fails == not (0 <= exponent <= max_degree and @sum.exact_degree() * exponent <= max_degree)
   claim if succeeds { result.is_like(self) }
   claim if succeeds {
     every point: Point {

@@ -4,12 +4,17 @@
 // p1, p2 and so on. A pattern in either form is the product of one generator for each of its parts.
 // In n variables only the first n generators are used, which gives each polynomial one spelling.
 
+part proofs/convert
+
 import ./form { Form }
 import ./fraction { Fraction }
+import ./generator_laws
+import ./meaning { Point, Valuation }
 import ./pattern { Pattern }
 import ./pending { Order, Pending }
 import ./power_sums { PowerSums }
 import ./product
+import ./rational { Rational }
 import ./terms { Terms }
 
 type Generators = elementary | power_sum
@@ -31,66 +36,103 @@ fn Generators.form(self) -> Form {
 
 // Returns the one monomial that a generator equals.
 fn Generators.monomial(self, index: Int) -> Pattern {
+  claim every at: Valuation {
+    if at.form == :monomial { at.of(result) == at.in_form(@form()).generator(index) }
+  } by {
+    generator_laws.one_run(result, at.in_form(@form()))
+  }
+
   match self {
     :elementary => Pattern.repeated(1, index)
     :power_sum => Pattern.repeated(index, 1)
   }
 }
 
+// Returns a generator as a term of its own form.
+fn symbol(index: Int) -> Terms {
+  claim every pattern, _ in result.coefficients { pattern.has_no_part_above(index) }
+  claim every at: Valuation {
+    if at.form != :monomial { result.value(at) == at.generator(index) }
+  }
+
+  pattern = Pattern.repeated(index, 1)
+  prove every at: Valuation {
+    if at.form != :monomial { at.of(pattern) == at.generator(index) }
+  } by {
+    generator_laws.one_run(pattern, at)
+  }
+
+  Terms.of(pattern)
+}
+
+// Says that `after` is what `before` comes to in that form and number of variables.
+pub spec fn is_rewritten(
+  before: Terms,
+  from: Form,
+  after: Terms,
+  to: Form,
+  variable_count: Size?,
+) -> Bool {
+  every at: Valuation {
+    if at.suits(to, variable_count) { after.value(at) == before.value(at.in_form(from)) }
+  }
+}
+
 // The terms given may need more than `variable_count` variables, but those returned don't.
 pub fn rewrite(terms: Terms, from: Form, to: Form, variable_count: Size?) -> Terms {
   claim result.fits(to, variable_count)
+  claim is_rewritten(terms, from, result, to, variable_count)
 
   match (generators_of(from), generators_of(to)) {
-    (some(source), some(target)) if source == target => restrict(terms, to, variable_count)
-    (some(source), some(target)) => exchange(terms, source, target, variable_count)
+    (some(source), some(target)) if source != target =>
+      exchange(terms, source, target, variable_count)
     (some(source), none) => to_monomials(terms, source, variable_count)
     (none, some(target)) =>
       restrict(from_monomials(terms, target, variable_count), to, variable_count)
-    (none, none) => drop_long_monomials(terms, variable_count)
+    else => restrict(terms, to, variable_count)
   }
 }
 
 // Returns what the terms come to in that many variables.
-pub fn restrict(terms: Terms, form: Form, variable_count: Size?) -> Terms {
+fn restrict(terms: Terms, form: Form, variable_count: Size?) -> Terms {
   claim result.fits(form, variable_count)
+  claim is_rewritten(terms, form, result, form, variable_count)
 
   count = variable_count else return terms
-  match form {
-    :monomial => drop_long_monomials(terms, count)
-    :elementary => terms.filter(pattern => pattern.largest() <= count)
-    :power_sum => {
-      var replacements = Map<Int, Terms>()
-      for index in terms.parts() { replacements[index] = power_sum_in(count, index) }
-      substitute(terms, replacements, :power_sum, count)
-    }
+  if form != :power_sum { return terms.fitting(form, count) }
+
+  var replacements = Map<Int, Terms>()
+  for index in terms.parts() {
+    invariant are_replacements(replacements, :power_sum, :power_sum, count)
+
+    replacements[index] = power_sum_in(count, index)
   }
+
+  substitute(terms, proof_only(:power_sum), replacements, :power_sum, count)
 }
 
 // Writes a power sum with only the first `count` of them.
 fn power_sum_in(count: Size, index: Int) -> Terms {
-  claim result.fits(:power_sum, count)
+  claim replaces(result, index, :power_sum, :power_sum, count)
 
-  power_sum = Terms.single(Pattern.repeated(index, 1))
-  if index <= count { return power_sum }
+  if index <= count { return symbol(index) }
 
   // A power sum above the last variable isn't zero, but the elementary generators there are.
-  exchange(exchange(power_sum, :power_sum, :elementary, count), :elementary, :power_sum, count)
-}
-
-fn drop_long_monomials(monomials: Terms, variable_count: Size?) -> Terms {
-  claim every pattern, _ in result.coefficients {
-    monomials.coefficients.has(pattern) and pattern.fits(:monomial, variable_count)
-  }
-
-  count = variable_count else return monomials
-  monomials.filter(pattern => pattern.length() <= count)
+  exchange(exchange(symbol(index), :power_sum, :elementary, count), :elementary, :power_sum, count)
 }
 
 fn to_monomials(terms: Terms, source: Generators, variable_count: Size?) -> Terms {
+  claim result.fits(:monomial, variable_count)
+  claim is_rewritten(terms, source.form(), result, :monomial, variable_count)
+
   var replacements = Map<Int, Terms>()
-  for index in terms.parts() { replacements[index] = Terms.single(source.monomial(index)) }
-  substitute(terms, replacements, :monomial, variable_count)
+  for index in terms.parts() {
+    invariant are_replacements(replacements, source.form(), :monomial, variable_count)
+
+    replacements[index] = Terms.of(source.monomial(index))
+  }
+
+  substitute(terms, proof_only(source.form()), replacements, :monomial, variable_count)
 }
 
 fn from_monomials(monomials: Terms, target: Generators, variable_count: Size?) -> Terms {
@@ -100,8 +142,14 @@ fn from_monomials(monomials: Terms, target: Generators, variable_count: Size?) -
     result.fits(target.form(), variable_count)
   }
 
+  claim is_rewritten(monomials, :monomial, result, target.form(), variable_count)
+
   var factors = Factors.symbols
-  factor_out(drop_long_monomials(monomials, variable_count), target, variable_count, edit factors)
+  if variable_count is some(count) {
+    return factor_out(monomials.fitting(:monomial, count), target, count, edit factors)
+  }
+
+  factor_out(monomials, target, none, edit factors)
 }
 
 // Converts to power sums with a number in place of each, so that no formula has to be built.
@@ -114,40 +162,53 @@ pub fn value_of_monomials(monomials: Terms, take power_sums: PowerSums) -> Fract
 fn exchange(terms: Terms, source: Generators, target: Generators, variable_count: Size?) -> Terms {
   require source != target
   claim result.fits(target.form(), variable_count)
+  claim is_rewritten(terms, source.form(), result, target.form(), variable_count)
 
   var replacements = Map<Int, Terms>()
   for index in terms.parts() {
-    invariant every _, replacement in replacements {
-      replacement.fits(target.form(), variable_count)
-    }
+    invariant are_replacements(replacements, source.form(), target.form(), variable_count)
 
-    generator = Terms.single(source.monomial(index))
-    replacements[index] = from_monomials(generator, target, variable_count)
+    replacement = from_monomials(Terms.of(source.monomial(index)), target, variable_count)
+    prove replaces(replacement, index, source.form(), target.form(), variable_count)
+    replacements[index] = replacement
   }
 
-  substitute(terms, replacements, target.form(), variable_count)
+  substitute(terms, proof_only(source.form()), replacements, target.form(), variable_count)
 }
 
 // Replaces each generator in `terms` by Horner's rule, so that terms with a common factor share the
-// work of multiplying by it. The replacements are in `form`, and so is the answer.
+// work of multiplying by it. The replacements are in the form `to`, and so is the answer.
 fn substitute(
   terms: Terms,
+  from: ProofOnly<Form>,
   replacements: Map<Int, Terms>,
-  form: Form,
+  to: Form,
   variable_count: Size?,
 ) -> Terms {
-  proved require form == :monomial
-    or every _, replacement in replacements { replacement.fits(form, variable_count) }
-  claim result.fits(form, variable_count)
+  proved require from != :monomial and are_replacements(replacements, from, to, variable_count)
+  claim result.fits(to, variable_count)
+  claim is_rewritten(terms, from, result, to, variable_count)
 
   // What's still to be added to the answer is each pattern's generators times its terms. Removing a
   // part makes a pattern come out later, so each one is only visited once.
   var answer = Terms.zero(), pending = Pending.of(terms, :largest_parts)
-  while pending.pop() is some((pattern, sum)) {
-    invariant answer.fits(form, variable_count) and pending.fits(form, variable_count)
+  spec goal = Goal { terms, from, to, variable_count, factors: :symbols }
+  proof goal.start(answer, pending)
+  loop {
+    invariant answer.fits(to, variable_count) and pending.fits(to, variable_count)
+    invariant goal.is_split(answer, pending)
 
+    spec before = pending
+    (pattern, sum) = pending.pop() else {
+      proof goal.finish(answer, before)
+      return answer
+    }
+
+    spec taken = sum
     if pattern.is_empty() {
+      spec earlier = answer
       answer.add(sum)
+      proof goal.move_constant(earlier, before, answer, pending, pattern, taken)
       continue
     }
 
@@ -155,16 +216,21 @@ fn substitute(
     // by, so it goes while the sums are still short. In the other forms, a small one is replaced by
     // few terms, and in few variables the other order is slower by a factor that grows with the
     // degree.
-    (index, rest) = if form == :monomial {
-      pattern.split_largest()
-    } else {
-      pattern.split_smallest()
+    (index, rest) = if to == :monomial { pattern.split_largest() } else { pattern.split_smallest() }
+    prove if replacements.get(index) is some(replacement) {
+      replaces(replacement, index, from, to, variable_count)
     }
 
-    pending.add(rest, product.of(replacements[index], sum, form, variable_count))
+    pending.add(rest, product.of(replacements[index], sum, to, variable_count))
+    prove every at: Valuation {
+      if goal.covers(at) {
+        pending.value(at.in_form(from), to) == before.value(at.in_form(from), to)
+      }
+    } by {
+      source = at.in_form(from)
+      rational.regroup_product(source.of(rest), source.generator(index), sum.value(at))
+    }
   }
-
-  answer
 }
 
 // What `factor_out` writes for each generator, which is either its symbol or its value.
@@ -172,14 +238,25 @@ type Factors = symbols | numbers(PowerSums)
 
 // Returns `sum` times the generator with this index.
 fn Factors.multiply(edit self, sum: Terms, index: Int, form: Form, variable_count: Size?) -> Terms {
-  claim if sum.fits(form, variable_count)
-      and form != :monomial
-      and index <= (variable_count else index) {
+  require form != :monomial
+  claim if sum.fits(form, variable_count) and index <= (variable_count else index) {
     result.fits(form, variable_count)
   }
 
+  claim every at: Valuation {
+    if (old self).are_right_at(at) { @are_right_at(at) }
+  }
+
+  claim every at: Valuation {
+    if at.suits(form, variable_count) and (old self).are_right_at(at) {
+      result.value(at) == at.generator(index).times(sum.value(at))
+    }
+  } by {
+    rational.commute(at.generator(index), sum.value(at))
+  }
+
   match edit self {
-    :symbols => product.of(Terms.single(Pattern.repeated(index, 1)), sum, form, variable_count)
+    :symbols => product.of(symbol(index), sum, form, variable_count)
     :numbers(power_sums) => sum.scaled(power_sums.get(index))
   }
 }
@@ -193,61 +270,121 @@ fn factor_out(
   edit factors: Factors,
 ) -> Terms {
   spec form = generators.form()
+  spec goal = Goal {
+    terms: monomials,
+    from: :monomial,
+    to: form,
+    variable_count,
+    factors: old factors,
+  }
+
   spec is_in_reach = every pattern, _ in monomials.coefficients {
     generators.reaches(pattern, variable_count)
   }
 
   claim if is_in_reach { result.fits(form, variable_count) }
+  claim goal.is_met_by(result)
 
   // What's still to be added to the answer is each pattern's monomial times its terms.
   var answer = Terms.zero(), pending = Pending.of(monomials, generators.order())
-  while pending.pop() is some((pattern, sum)) {
+  proof goal.start(answer, pending)
+  loop {
     invariant if is_in_reach {
       answer.fits(form, variable_count) and generators.reaches_all(pending, variable_count)
     }
 
-    if pattern.is_empty() {
+    invariant every at: Valuation {
+      if goal.covers(at) { factors.are_right_at(at) }
+    }
+
+    invariant goal.is_split(answer, pending)
+
+    spec before = pending
+    (pattern, sum) = pending.pop() else {
+      proof goal.finish(answer, before)
+      return answer
+    }
+
+    spec taken = sum
+    if pattern.is_empty() or sum.is_zero() {
+      spec earlier = answer
       answer.add(sum)
+      proof goal.move_constant(earlier, before, answer, pending, pattern, taken)
       continue
     }
 
-    if sum.is_zero() { continue }
-
     (index, rest) = generators.split(pattern)
-    var expanded = Terms.zero()
-    product.add_monomial_product(
-      edit expanded,
-      generators.monomial(index),
-      rest,
-      Fraction(1),
-      variable_count,
-    )
-    share = expanded.coefficient(pattern).reciprocal() else panic("the product has the monomial")
-
+    (share, others) = solve_for(pattern, generators.monomial(index), rest, variable_count)
+    spec popped = pending
     pending.add_scaled(rest, factors.multiply(sum, index, generators.form(), variable_count), share)
-    for other, count in expanded.coefficients {
-      invariant if is_in_reach { generators.reaches_all(pending, variable_count) }
+    pending.add_each(others, sum, share.neg())
+    prove every at: Valuation {
+      if goal.covers(at) {
+        pending.value(at.in_form(:monomial), form) == before.value(at.in_form(:monomial), form)
+      }
+    } by {
+      source = at.in_form(:monomial)
+      if goal.covers(at) {
+        put_back(
+          popped.value(source, form),
+          source.of(pattern),
+          at.generator(index),
+          source.of(rest),
+          others.value(source),
+          share.value(),
+          sum.value(at),
+        )
+      }
+    }
+  }
+}
 
-      if other != pattern { pending.add_scaled(other, sum, count.mul(share).neg()) }
+// Takes a monomial that's in the product of two others. It's `share` times what's left of the
+// product without the `others`, and this returns those two.
+fn solve_for(
+  pattern: Pattern,
+  left: Pattern,
+  right: Pattern,
+  variable_count: Size?,
+) -> (Fraction, Terms) {
+  claim every other, _ in result.1.coefficients {
+    other.fits(:monomial, variable_count)
+      and other.exact_degree() == left.exact_degree() + right.exact_degree()
+  }
+
+  claim every at: Valuation {
+    if at.suits(:monomial, variable_count) {
+      at.of(pattern) == at.of(left)
+        .times(at.of(right))
+        .plus(result.1.value(at).negated())
+        .times(result.0.value())
     }
   }
 
-  answer
-}
-
-// Says that this monomial is written without any generator above the number of variables.
-spec fn Generators.reaches(self, pattern: Pattern, variable_count: Size?) -> Bool {
-  count = variable_count else return true
-  match self {
-    :elementary => pattern.exact_length() <= count
-    :power_sum => pattern.exact_degree() <= count
+  var others = Terms.zero()
+  product.add_monomial_product(edit others, left, right, Fraction(1), variable_count)
+  count = others.coefficient(pattern)
+  share = count.reciprocal() else panic("the product has the monomial")
+  others.add_term(pattern, count.neg())
+  prove every at: Valuation {
+    if at.suits(:monomial, variable_count) {
+      at.of(pattern)
+        == at.of(left).times(at.of(right)).plus(others.value(at).negated()).times(share.value())
+    }
+  } by {
+    rational.identities(at.of(left).times(at.of(right)))
+    if at.suits(:monomial, variable_count) {
+      isolate(
+        at.of(pattern),
+        at.of(left).times(at.of(right)),
+        others.value(at),
+        count.value(),
+        share.value(),
+      )
+    }
   }
-}
 
-spec fn Generators.reaches_all(self, pending: Pending, variable_count: Size?) -> Bool {
-  pending.fits(@form(), variable_count) and every pattern: Pattern {
-    if pending.has(pattern) { @reaches(pattern, variable_count) }
-  }
+  (share, others)
 }
 
 // Returns a generator's index and a monomial, whose product has `pattern` among its terms.
@@ -255,6 +392,8 @@ fn Generators.split(self, pattern: Pattern) -> (Int, Pattern) {
   claim every count: Size {
     if @reaches(pattern, count) { result.0 <= count and @reaches(result.1, count) }
   }
+
+  claim if self == :power_sum { result.0 + result.1.exact_degree() == pattern.exact_degree() }
 
   match self {
     :elementary => (pattern.length(), pattern.lowered())

@@ -12,7 +12,7 @@ pub fn at_data(terms: Terms, form: Form, data: [Fraction]) -> Fraction {
     return by_power_sums(terms, form, data.size, PowerSums.of_data(data))
   }
 
-  kept = convert.restrict(terms, form, data.size)
+  kept = terms.fitting(form, data.size)
   indexes = kept.parts()
   elementary = elementary_of(data, indexes.keys().max() else 0)
   var values = Map<Int, Fraction>()
@@ -45,7 +45,7 @@ fn elementary_of(data: [Fraction], highest: Int) -> List<Fraction> {
 // Evaluates the monomial form or the power sum form.
 fn by_power_sums(terms: Terms, form: Form, count: Size, take power_sums: PowerSums) -> Fraction {
   if form == :monomial {
-    return convert.value_of_monomials(convert.restrict(terms, form, count), power_sums)
+    return convert.value_of_monomials(terms.fitting(form, count), power_sums)
   }
 
   var values = Map<Int, Fraction>(), sums = power_sums

@@ -1,6 +1,6 @@
 // How a pattern's value changes with its parts. Nothing here is built.
 
-import ./meaning { Slot, Valuation, slots_of, taken, written_out }
+import ./meaning { Slot, Valuation, degree_of, slots_of, taken, written_out }
 import ./pairing_laws
 import ./pattern { Pattern, Run }
 import ./rational { one }
@@ -89,4 +89,58 @@ pub proof fn after_growing(
       at.generator(part).power(count),
     )
   }
+}
+
+// A term that needs more variables than there are is zero.
+pub proof fn too_few_variables(pattern: Pattern, count: Size, at: Valuation) {
+  require at.form != :power_sum, at.point.numerators.size <= count, not pattern.fits(at.form, count)
+  claim at.of(pattern) == rational.zero()
+
+  unfold at.of(pattern)
+  if at.form == :monomial {
+    pairing_laws.too_long(slots_of(pattern.runs), at.point.numerators)
+    at.point.scaled_constants(0, degree_of(slots_of(pattern.runs)))
+  } else {
+    index = pattern.runs.find_where(run => run.part > count) else 0
+    run = pattern.runs[index]
+    product_without(pattern.runs, index, at)
+    elementary_past_the_end(run.part, at)
+    unfold rational.zero().power(run.count)
+    rational.identities(rational.zero().power(run.count - 1))
+    rational.identities(at.product(pattern.runs.without(index)))
+  }
+}
+
+pub proof fn elementary_past_the_end(k: Int, at: Valuation) {
+  require at.form == :elementary, k > at.point.numerators.size
+  claim at.generator(k) == rational.zero()
+
+  unfold at.generator(k)
+  pairing_laws.too_long([Slot { part: 1, count: k }], at.point.numerators)
+  at.point.scaled_constants(0, k)
+}
+
+// A generator can be written as a pattern in its own form, or as a monomial.
+pub proof fn one_run(pattern: Pattern, at: Valuation) {
+  require pattern.runs.size == 1
+
+  spec run = pattern.runs[0]
+  claim if at.form != :monomial and run.count == 1 { at.of(pattern) == at.generator(run.part) }
+  claim if at.form == :elementary and run.part == 1 {
+    at.in_form(:monomial).of(pattern) == at.generator(run.count)
+  }
+
+  claim if at.form == :power_sum and run.count == 1 {
+    at.in_form(:monomial).of(pattern) == at.generator(run.part)
+  }
+
+  unfold at.of(pattern)
+  unfold at.in_form(:monomial).of(pattern)
+  unfold at.product(pattern.runs)
+  unfold at.product(pattern.runs[..0])
+  unfold at.generator(run.part)
+  unfold at.generator(run.count)
+  prove slots_of(pattern.runs) == [Slot { part: run.part, count: run.count }]
+  rational.small_powers(at.generator(run.part))
+  rational.identities(at.generator(run.part))
 }

@@ -12,6 +12,8 @@ pub spec data Point { numerators: List<Int>, denominator: Int } where denominato
 // These two settle what every pattern is worth.
 pub spec data Valuation { form: Form, point: Point }
 
+pub spec fn Valuation.in_form(self, form: Form) -> Valuation { Valuation { form, point: @point } }
+
 // Says that this is a way to read terms in that form, with no more variables than they allow.
 pub spec fn Valuation.suits(self, form: Form, variable_count: Size?) -> Bool {
   @form == form and @point.has_at_most(variable_count)

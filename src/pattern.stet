@@ -214,6 +214,13 @@ pub fn Pattern.largest(self) -> Int {
   @runs.first()?.part else 0
 }
 
+// Returns the fewest variables in which a monomial or an elementary term isn't zero.
+pub fn Pattern.variables_needed(self, form: Form) -> Int {
+  claim every count: Size { (result <= count) == @fits(form, count) }
+
+  if form == :monomial { @length() } else { @largest() }
+}
+
 // Returns the largest part, and the others.
 pub fn Pattern.split_largest(self) -> (Int, Pattern) { @split_run(0) }
 
@@ -223,6 +230,17 @@ pub fn Pattern.split_smallest(self) -> (Int, Pattern) { @split_run(@runs.size - 
 fn Pattern.split_run(self, at: Int) -> (Int, Pattern) {
   require 0 <= at < @runs.size
   claim result.0 == @runs[at].part and result.0 + result.1.exact_degree() == @exact_degree()
+
+  claim every each: Valuation {
+    if each.form != :monomial {
+      each.of(self) == each.of(result.1).times(each.generator(result.0))
+    }
+  } by {
+    unfold each.of(self)
+    unfold each.of(result.1)
+    generator_laws.after_growing(self, at, result.1, result.0, 1, each)
+    rational.small_powers(each.generator(result.0))
+  }
 
   var runs = copy @runs
   if runs[at].count > 1 { runs[at].count -= 1 } else { runs.remove(at) }

@@ -1,10 +1,12 @@
 // The work that's left in a conversion, which is a sum of patterns that are each multiplied by some
 // terms. The order that they come out in only affects the time.
 
-import sorted { SortedMap }
+import sorted { Entry, SortedMap }
 import ./form { Form }
 import ./fraction { Fraction }
+import ./meaning { Valuation }
 import ./pattern { Pattern }
+import ./rational { Rational, total }
 import ./terms { Terms }
 
 // Which pattern comes out first. The last two start with the highest degree.
@@ -26,6 +28,56 @@ pub spec fn Pending.fits(self, form: Form, variable_count: Size?) -> Bool {
   every entry in @queue.entries() { entry.value.fits(form, variable_count) }
 }
 
+spec fn worth(entry: Entry<Turn, Terms>, at: Valuation, form: Form) -> Rational {
+  at.of(entry.key.pattern).times(entry.value.value(at.in_form(form)))
+}
+
+spec fn worths(entries: [Entry<Turn, Terms>], at: Valuation, form: Form) -> [Rational] {
+  entries.map(entry => worth(entry, at, form))
+}
+
+// The patterns are read by `at`, and the terms that multiply them are in `form`.
+pub spec fn Pending.value(self, at: Valuation, form: Form) -> Rational {
+  opaque
+  total(worths(@queue.entries(), at, form))
+}
+
+// Says that this is `before` with `gain` added to the terms that multiply the turn's pattern.
+proof fn Pending.after_adding(
+  self,
+  before: Pending,
+  turn: Turn,
+  index: Int,
+  gain: Rational,
+  at: Valuation,
+  form: Form,
+) {
+  spec was = before.queue.entries()
+  spec now = @queue.entries()
+
+  require 0 <= index < now.size, now[index].key == turn
+  require if now.size == was.size {
+    identical(now, was.with_item_at(index, now[index]))
+      and was[index].key == turn
+      and now[index].value.value(at.in_form(form))
+        == was[index].value.value(at.in_form(form)).plus(gain)
+  } else {
+    identical(now.without(index), was) and now[index].value.value(at.in_form(form)) == gain
+  }
+
+  claim @value(at, form) == before.value(at, form).plus(at.of(turn.pattern).times(gain))
+
+  (earlier, later) = (worths(was, at, form), worths(now, at, form))
+  unfold @value(at, form)
+  unfold before.value(at, form)
+  if now.size == was.size {
+    rational.distribute(was[index].value.value(at.in_form(form)), gain, at.of(turn.pattern))
+    rational.total_after_change(earlier, later, index, at.of(turn.pattern).times(gain))
+  } else {
+    rational.total_after_insert(earlier, later, index)
+  }
+}
+
 // Starts with each pattern times its coefficient.
 pub fn Pending.of(terms: Terms, order: Order) -> Pending {
   claim every pattern: Pattern {
@@ -36,12 +88,90 @@ pub fn Pending.of(terms: Terms, order: Order) -> Pending {
     every count: Size? { result.fits(form, count) }
   }
 
-  var pending = Pending { order, queue: SortedMap.new() }
-  for pattern, coefficient in terms.coefficients {
-    pending.add(pattern, Terms.single(Pattern.empty(), coefficient))
+  claim every at: Valuation {
+    every form: Form { result.value(at, form) == terms.value(at) }
+  } by {
+    rational.identities(rational.one())
+    rational.identities(terms.value(at))
   }
 
+  var pending = Pending { order, queue: SortedMap.new() }
+  prove every at: Valuation {
+    every form: Form { pending.value(at, form) == rational.zero() }
+  } by {
+    unfold pending.value(at, form)
+    rational.total_of_nothing(worths(pending.queue.entries(), at, form))
+  }
+
+  pending.add_each(terms, Terms.of(Pattern.empty()), Fraction(1))
   pending
+}
+
+// Adds each of `patterns`, times its coefficient, times `terms`, times `factor`.
+pub fn Pending.add_each(edit self, patterns: Terms, terms: Terms, factor: Fraction) {
+  spec start = old self
+  claim every other: Pattern {
+    if @has(other) { patterns.coefficients.has(other) or start.has(other) }
+  }
+
+  claim every form: Form {
+    every count: Size? {
+      if start.fits(form, count) and terms.fits(form, count) { @fits(form, count) }
+    }
+  }
+
+  claim every at: Valuation {
+    every form: Form {
+      @value(at, form) == start.value(at, form)
+        .plus(patterns.value(at).times(terms.value(at.in_form(form)).times(factor.value())))
+    }
+  }
+
+  spec var done = 0
+  prove every at: Valuation {
+    every form: Form {
+      @value(at, form) == start.value(at, form).plus(
+        patterns.value_so_far(0, at).times(terms.value(at.in_form(form)).times(factor.value()))
+      )
+    }
+  } by {
+    rational.identities(terms.value(at.in_form(form)).times(factor.value()))
+    rational.identities(start.value(at, form))
+  }
+
+  for pattern, coefficient in patterns.coefficients {
+    invariant done == patterns.coefficients.size - _rest.size()
+    invariant every at: Valuation {
+      every form: Form {
+        @value(at, form) == start.value(at, form).plus(
+          patterns.value_so_far(done, at).times(terms.value(at.in_form(form)).times(factor.value()))
+        )
+      }
+    }
+
+    @add_scaled(pattern, terms, coefficient.mul(factor))
+    spec done += 1
+    prove every at: Valuation {
+      every form: Form {
+        @value(at, form) == start.value(at, form).plus(
+          patterns.value_so_far(done, at).times(terms.value(at.in_form(form)).times(factor.value()))
+        )
+      }
+    } by {
+      (c, worth_of_terms) = (coefficient.value(), terms.value(at.in_form(form)))
+      multiplier = worth_of_terms.times(factor.value())
+      patterns.next_term(done - 1, at)
+      rational.add_next(
+        start.value(at, form),
+        patterns.value_so_far(done - 1, at),
+        c,
+        at.of(pattern),
+        multiplier,
+      )
+      rational.rotate_product(worth_of_terms, c, factor.value())
+      rational.commute(at.of(pattern), c.times(multiplier))
+    }
+  }
 }
 
 pub fn Pending.add(edit self, pattern: Pattern, take terms: Terms) {
@@ -53,6 +183,23 @@ pub fn Pending.add(edit self, pattern: Pattern, take terms: Terms) {
     every count: Size? {
       if (old self).fits(form, count) and (old terms).fits(form, count) { @fits(form, count) }
     }
+  }
+
+  claim every at: Valuation {
+    every form: Form {
+      @value(at, form) == (old self).value(at, form)
+        .plus(at.of(pattern).times((old terms).value(at.in_form(form))))
+    }
+  } by {
+    turn = @order.turn_of(pattern)
+    @after_adding(
+      old self,
+      turn,
+      sorted.index_of(@queue.entries(), turn),
+      (old terms).value(at.in_form(form)),
+      at,
+      form,
+    )
   }
 
   turn = @order.turn_of(pattern)
@@ -68,6 +215,23 @@ pub fn Pending.add_scaled(edit self, pattern: Pattern, terms: Terms, factor: Fra
     every count: Size? {
       if (old self).fits(form, count) and terms.fits(form, count) { @fits(form, count) }
     }
+  }
+
+  claim every at: Valuation {
+    every form: Form {
+      @value(at, form) == (old self).value(at, form)
+        .plus(at.of(pattern).times(terms.value(at.in_form(form)).times(factor.value())))
+    }
+  } by {
+    turn = @order.turn_of(pattern)
+    @after_adding(
+      old self,
+      turn,
+      sorted.index_of(@queue.entries(), turn),
+      terms.value(at.in_form(form)).times(factor.value()),
+      at,
+      form,
+    )
   }
 
   turn = @order.turn_of(pattern)
@@ -90,6 +254,27 @@ pub fn Pending.pop(edit self) -> (Pattern, Terms)? {
       if (old self).fits(form, count) and result is some((_, terms)) {
         @fits(form, count) and terms.fits(form, count)
       }
+    }
+  }
+
+  claim every at: Valuation {
+    every form: Form {
+      (old self).value(at, form)
+        == if result is some((pattern, terms)) {
+          @value(at, form).plus(at.of(pattern).times(terms.value(at.in_form(form))))
+        } else {
+          rational.zero()
+        }
+    }
+  } by {
+    (earlier, later) =
+      (worths((old @queue).entries(), at, form), worths(@queue.entries(), at, form))
+    unfold @value(at, form)
+    unfold (old self).value(at, form)
+    if result is none {
+      rational.total_of_nothing(earlier)
+    } else {
+      rational.total_after_insert(later, earlier, later.size)
     }
   }
 

@@ -341,7 +341,7 @@ pub fn power(terms: Terms, exponent: Size, form: Form, variable_count: Size?) ->
     rational.identities(result.value(at))
   }
 
-  var product = Terms.single(Pattern.empty()), base = terms, times = exponent
+  var product = Terms.of(Pattern.empty()), base = terms, times = exponent
   prove every at: Valuation {
     product.value(at).times(base.value(at).power(times)) == terms.value(at).power(exponent)
   } by {

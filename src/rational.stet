@@ -267,12 +267,28 @@ pub proof fn lower_exponent(product: Rational, x: Rational, n: Int) {
   regroup_product(product, x, x.power(n - 1))
 }
 
+pub proof fn rotate_product(x: Rational, y: Rational, z: Rational) {
+  claim x.times(y.times(z)) == y.times(x.times(z))
+
+  regroup_product(x, y, z)
+  regroup_product(y, x, z)
+  commute(x, y)
+}
+
 pub proof fn swap_middle(a: Rational, b: Rational, c: Rational, d: Rational) {
   claim a.times(b).times(c.times(d)) == a.times(c).times(b.times(d))
 
   regroup_product(a.times(b), c, d)
   regroup_product(a, b, c)
   regroup_product(a.times(c), b, d)
+}
+
+pub proof fn negated_twice(x: Rational) {
+  claim x.negated().negated() == x
+
+  regroup_product(x, ratio(-1, 1), ratio(-1, 1))
+  ratios_multiply(-1, 1, -1, 1)
+  identities(x)
 }
 
 pub proof fn difference_is_zero(x: Rational, y: Rational) {
@@ -352,5 +368,30 @@ pub proof fn total_after_swap_remove(before: [Rational], after: [Rational], at: 
     total_after_insert(after.without(at), before.without(at), after.size - 1)
   } else {
     prove after == before.without(at)
+  }
+}
+
+// Says that leaving out items that are worth nothing doesn't change a total.
+pub proof fn total_of_filter<T: Exact>(items: [T], keep: fn(T) -> Bool, worth: fn(T) -> Rational) {
+  require every item in items { keep(item) or worth(item) == zero() }
+  claim total(items.filter(keep).map(worth)) == total(items.map(worth))
+  decreases items.size
+
+  if items.last() is some(last) {
+    front = items[..items.size - 1]
+    total_of_filter(front, keep, worth)
+    total_after_insert(front.map(worth), items.map(worth), front.size)
+    prove identical(items, front + [last])
+    if keep(last) {
+      prove identical(items.filter(keep), front.filter(keep) + [last])
+      total_after_insert(
+        front.filter(keep).map(worth),
+        items.filter(keep).map(worth),
+        front.filter(keep).size,
+      )
+    } else {
+      prove identical(items.filter(keep), front.filter(keep))
+      identities(total(front.map(worth)))
+    }
   }
 }

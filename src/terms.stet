@@ -2,6 +2,7 @@
 
 import ./form { Form }
 import ./fraction { Fraction }
+import ./generator_laws
 import ./meaning { Valuation }
 import ./pattern { Pattern }
 import ./rational { Rational, total, zero }
@@ -12,6 +13,11 @@ pub type Terms { pub readonly coefficients: Map<Pattern, Fraction> }
 
 pub spec fn Terms.coefficient_value(self, pattern: Pattern) -> Rational {
   if @coefficients.get(pattern) is some(coefficient) { coefficient.value() } else { zero() }
+}
+
+// This is 0 if there are no terms.
+pub spec fn Terms.exact_degree(self) -> Int {
+  @coefficients.entry_list().map(term => term.key.exact_degree()).max() else 0
 }
 
 pub spec fn Terms.has_variables(self) -> Bool {
@@ -109,7 +115,17 @@ pub fn Terms.zero() -> Terms {
   Terms { coefficients: Map() }
 }
 
-pub fn Terms.single(pattern: Pattern, take coefficient: Fraction = Fraction(1)) -> Terms {
+// Returns one pattern, with a coefficient of 1.
+pub fn Terms.of(pattern: Pattern) -> Terms {
+  claim every other, _ in result.coefficients { other == pattern }
+  claim every at: Valuation { result.value(at) == at.of(pattern) } by {
+    rational.identities(at.of(pattern))
+  }
+
+  Terms.single(pattern, Fraction(1))
+}
+
+pub fn Terms.single(pattern: Pattern, take coefficient: Fraction) -> Terms {
   claim every other, _ in result.coefficients { other == pattern }
   claim every at: Valuation {
     result.value(at) == (old coefficient).value().times(at.of(pattern))
@@ -133,7 +149,11 @@ pub fn Terms.is_zero(self) -> Bool {
 }
 
 // Returns the highest degree of any term, or none if there are no terms.
-pub fn Terms.degree(self) -> Int? { @coefficients.map((pattern, _) => pattern.degree()).max() }
+pub fn Terms.degree(self) -> Int? {
+  claim (result else 0) == @exact_degree()
+
+  @coefficients.map((pattern, _) => pattern.degree()).max()
+}
 
 pub fn Terms.is_constant(self) -> Bool { @coefficients.all((pattern, _) => pattern.is_empty()) }
 
@@ -315,6 +335,42 @@ pub fn Terms.scaled(self, factor: Fraction) -> Terms {
   scaled
 }
 
-pub fn Terms.filter(self, keep: fn(Pattern) -> Bool) -> Terms {
-  Terms { coefficients: @coefficients.filter((pattern, _) => keep(pattern)) }
+// Drops the monomials or the elementary terms that are zero in that many variables.
+pub fn Terms.fitting(self, form: Form, count: Size) -> Terms {
+  require form != :power_sum
+  claim every pattern: Pattern {
+    result.coefficients.get(pattern)
+      == if pattern.fits(form, count) { @coefficients.get(pattern) } else { none }
+  }
+
+  claim result.fits(form, count)
+  claim every at: Valuation {
+    if at.suits(form, count) { result.value(at) == @value(at) }
+  } by {
+    if at.suits(form, count) {
+      entries = @coefficients.entry_list()
+      prove every term in entries {
+        term.key.fits(form, count) or term.value.value().times(at.of(term.key)) == zero()
+      } by {
+        if not term.key.fits(form, count) { generator_laws.too_few_variables(term.key, count, at) }
+        rational.identities(term.value.value())
+      }
+
+      prove identical(
+        result.coefficients.entry_list(),
+        entries.filter(term => term.key.fits(form, count)),
+      )
+      rational.total_of_filter(
+        entries,
+        term => term.key.fits(form, count),
+        term => term.value.value().times(at.of(term.key)),
+      )
+      unfold result.value(at)
+      unfold @value(at)
+    }
+  }
+
+  Terms {
+    coefficients: @coefficients.filter((pattern, _) => pattern.variables_needed(form) <= count),
+  }
 }
