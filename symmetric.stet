@@ -405,6 +405,9 @@ pub fn Polynomial.pow(self, exponent: Int) -> Polynomial fails Problem {
 // Returns the value when the variables are the given numbers. If the number of variables is fixed,
 // it fails unless there are that many.
 pub fn Polynomial.evaluate(self, data: [Fraction]) -> Fraction fails Problem {
+  claim fails == (@variable_count is some(count) and count != data.size)
+  claim if succeeds { result.value() == @value(meaning.point_at(data)) }
+
   @check_count(data.size)
   evaluation.at_data(@sum, @form, data)
 }

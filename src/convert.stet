@@ -154,8 +154,18 @@ fn from_monomials(monomials: Terms, target: Generators, variable_count: Size?) -
 
 // Converts to power sums with a number in place of each, so that no formula has to be built.
 pub fn value_of_monomials(monomials: Terms, take power_sums: PowerSums) -> Fraction {
+  claim every at: Valuation {
+    if (old power_sums).are_for(at) { result.value() == monomials.value(at.in_form(:monomial)) }
+  }
+
   var factors = Factors.numbers(power_sums)
-  factor_out(monomials, :power_sum, none, edit factors).coefficient(Pattern.empty())
+  constant = factor_out(monomials, :power_sum, none, edit factors)
+  coefficient = constant.coefficient(Pattern.empty())
+  prove every at: Valuation { constant.value(at) == coefficient.value() } by {
+    constant.value_of_constant(Pattern.empty(), at)
+  }
+
+  coefficient
 }
 
 // Changes from one kind of generator to the other, without expanding any product into monomials.
@@ -243,6 +253,10 @@ fn Factors.multiply(edit self, sum: Terms, index: Int, form: Form, variable_coun
     result.fits(form, variable_count)
   }
 
+  claim if old self is :numbers(_) {
+    self is :numbers(_) and (result.fits(form, 0) or not sum.fits(form, 0))
+  }
+
   claim every at: Valuation {
     if (old self).are_right_at(at) { @are_right_at(at) }
   }
@@ -285,12 +299,19 @@ fn factor_out(
   claim if is_in_reach { result.fits(form, variable_count) }
   claim goal.is_met_by(result)
 
+  // Only a constant fits in no variables.
+  claim if old factors is :numbers(_) { result.fits(form, 0) }
+
   // What's still to be added to the answer is each pattern's monomial times its terms.
   var answer = Terms.zero(), pending = Pending.of(monomials, generators.order())
   proof goal.start(answer, pending)
   loop {
     invariant if is_in_reach {
       answer.fits(form, variable_count) and generators.reaches_all(pending, variable_count)
+    }
+
+    invariant if old factors is :numbers(_) {
+      factors is :numbers(_) and answer.fits(form, 0) and pending.fits(form, 0)
     }
 
     invariant every at: Valuation {

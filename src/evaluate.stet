@@ -3,11 +3,18 @@
 import ./convert
 import ./form { Form }
 import ./fraction { Fraction }
+import ./generator_laws { generator_of_first }
+import ./meaning { Valuation, point_at }
+import ./pattern { Pattern }
 import ./power_sums { PowerSums }
+import ./rational
 import ./roots { Roots }
 import ./terms { Terms }
 
 pub fn at_data(terms: Terms, form: Form, data: [Fraction]) -> Fraction {
+  spec at = Valuation { form, point: point_at(data) }
+  claim result.value() == terms.value(at)
+
   if form != :elementary {
     return by_power_sums(terms, form, data.size, PowerSums.of_data(data))
   }
@@ -16,7 +23,12 @@ pub fn at_data(terms: Terms, form: Form, data: [Fraction]) -> Fraction {
   indexes = kept.parts()
   elementary = elementary_of(data, indexes.keys().max() else 0)
   var values = Map<Int, Fraction>()
-  for k in indexes { values[k] = elementary[k] }
+  for k in indexes {
+    invariant are_generators(values, at)
+
+    values[k] = elementary[k]
+  }
+
   of_generators(kept, values)
 }
 
@@ -32,9 +44,41 @@ pub fn at_roots(terms: Terms, form: Form, take roots: Roots) -> Fraction {
 
 // Returns e0 to e(highest), which are the first coefficients of the product of every 1 + x*t.
 fn elementary_of(data: [Fraction], highest: Int) -> List<Fraction> {
+  spec at = Valuation { form: :elementary, point: point_at(data) }
+  claim every k, value in result { value.value() == at.generator(k) } by {
+    prove result[k].value() == generator_of_first(data.size, k, at)
+  }
+
   var values = [Fraction(1)] + List.filled(highest, Fraction(0))
+  prove every k in 0..=highest { values[k].value() == generator_of_first(0, k, at) } by {
+    generator_laws.first_generators(0, k, at)
+  }
+
   for seen, x in data {
+    invariant values.size == highest + 1
+    invariant every k in 0..=highest { values[k].value() == generator_of_first(seen, k, at) }
+
+    prove every k in 0..=highest {
+      if k == 0 or k > seen + 1 {
+        generator_of_first(seen + 1, k, at) == generator_of_first(seen, k, at)
+      }
+    } by {
+      generator_laws.first_generators(seen, k, at)
+      generator_laws.first_generators(seen + 1, k, at)
+    }
+
     for k in reverse 0..min(seen + 1, highest) {
+      invariant values.size == highest + 1
+      invariant every j in 0..=highest {
+        values[j].value()
+          == if j <= k {
+            generator_of_first(seen, j, at)
+          } else {
+            generator_of_first(seen + 1, j, at)
+          }
+      }
+
+      proof generator_laws.next_elementary(seen, k, at)
       values[k + 1] = values[k + 1].add(values[k].mul(x))
     }
   }
@@ -44,23 +88,96 @@ fn elementary_of(data: [Fraction], highest: Int) -> List<Fraction> {
 
 // Evaluates the monomial form or the power sum form.
 fn by_power_sums(terms: Terms, form: Form, count: Size, take power_sums: PowerSums) -> Fraction {
+  require form != :elementary
+  claim every at: Valuation {
+    if (old power_sums).are_for(at) and at.point.has_at_most(count) {
+      result.value() == terms.value(at.in_form(form))
+    }
+  }
+
   if form == :monomial {
     return convert.value_of_monomials(terms.fitting(form, count), power_sums)
   }
 
   var values = Map<Int, Fraction>(), sums = power_sums
-  for k in terms.parts() { values[k] = sums.get(k) }
+  for k in terms.parts() {
+    invariant every at: Valuation {
+      if (old power_sums).are_for(at) { sums.are_for(at) and are_generators(values, at) }
+    }
+
+    values[k] = sums.get(k)
+  }
+
   of_generators(terms, values)
+}
+
+spec fn are_generators(values: Map<Int, Fraction>, at: Valuation) -> Bool {
+  at.form != :monomial and every k, value in values { value.value() == at.generator(k) }
 }
 
 // `values` has the value of each generator that the terms use.
 fn of_generators(terms: Terms, values: Map<Int, Fraction>) -> Fraction {
+  claim every at: Valuation {
+    if are_generators(values, at) { result.value() == terms.value(at) }
+  }
+
   var sum = Fraction(0)
+  spec var done = 0
   for pattern, coefficient in terms.coefficients {
-    var product = coefficient
-    for run in pattern.runs { product = product.mul(values[run.part].pow(run.count)) }
-    sum = sum.add(product)
+    invariant done == terms.coefficients.size - _rest.size()
+    invariant every at: Valuation {
+      if are_generators(values, at) { sum.value() == terms.value_so_far(done, at) }
+    }
+
+    sum = sum.add(of_term(pattern, coefficient, values))
+    spec done += 1
+    prove every at: Valuation {
+      if are_generators(values, at) { sum.value() == terms.value_so_far(done, at) }
+    } by {
+      terms.next_term(done - 1, at)
+    }
   }
 
   sum
+}
+
+fn of_term(pattern: Pattern, coefficient: Fraction, values: Map<Int, Fraction>) -> Fraction {
+  claim every at: Valuation {
+    if are_generators(values, at) { result.value() == coefficient.value().times(at.of(pattern)) }
+  } by {
+    unfold at.of(pattern)
+    prove pattern.runs[..pattern.runs.size] == pattern.runs
+  }
+
+  var product = coefficient
+  prove every at: Valuation {
+    product.value() == coefficient.value().times(at.product(pattern.runs[..0]))
+  } by {
+    unfold at.product(pattern.runs[..0])
+    rational.identities(coefficient.value())
+  }
+
+  for done, run in pattern.runs {
+    invariant every at: Valuation {
+      if are_generators(values, at) {
+        product.value() == coefficient.value().times(at.product(pattern.runs[..done]))
+      }
+    }
+
+    product = product.mul(values[run.part].pow(run.count))
+    prove every at: Valuation {
+      if are_generators(values, at) {
+        product.value() == coefficient.value().times(at.product(pattern.runs[..done + 1]))
+      }
+    } by {
+      generator_laws.next_run(pattern.runs, done, at)
+      rational.regroup_product(
+        coefficient.value(),
+        at.product(pattern.runs[..done]),
+        generator_laws.factor(run, at),
+      )
+    }
+  }
+
+  product
 }

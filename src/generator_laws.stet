@@ -3,7 +3,7 @@
 import ./meaning { Slot, Valuation, degree_of, slots_of, taken, written_out }
 import ./pairing_laws
 import ./pattern { Pattern, Run }
-import ./rational { one }
+import ./rational { Rational, one }
 
 // With no exponents left to deal, there's just one way.
 pub proof fn nothing_left(slots: [Slot], xs: [Int]) {
@@ -34,9 +34,7 @@ pub proof fn empty_pattern(pattern: Pattern, at: Valuation) {
   at.point.scaled_constants(1, 0)
 }
 
-pub spec fn factor(run: Run, at: Valuation) -> rational.Rational {
-  at.generator(run.part).power(run.count)
-}
+pub spec fn factor(run: Run, at: Valuation) -> Rational { at.generator(run.part).power(run.count) }
 
 pub proof fn next_run(runs: [Run], done: Int, at: Valuation) {
   require 0 <= done < runs.size
@@ -143,4 +141,87 @@ pub proof fn one_run(pattern: Pattern, at: Valuation) {
   prove slots_of(pattern.runs) == [Slot { part: run.part, count: run.count }]
   rational.small_powers(at.generator(run.part))
   rational.identities(at.generator(run.part))
+}
+
+// A generator's value in just the first `count` variables.
+pub spec fn generator_of_first(count: Int, k: Int, at: Valuation) -> Rational {
+  opaque
+
+  require 0 <= count <= at.point.numerators.size
+  claim if count == at.point.numerators.size { result == at.generator(k) }
+
+  slot = if at.form == :elementary {
+    Slot { part: 1, count: k }
+  } else {
+    Slot { part: k, count: 1 }
+  }
+
+  unfold at.generator(k)
+  prove if count == at.point.numerators.size { at.point.numerators[..count] == at.point.numerators }
+  at.point.scaled(written_out([slot], at.point.numerators[..count]), k)
+}
+
+proof fn one_slot(slot: Slot, xs: [Int], done: Int) {
+  require 0 <= done < xs.size
+  claim written_out([slot], xs[..done + 1])
+    == written_out([slot], xs[..done])
+      + xs[done].power(slot.part) * written_out(
+        [Slot { part: slot.part, count: slot.count - 1 }],
+        xs[..done],
+      )
+
+  unfold written_out([slot], xs[..done + 1])
+  prove xs[..done + 1][..done] == xs[..done]
+  prove taken([slot], 0, 1) == [Slot { part: slot.part, count: slot.count - 1 }]
+}
+
+pub proof fn first_generators(count: Int, k: Int, at: Valuation) {
+  require 0 <= count <= at.point.numerators.size
+  claim if at.form == :elementary and k == 0 { generator_of_first(count, k, at) == one() }
+  claim if count < if at.form == :elementary { k } else { 1 } {
+    generator_of_first(count, k, at) == rational.zero()
+  }
+
+  xs = at.point.numerators[..count]
+  unfold generator_of_first(count, k, at)
+  at.point.scaled_constants(1, k)
+  nothing_left([Slot { part: 1, count: 0 }], xs)
+  if count < k { pairing_laws.too_long([Slot { part: 1, count: k }], xs) }
+  if count == 0 { pairing_laws.too_long([Slot { part: k, count: 1 }], xs) }
+}
+
+// Each variable adds its k-th power to the k-th power sum.
+pub proof fn next_power(done: Int, k: Int, at: Valuation) {
+  require at.form == :power_sum, 0 <= done < at.point.numerators.size
+  claim generator_of_first(done + 1, k, at)
+    == generator_of_first(done, k, at).plus(at.point.coordinate(done).power(k))
+
+  (xs, slot) = (at.point.numerators, Slot { part: k, count: 1 })
+  unfold generator_of_first(done, k, at)
+  unfold generator_of_first(done + 1, k, at)
+  one_slot(slot, xs, done)
+  nothing_left([Slot { part: k, count: 0 }], xs[..done])
+  unfold at.point.scaled(xs[done].power(k), k)
+  rational.power_of_ratio(xs[done], at.point.denominator, k)
+  at.point.scaled_sum(written_out([slot], xs[..done]), xs[done].power(k), k)
+}
+
+// A product of k + 1 different variables either has the newest one or doesn't.
+pub proof fn next_elementary(done: Int, k: Int, at: Valuation) {
+  require at.form == :elementary, 0 <= done < at.point.numerators.size, k >= 0
+  claim generator_of_first(done + 1, k + 1, at) == generator_of_first(done, k + 1, at)
+    .plus(generator_of_first(done, k, at).times(at.point.coordinate(done)))
+
+  xs = at.point.numerators
+  (lower, same) = (
+    written_out([Slot { part: 1, count: k }], xs[..done]),
+    written_out([Slot { part: 1, count: k + 1 }], xs[..done]),
+  )
+  unfold generator_of_first(done, k, at)
+  unfold generator_of_first(done, k + 1, at)
+  unfold generator_of_first(done + 1, k + 1, at)
+  one_slot(Slot { part: 1, count: k + 1 }, xs, done)
+  unfold at.point.scaled(xs[done], 1)
+  at.point.scaled_product(lower, k, xs[done], 1)
+  at.point.scaled_sum(same, lower * xs[done], k + 1)
 }

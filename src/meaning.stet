@@ -2,12 +2,53 @@
 // definitions, and nothing here is built.
 
 import ./form { Form }
+import ./fraction { Fraction }
 import ./pattern { Pattern, Run }
 import ./rational { Rational, ratio }
 
 // A number for each variable. They're over a common denominator, so that most of the reasoning is
 // about whole numbers.
 pub spec data Point { numerators: List<Int>, denominator: Int } where denominator > 0
+
+pub spec fn Point.coordinate(self, variable: Int) -> Rational {
+  require 0 <= variable < @numerators.size
+
+  ratio(@numerators[variable], @denominator)
+}
+
+// Any list of rational numbers is a point.
+pub spec fn point_of(numbers: [Rational]) -> Point {
+  opaque
+
+  claim result.numerators.size == numbers.size
+  claim every i in 0..numbers.size { result.coordinate(i) == numbers[i] }
+
+  last = numbers.last() else return Point { numerators: [], denominator: 1 }
+  front = point_of(numbers[..numbers.size - 1])
+  point = Point {
+    numerators: front.numerators.map(n => n * last.bottom) + [last.top * front.denominator],
+    denominator: front.denominator * last.bottom,
+  }
+
+  prove every i in 0..numbers.size { point.coordinate(i) == numbers[i] } by {
+    if i < numbers.size - 1 {
+      prove front.coordinate(i) == numbers[i]
+      rational.ratios_are_equal(
+        point.numerators[i],
+        point.denominator,
+        front.numerators[i],
+        front.denominator,
+      )
+    } else {
+      rational.is_own_ratio(last)
+      rational.ratios_are_equal(point.numerators[i], point.denominator, last.top, last.bottom)
+    }
+  }
+
+  point
+}
+
+pub spec fn point_at(data: [Fraction]) -> Point { point_of(data.map(x => x.value())) }
 
 // These two settle what every pattern is worth.
 pub spec data Valuation { form: Form, point: Point }

@@ -1,13 +1,27 @@
 // The power sums of some data or of an equation's roots. Each is only worked out once.
 
 import ./fraction { Fraction }
+import ./generator_laws { generator_of_first }
+import ./meaning { Valuation, point_at }
 import ./roots { Roots }
 
 type Source = data([Fraction]) | roots(Roots)
 
 pub type PowerSums { source: Source, known: Map<Int, Fraction> }
+  claim every at: Valuation {
+    if @are_for(at) {
+      every k, sum in @known { sum.value() == at.generator(k) }
+    }
+  }
+
+// Says that these are the power sums of the valuation's point. Nothing is proved about roots.
+pub spec fn PowerSums.are_for(self, at: Valuation) -> Bool {
+  @source is :data(data) and at == Valuation { form: :power_sum, point: point_at(data) }
+}
 
 pub fn PowerSums.of_data(data: [Fraction]) -> PowerSums {
+  claim result.are_for(Valuation { form: :power_sum, point: point_at(data) })
+
   PowerSums { source: :data(data), known: Map() }
 }
 
@@ -16,6 +30,10 @@ pub fn PowerSums.of_roots(take roots: Roots) -> PowerSums {
 }
 
 pub fn PowerSums.get(edit self, k: Int) -> Fraction {
+  claim every at: Valuation {
+    if (old self).are_for(at) { @are_for(at) and result.value() == at.generator(k) }
+  }
+
   if @known.get(k) is some(sum) { return sum }
 
   sum = match edit @source {
@@ -28,7 +46,17 @@ pub fn PowerSums.get(edit self, k: Int) -> Fraction {
 }
 
 fn power_sum_of(data: [Fraction], k: Int) -> Fraction {
+  spec at = Valuation { form: :power_sum, point: point_at(data) }
+  claim result.value() == at.generator(k)
+
   var sum = Fraction(0)
-  for x in data { sum = sum.add(x.pow(k)) }
+  proof generator_laws.first_generators(0, k, at)
+  for done, x in data {
+    invariant sum.value() == generator_of_first(done, k, at)
+
+    proof generator_laws.next_power(done, k, at)
+    sum = sum.add(x.pow(k))
+  }
+
   sum
 }

@@ -4,7 +4,7 @@
 import ./divisors { are_coprime }
 
 // It's in lowest terms, so `==` compares values.
-pub spec type Rational { top: Int, bottom: Int } where bottom > 0 and are_coprime(top, bottom)
+pub spec data Rational { top: Int, bottom: Int } where bottom > 0 and are_coprime(top, bottom)
 
 pub spec fn ratio(top: Int, bottom: Int) -> Rational {
   opaque
@@ -60,7 +60,7 @@ pub proof fn ratios_are_equal(a: Int, b: Int, c: Int, d: Int) {
   }
 }
 
-proof fn is_own_ratio(x: Rational) {
+pub proof fn is_own_ratio(x: Rational) {
   claim x == ratio(x.top, x.bottom)
 
   y = ratio(x.top, x.bottom)

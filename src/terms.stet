@@ -66,6 +66,24 @@ pub proof fn Terms.zero_has_no_value(self, at: Valuation) {
   prove @value_so_far(0, at) == zero()
 }
 
+pub proof fn Terms.value_of_constant(self, empty: Pattern, at: Valuation) {
+  require @fits(:power_sum, 0), empty.runs.size == 0
+  claim @value(at) == @coefficient_value(empty)
+
+  entries = @coefficients.entry_list()
+  prove every term in entries { term.key == empty } by {
+    prove term.key.runs.size == 0 or term.key.runs[0].part > 0
+  }
+
+  prove entries.size <= 1 or entries[0].key != entries[1].key
+  prove @value_so_far(0, at) == zero()
+  if entries.size > 0 {
+    @next_term(0, at)
+    generator_laws.empty_pattern(empty, at)
+    rational.identities(entries[0].value.value())
+  }
+}
+
 // Says how the value changes in each of the three ways that `add_term` can go.
 proof fn Terms.after_adding(self, before: Terms, pattern: Pattern, gain: Rational, at: Valuation) {
   spec (was, now) = (before.coefficients.entry_list(), @coefficients.entry_list())

@@ -42,7 +42,12 @@ spec fn Generators.reaches_all(self, pending: Pending, variable_count: Size?) ->
   }
 }
 
-spec fn Factors.are_right_at(self, _at: Valuation) -> Bool { self is :symbols }
+spec fn Factors.are_right_at(self, at: Valuation) -> Bool {
+  match self {
+    :symbols => true
+    :numbers(power_sums) => power_sums.are_for(at)
+  }
+}
 
 // What a conversion was asked for.
 spec data Goal { terms: Terms, from: Form, to: Form, variable_count: Size?, factors: Factors }
