@@ -70,6 +70,10 @@ spec fn Polynomial.agrees_with(self, other: Polynomial) -> Bool {
   }
 }
 
+spec fn Polynomial.is_written_as(self, sum: Written) -> Bool {
+  @form == :monomial and @variable_count == sum.variable_count and sum.equals_monomials(@sum)
+}
+
 spec fn Polynomial.is_like(self, other: Polynomial) -> Bool {
   @form == other.form and @variable_count == other.variable_count
 }
@@ -138,12 +142,17 @@ pub fn parse(text: Str, variable_count: Size? = none) -> Polynomial fails ParseE
 // does as `from_written` does. The formula is multiplied out, so this suits a few variables.
 pub fn parse_written(text: Str, variables: [Text]) -> Polynomial
     fails ParseError | Problem | NotSymmetric {
-  var positions = Map<Text, Int>()
-  for at, name in variables {
-    if positions.put(name, at) is not none { fail Problem.repeated_variable(name) }
+  claim if multiplied_out(text, variables) returns sum {
+    if fails NotSymmetric(swap) {
+      sum.is_changed_by(swap)
+    } else {
+      succeeds and result.is_written_as(sum)
+    }
   }
 
-  sum = reading.written_value(formula.parse(text), text, positions)
+  claim if succeeds { result.variable_count == variables.size }
+
+  sum = multiplied_out(text, variables)
   Polynomial {
     form: :monomial,
     variable_count: variables.size,
@@ -151,13 +160,51 @@ pub fn parse_written(text: Str, variables: [Text]) -> Polynomial
   }
 }
 
+fn multiplied_out(text: Str, variables: [Text]) -> Written fails ParseError | Problem {
+  claim if succeeds { result.variable_count == variables.size }
+
+  var positions = Map<Text, Int>()
+  for at, name in variables {
+    if positions.put(name, at) is not none { fail Problem.repeated_variable(name) }
+  }
+
+  reading.written_value(formula.parse(text), text, positions)
+}
+
 // Takes a polynomial whose variables are written out, and returns it in monomial form, with that
 // number of variables. Like terms are added up first. If it isn't symmetric, the failure has a swap
 // that changes it.
 pub fn from_written(variable_count: Size, terms: [WrittenTerm]) -> Polynomial
     fails Problem | NotSymmetric {
+  claim if collected(variable_count, terms) returns sum {
+    if fails NotSymmetric(swap) {
+      sum.is_changed_by(swap)
+    } else {
+      succeeds and result.is_written_as(sum)
+    }
+  }
+
+  sum = collected(variable_count, terms)
+  Polynomial { form: :monomial, variable_count, sum: sum.to_monomials(at => "x{at + 1}") }
+}
+
+fn collected(variable_count: Size, terms: [WrittenTerm]) -> Written fails Problem {
+  claim succeeds == every term in terms {
+    written.are_exponents(term.exponents, variable_count) and term.exponents.sum() <= max_degree
+  }
+
+  claim if succeeds {
+    result.variable_count == variable_count and every exponents: List<Int> {
+      result.coefficient_value(exponents) == total_for(exponents, terms)
+    }
+  }
+
   var sum = Written.zero(variable_count)
-  for term in terms {
+  for done, term in terms {
+    invariant every exponents: List<Int> {
+      sum.coefficient_value(exponents) == total_for(exponents, terms[..done])
+    }
+
     if term.exponents.size != variable_count {
       fail Problem.variable_counts_differ(variable_count, term.exponents.size)
     }
@@ -166,7 +213,14 @@ pub fn from_written(variable_count: Size, terms: [WrittenTerm]) -> Polynomial
     sum.add_term(term.exponents, term.coefficient)
   }
 
-  Polynomial { form: :monomial, variable_count, sum: sum.to_monomials(at => "x{at + 1}") }
+  sum
+}
+
+// Adds up the coefficients of the terms that have these exponents.
+spec fn total_for(exponents: [Int], terms: [WrittenTerm]) -> Rational {
+  last = terms.last() else return rational.zero()
+  earlier = total_for(exponents, terms[..terms.size - 1])
+  if last.exponents == exponents { earlier.plus(last.coefficient.value()) } else { earlier }
 }
 
 // Returns the terms that aren't zero, in the order that they print. Each pattern starts with its

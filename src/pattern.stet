@@ -43,6 +43,36 @@ pub spec fn Pattern.count_of(self, part: Int) -> Int {
   @runs.sum(run => if run.part == part { run.count } else { 0 })
 }
 
+// Says that the parts are these exponents in some order, apart from their zeros.
+pub spec fn Pattern.is_of(self, exponents: [Int]) -> Bool {
+  every part: Int {
+    if part > 0 { @count_of(part) == exponents.count_of(part) }
+  }
+}
+
+pub proof fn Pattern.equals_by_counts(self, other: Pattern) {
+  require every part: Int {
+    if part > 0 { @count_of(part) == other.count_of(part) }
+  }
+
+  claim self == other
+
+  prove every i, run in @runs { other.runs.has(run) } by { @has_same_run(other, i) }
+  prove every i, run in other.runs { @runs.has(run) } by { other.has_same_run(self, i) }
+
+  same_members_sorted(@runs, other.runs, (a, b) => a.part > b.part)
+}
+
+proof fn Pattern.has_same_run(self, other: Pattern, at: Int) {
+  require 0 <= at < @runs.size, @count_of(@runs[at].part) == other.count_of(@runs[at].part)
+  claim other.runs.has(@runs[at])
+
+  @count_of_run(at)
+  if other.runs.find_where(run => run.part == @runs[at].part) is some(found) {
+    other.count_of_run(found)
+  }
+}
+
 // Says that this pattern is `before` with `count` more of the part at this position.
 pub spec fn Pattern.grew_at(self, at: Int, before: Pattern, part: Int, count: Int) -> Bool {
   if not (0 <= at < @runs.size and @runs[at].part == part) { return false }
@@ -96,6 +126,7 @@ pub fn Pattern.repeated(part: Int, count: Int) -> Pattern {
 pub fn Pattern.of(parts: [Int]) -> Pattern {
   require parts.all(part => part >= 0)
   claim result.exact_length() <= parts.size
+  claim result.is_of(parts)
 
   var pattern = Pattern.empty()
   for part in parts {

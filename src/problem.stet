@@ -26,8 +26,13 @@ Problem is Shown {
 }
 
 pub fn check_exponents(exponents: [Int]) fails Problem {
+  claim succeeds
+    == ((every exponent in exponents { exponent >= 0 }) and exponents.sum() <= max_degree)
+
   var degree = 0
-  for exponent in exponents {
+  for done, exponent in exponents {
+    invariant degree == exponents[..done].sum() and 0 <= degree <= max_degree
+
     if exponent < 0 { fail :negative_exponent(exponent) }
     if exponent > max_degree - degree { fail :degree_too_large }
     degree += exponent

@@ -3,11 +3,35 @@
 import ./fraction { Fraction }
 import ./pattern { Pattern }
 import ./problem { Problem }
+import ./rational { Rational }
 import ./terms { Terms }
 
 pub type Written { pub readonly variable_count: Size, coefficients: Map<List<Int>, Fraction> }
-  claim every exponents, _ in @coefficients { exponents.size == @variable_count }
+  claim every exponents, _ in @coefficients { are_exponents(exponents, @variable_count) }
   claim every _, coefficient in @coefficients { not coefficient.is_zero() }
+
+pub spec fn are_exponents(exponents: [Int], variable_count: Int) -> Bool {
+  exponents.size == variable_count and every exponent in exponents { exponent >= 0 }
+}
+
+pub spec fn Written.coefficient_value(self, exponents: [Int]) -> Rational {
+  if @coefficients.get(exponents) is some(coefficient) {
+    coefficient.value()
+  } else {
+    rational.zero()
+  }
+}
+
+// Says that writing out these monomials gives every term the coefficient that it has here.
+pub spec fn Written.equals_monomials(self, monomials: Terms) -> Bool {
+  every exponents: List<Int> {
+    every pattern: Pattern {
+      if are_exponents(exponents, @variable_count) and pattern.is_of(exponents) {
+        monomials.coefficient_value(pattern) == @coefficient_value(exponents)
+      }
+    }
+  }
+}
 
 // Swapping the variables at positions `first` and `second`, counted from 0, changes the input. The
 // term with these exponents shows it, since its coefficient would become `swapped_coefficient`.
@@ -45,7 +69,16 @@ pub fn Written.zero(variable_count: Size) -> Written {
 }
 
 pub fn Written.add_term(edit self, exponents: [Int], coefficient: Fraction) {
-  require exponents.size == @variable_count
+  proved require are_exponents(exponents, @variable_count)
+  claim @variable_count == old @variable_count
+  claim every other: List<Int> {
+    @coefficient_value(other)
+      == if other == exponents {
+        (old self).coefficient_value(other).plus(coefficient.value())
+      } else {
+        (old self).coefficient_value(other)
+      }
+  }
 
   edit sum = @coefficients.get_or_insert(exponents, Fraction(0))
   sum = sum.add(coefficient)
@@ -53,6 +86,8 @@ pub fn Written.add_term(edit self, exponents: [Int], coefficient: Fraction) {
 }
 
 pub fn Written.single(exponents: [Int], coefficient: Fraction) -> Written {
+  proved require are_exponents(exponents, exponents.size)
+
   var written = Written.zero(exponents.size)
   written.add_term(exponents, coefficient)
   written
@@ -72,10 +107,16 @@ fn Written.degree(self) -> Int {
 }
 
 pub fn Written.add(edit self, other: Written) {
+  require other.variable_count == @variable_count
+  claim @variable_count == old @variable_count
+
   for exponents, coefficient in other.coefficients { @add_term(exponents, coefficient) }
 }
 
 pub fn Written.mul(self, other: Written) -> Written fails Problem {
+  require other.variable_count == @variable_count
+  claim if succeeds { result.variable_count == @variable_count }
+
   if @degree() + other.degree() > problem.max_degree { fail :degree_too_large }
 
   var product = Written.zero(@variable_count), exponents = List<Int>()
@@ -91,6 +132,8 @@ pub fn Written.mul(self, other: Written) -> Written fails Problem {
 }
 
 pub fn Written.pow(self, exponent: Int) -> Written fails Problem {
+  claim if succeeds { result.variable_count == @variable_count }
+
   problem.check_power(@degree(), exponent)
   if exponent == 0 { return Written.constant(@variable_count, Fraction(1)) }
 
@@ -126,6 +169,15 @@ spec fn exchanged(exponents: [Int], first: Int, second: Int) -> [Int] {
   exponents.with_item_at(first, exponents[second]).with_item_at(second, exponents[first])
 }
 
+// Says that the refusal is true: its term has the one coefficient, and the swapped term the other.
+pub spec fn Written.is_changed_by(self, swap: NotSymmetric) -> Bool {
+  swap.first < swap.second < swap.exponents.size
+    and swap.coefficient != swap.swapped_coefficient
+    and swap.coefficient.value() == @coefficient_value(swap.exponents)
+    and swap.swapped_coefficient.value()
+      == @coefficient_value(exchanged(swap.exponents, swap.first, swap.second))
+}
+
 // Says that this term has the same coefficient as the one that a swap turns it into.
 spec fn Written.survives(self, exponents: [Int], first: Int, second: Int) -> Bool {
   require 0 <= first < exponents.size, 0 <= second < exponents.size
@@ -153,6 +205,93 @@ proof fn Written.survives_any_swap(self, exponents: [Int], first: Int, second: I
     almost = exchanged(nearer, first, second - 1)
     prove exchanged(almost, second - 1, second) == exchanged(exponents, first, second)
   }
+}
+
+// Says that these are the pattern's exponents in rising order.
+spec fn Written.is_first_of(self, pattern: Pattern, exponents: [Int]) -> Bool {
+  are_exponents(exponents, @variable_count)
+    and pattern.is_of(exponents)
+    and every i in 1..exponents.size { exponents[i - 1] <= exponents[i] }
+}
+
+proof fn sorted_by_counts(a: [Int], b: [Int]) {
+  require are_exponents(a, b.size), are_exponents(b, a.size), a.is_sorted(), b.is_sorted()
+  require every part: Int {
+    if part > 0 { a.count_of(part) == b.count_of(part) }
+  }
+
+  claim a == b
+  decreases a.size
+
+  if a.size > 0 {
+    last = a.size - 1
+    prove every i in 0..a.size { a[i] <= a[last] and b[i] <= b[last] }
+    prove a.count_of(a[last]) > 0 and b.count_of(b[last]) > 0
+    prove a[last] == b[last]
+    sorted_by_counts(a[..last], b[..last])
+  }
+}
+
+// This falls with each swap that puts two neighbors in order.
+spec fn disorder(exponents: [Int]) -> Int {
+  range_list(0, exponents.size).sum(i => (exponents.size - i) * exponents[i])
+}
+
+// Returns the first position from this one on whose exponent is below the one before it.
+spec fn first_fall(exponents: [Int], from: Int) -> Int? {
+  require from >= 1
+  decreases exponents.size - from
+  claim if result is some(i) {
+    from <= i < exponents.size and exponents[i - 1] > exponents[i]
+  }
+
+  claim if result is none {
+    every i in from..exponents.size { exponents[i - 1] <= exponents[i] }
+  }
+
+  if from >= exponents.size { return none }
+  if exponents[from - 1] > exponents[from] { from } else { first_fall(exponents, from + 1) }
+}
+
+// Swaps of neighbors sort a term's exponents, and none of them changes its coefficient.
+proof fn Written.in_any_order(self, exponents: List<Int>, pattern: Pattern, coefficient: Rational) {
+  require @survives_neighbor_swaps(),
+    are_exponents(exponents, @variable_count),
+    pattern.is_of(exponents)
+  require every sorted: List<Int> {
+    if @is_first_of(pattern, sorted) { @coefficient_value(sorted) == coefficient }
+  }
+
+  claim @coefficient_value(exponents) == coefficient
+  decreases disorder(exponents)
+
+  if first_fall(exponents, 1) is some(i) {
+    nearer = exchanged(exponents, i - 1, i)
+    less_disorder(exponents, i)
+    prove exchanged(nearer, i - 1, i) == exponents
+    prove @coefficients.get(nearer) == @coefficients.get(exponents)
+    @in_any_order(nearer, pattern, coefficient)
+  } else {
+    prove @is_first_of(pattern, exponents)
+  }
+}
+
+proof fn less_disorder(exponents: [Int], at: Int) {
+  require 0 < at < exponents.size,
+    exponents[at - 1] > exponents[at],
+    are_exponents(exponents, exponents.size)
+
+  spec nearer = exchanged(exponents, at - 1, at)
+  claim 0 <= disorder(nearer) < disorder(exponents)
+
+  (size, halfway) = (exponents.size, exponents.with_item_at(at - 1, exponents[at]))
+  sum_differs_at(
+    range_list(0, size),
+    at - 1,
+    i => (size - i) * exponents[i],
+    i => (size - i) * halfway[i],
+  )
+  sum_differs_at(range_list(0, size), at, i => (size - i) * halfway[i], i => (size - i) * nearer[i])
 }
 
 // Returns a swap that changes the polynomial, if there is one. It only tries neighbors, since every
@@ -185,7 +324,10 @@ fn Written.find_swap(self, name_of: fn(Int) -> Text) -> NotSymmetric? {
 
 // Returns the same polynomial in monomial form.
 pub fn Written.to_monomials(self, name_of: fn(Int) -> Text) -> Terms fails NotSymmetric {
-  claim if succeeds { result.fits(:monomial, @variable_count) }
+  claim if succeeds {
+    result.fits(:monomial, @variable_count) and @equals_monomials(result)
+  }
+
   claim if succeeds {
     every exponents, _ in @coefficients {
       every second in 0..exponents.size {
@@ -198,6 +340,8 @@ pub fn Written.to_monomials(self, name_of: fn(Int) -> Text) -> Terms fails NotSy
     swap.first < swap.second < swap.exponents.size
       and not @survives(swap.exponents, swap.first, swap.second)
   }
+
+  claim if fails NotSymmetric(swap) { @is_changed_by(swap) }
 
   if @find_swap(name_of) is some(swap) { fail swap }
 
@@ -212,7 +356,43 @@ pub fn Written.to_monomials(self, name_of: fn(Int) -> Text) -> Terms fails NotSy
   // Of the terms that share a pattern, exactly one has its exponents in order.
   var terms = Terms.zero()
   for exponents, coefficient in @coefficients {
-    if exponents.is_sorted() { terms.add_term(Pattern.of(exponents), coefficient) }
+    invariant every sorted: List<Int> {
+      every pattern: Pattern {
+        if @is_first_of(pattern, sorted) {
+          terms.coefficient_value(pattern)
+            == if _rest.has(sorted) { rational.zero() } else { @coefficient_value(sorted) }
+        }
+      }
+    }
+
+    if not exponents.is_sorted() { continue }
+
+    own = Pattern.of(exponents)
+    prove every sorted: List<Int> {
+      every pattern: Pattern {
+        if @is_first_of(pattern, sorted) { (pattern == own) == (sorted == exponents) }
+      }
+    } by {
+      if @is_first_of(pattern, sorted) {
+        if pattern == own { sorted_by_counts(sorted, exponents) }
+        if sorted == exponents { pattern.equals_by_counts(own) }
+      }
+    }
+
+    proof rational.identities(coefficient.value())
+    terms.add_term(own, coefficient)
+  }
+
+  prove every exponents: List<Int> {
+    every pattern: Pattern {
+      if are_exponents(exponents, @variable_count) and pattern.is_of(exponents) {
+        terms.coefficient_value(pattern) == @coefficient_value(exponents)
+      }
+    }
+  } by {
+    if are_exponents(exponents, @variable_count) and pattern.is_of(exponents) {
+      @in_any_order(exponents, pattern, terms.coefficient_value(pattern))
+    }
   }
 
   terms
