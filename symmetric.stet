@@ -94,6 +94,10 @@ spec fn Polynomial.is_shaped_by(self, left: Polynomial, right: Polynomial) -> Bo
 pub fn fractions(numbers: [Int]) -> List<Fraction> { numbers.map(n => Fraction(n)) }
 
 pub fn constant(take value: Fraction) -> Polynomial {
+  claim every point: Point { result.value(point) == (old value).value() } by {
+    rational.identities((old value).value())
+  }
+
   Polynomial { form: :monomial, variable_count: none, sum: Terms.single(Pattern.empty(), value) }
 }
 
@@ -116,15 +120,46 @@ pub fn power_sum(k: Int) -> Polynomial fails Problem {
 // Adds up terms. A pattern's order doesn't matter. Its zeros are ignored, except in power sum form,
 // where they're refused.
 pub fn from_terms(form: Form, terms: [Term]) -> Polynomial fails Problem {
+  claim succeeds == every term in terms { is_valid_pattern(form, term.pattern) }
+  claim if succeeds {
+    result.form == form and result.variable_count is none and every pattern: Pattern {
+      result.coefficient_value(pattern) == total_of_pattern(pattern, terms)
+    }
+  }
+
   var sum = Terms.zero()
-  for term in terms {
+  for done, term in terms {
+    invariant every pattern: Pattern {
+      sum.coefficient_value(pattern) == total_of_pattern(pattern, terms[..done])
+    }
+
     sum.add_term(checked_pattern(form, term.pattern), term.coefficient)
   }
 
   Polynomial { form, variable_count: none, sum }
 }
 
+// Adds up the coefficients of the terms that have this pattern.
+spec fn total_of_pattern(pattern: Pattern, terms: [Term]) -> Rational {
+  last = terms.last() else return rational.zero()
+  earlier = total_of_pattern(pattern, terms[..terms.size - 1])
+  if pattern.is_of(last.pattern) { earlier.plus(last.coefficient.value()) } else { earlier }
+}
+
+spec fn is_valid_pattern(form: Form, parts: [Int]) -> Bool {
+  lowest = if form == :power_sum { 1 } else { 0 }
+  (every part in parts { part >= lowest }) and parts.sum() <= max_degree
+}
+
 fn checked_pattern(form: Form, parts: [Int]) -> Pattern fails Problem {
+  claim succeeds == is_valid_pattern(form, parts)
+  claim if succeeds { result.is_of(parts) }
+  claim every pattern: Pattern {
+    if succeeds and pattern.is_of(parts) { pattern == result }
+  } by {
+    if succeeds and pattern.is_of(parts) { pattern.equals_by_counts(result) }
+  }
+
   problem.check_exponents(parts)
 
   // p0 would be the number of variables, so ignoring it would give a wrong answer.
@@ -195,14 +230,14 @@ fn collected(variable_count: Size, terms: [WrittenTerm]) -> Written fails Proble
 
   claim if succeeds {
     result.variable_count == variable_count and every exponents: List<Int> {
-      result.coefficient_value(exponents) == total_for(exponents, terms)
+      result.coefficient_value(exponents) == total_of_exponents(exponents, terms)
     }
   }
 
   var sum = Written.zero(variable_count)
   for done, term in terms {
     invariant every exponents: List<Int> {
-      sum.coefficient_value(exponents) == total_for(exponents, terms[..done])
+      sum.coefficient_value(exponents) == total_of_exponents(exponents, terms[..done])
     }
 
     if term.exponents.size != variable_count {
@@ -217,9 +252,9 @@ fn collected(variable_count: Size, terms: [WrittenTerm]) -> Written fails Proble
 }
 
 // Adds up the coefficients of the terms that have these exponents.
-spec fn total_for(exponents: [Int], terms: [WrittenTerm]) -> Rational {
+spec fn total_of_exponents(exponents: [Int], terms: [WrittenTerm]) -> Rational {
   last = terms.last() else return rational.zero()
-  earlier = total_for(exponents, terms[..terms.size - 1])
+  earlier = total_of_exponents(exponents, terms[..terms.size - 1])
   if last.exponents == exponents { earlier.plus(last.coefficient.value()) } else { earlier }
 }
 
@@ -232,7 +267,10 @@ pub fn Polynomial.terms(self) -> List<Term> {
 
 // Returns the coefficient of a pattern, which is 0 if there's no such term.
 pub fn Polynomial.coefficient(self, parts: [Int]) -> Fraction fails Problem {
-  claim if @form == :power_sum and parts.has(0) { fails }
+  claim succeeds == is_valid_pattern(@form, parts)
+  claim every pattern: Pattern {
+    if succeeds and pattern.is_of(parts) { result.value() == @coefficient_value(pattern) }
+  }
 
   @sum.coefficient(checked_pattern(@form, parts))
 }
