@@ -8,12 +8,12 @@ part proofs/convert
 
 import ./form { Form }
 import ./fraction { Fraction }
-import ./generator_laws
 import ./meaning { Point, Valuation }
 import ./pattern { Pattern }
 import ./pending { Order, Pending }
 import ./power_sums { PowerSums }
 import ./product
+import ./proofs/generator_laws
 import ./rational { Rational }
 import ./terms { Terms }
 
@@ -360,8 +360,8 @@ fn factor_out(
   }
 }
 
-// Takes a monomial that's in the product of two others. It's `share` times what's left of the
-// product without the `others`, and this returns those two.
+// Takes a monomial that's a term of left * right, and returns the `share` and the `others` for
+// which pattern = (left * right - others) * share.
 fn solve_for(
   pattern: Pattern,
   left: Pattern,

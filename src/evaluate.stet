@@ -3,10 +3,10 @@
 import ./convert
 import ./form { Form }
 import ./fraction { Fraction }
-import ./generator_laws { generator_of_first }
 import ./meaning { Valuation, point_at }
 import ./pattern { Pattern }
 import ./power_sums { PowerSums }
+import ./proofs/generator_laws { generator_of_first }
 import ./rational
 import ./roots { Roots }
 import ./terms { Terms }

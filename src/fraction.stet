@@ -1,7 +1,9 @@
 // Exact fractions of any size.
 
+part proofs/fraction
+
 import big
-import ./divisors { are_coprime }
+import ./proofs/divisors { are_coprime }
 import ./rational { Rational, ratio }
 import ./whole { Whole, big_gcd_is_right }
 
@@ -33,46 +35,6 @@ spec fn Fraction.is_ratio(self, top: Int, bottom: Int) -> Bool {
 pub spec fn Fraction.value(self) -> Rational {
   opaque
   ratio(@top.value(), @bottom.value())
-}
-
-proof fn Fraction.has_value(self, top: Int, bottom: Int) {
-  require bottom > 0
-  claim (@value() == ratio(top, bottom)) == @is_ratio(top, bottom)
-
-  unfold @value()
-  rational.ratios_are_equal(@top.value(), @bottom.value(), top, bottom)
-}
-
-// Says what the schoolbook rules for a sum and a product mean for the values.
-proof fn Fraction.follows_from(self, x: Fraction, y: Fraction) {
-  spec (a, b, c, d) = (x.top.value(), x.bottom.value(), y.top.value(), y.bottom.value())
-  claim if @is_ratio(a * d + c * b, b * d) { @value() == x.value().plus(y.value()) }
-  claim if @is_ratio(a * c, b * d) { @value() == x.value().times(y.value()) }
-
-  x.has_value(a, b)
-  y.has_value(c, d)
-  @has_value(a * d + c * b, b * d)
-  @has_value(a * c, b * d)
-  rational.ratios_add(a, b, c, d)
-  rational.ratios_multiply(a, b, c, d)
-}
-
-pub proof fn Fraction.equals_by_value(self, other: Fraction) {
-  require big_gcd_is_right()
-  claim (self == other) == (@value() == other.value())
-
-  unfold other.value()
-  @has_value(other.top.value(), other.bottom.value())
-  @top.equals_by_value(other.top)
-  @bottom.equals_by_value(other.bottom)
-  if @is_ratio(other.top.value(), other.bottom.value()) {
-    divisors.lowest_terms_are_unique(
-      @top.value(),
-      @bottom.value(),
-      other.top.value(),
-      other.bottom.value(),
-    )
-  }
 }
 
 // Returns a whole number as a fraction.

@@ -1,6 +1,8 @@
 // What a pattern is worth when the variables are given numbers. Claims about values rest on these
 // definitions, and nothing here is built.
 
+part proofs/meaning
+
 import ./form { Form }
 import ./fraction { Fraction }
 import ./pattern { Pattern, Run }
@@ -50,7 +52,7 @@ pub spec fn point_of(numbers: [Rational]) -> Point {
 
 pub spec fn point_at(data: [Fraction]) -> Point { point_of(data.map(x => x.value())) }
 
-// These two settle what every pattern is worth.
+// A form to read patterns in, and a point to work them out at.
 pub spec data Valuation { form: Form, point: Point }
 
 pub spec fn Valuation.in_form(self, form: Form) -> Valuation { Valuation { form, point: @point } }
@@ -60,7 +62,7 @@ pub spec fn Valuation.suits(self, form: Form, variable_count: Size?) -> Bool {
   @form == form and @point.has_at_most(variable_count)
 }
 
-// Fewer variables are as good as the full number with the spare ones at 0.
+// A polynomial in n variables is also read in fewer, as it is when its count is lowered.
 pub spec fn Point.has_at_most(self, variable_count: Size?) -> Bool {
   count = variable_count else return true
   @numerators.size <= count
@@ -120,32 +122,4 @@ pub spec fn Valuation.product(self, runs: [Run]) -> Rational {
 pub spec fn Valuation.of(self, pattern: Pattern) -> Rational {
   opaque
   if @form == :monomial { @point.monomial(slots_of(pattern.runs)) } else { @product(pattern.runs) }
-}
-
-pub proof fn Point.scaled_sum(self, a: Int, b: Int, degree: Int) {
-  claim @scaled(a, degree).plus(@scaled(b, degree)) == @scaled(a + b, degree)
-
-  unfold @scaled(a, degree)
-  unfold @scaled(b, degree)
-  unfold @scaled(a + b, degree)
-  rational.numerators_add(a, b, @denominator.power(degree))
-}
-
-pub proof fn Point.scaled_product(self, a: Int, a_degree: Int, b: Int, b_degree: Int) {
-  require a_degree >= 0, b_degree >= 0
-  claim @scaled(a, a_degree).times(@scaled(b, b_degree)) == @scaled(a * b, a_degree + b_degree)
-
-  unfold @scaled(a, a_degree)
-  unfold @scaled(b, b_degree)
-  unfold @scaled(a * b, a_degree + b_degree)
-  power_of_sum(@denominator, a_degree, b_degree)
-  rational.ratios_multiply(a, @denominator.power(a_degree), b, @denominator.power(b_degree))
-}
-
-pub proof fn Point.scaled_constants(self, whole: Int, degree: Int) {
-  claim @scaled(0, degree) == rational.zero() and @scaled(whole, 0) == ratio(whole, 1)
-
-  unfold @scaled(0, degree)
-  unfold @scaled(whole, 0)
-  rational.ratios_are_equal(0, @denominator.power(degree), 0, 1)
 }

@@ -1,8 +1,10 @@
 // A pattern is a term's exponents with their order forgotten, which is a partition of its degree.
 
+part proofs/pattern
+
 import ./form { Form }
-import ./generator_laws
 import ./meaning { Valuation }
+import ./proofs/generator_laws
 import ./rational
 
 // A part, and how many times it's repeated.
@@ -50,29 +52,6 @@ pub spec fn Pattern.is_of(self, exponents: [Int]) -> Bool {
   }
 }
 
-pub proof fn Pattern.equals_by_counts(self, other: Pattern) {
-  require every part: Int {
-    if part > 0 { @count_of(part) == other.count_of(part) }
-  }
-
-  claim self == other
-
-  prove every i, run in @runs { other.runs.has(run) } by { @has_same_run(other, i) }
-  prove every i, run in other.runs { @runs.has(run) } by { other.has_same_run(self, i) }
-
-  same_members_sorted(@runs, other.runs, (a, b) => a.part > b.part)
-}
-
-proof fn Pattern.has_same_run(self, other: Pattern, at: Int) {
-  require 0 <= at < @runs.size, @count_of(@runs[at].part) == other.count_of(@runs[at].part)
-  claim other.runs.has(@runs[at])
-
-  @count_of_run(at)
-  if other.runs.find_where(run => run.part == @runs[at].part) is some(found) {
-    other.count_of_run(found)
-  }
-}
-
 // Says that this pattern is `before` with `count` more of the part at this position.
 pub spec fn Pattern.grew_at(self, at: Int, before: Pattern, part: Int, count: Int) -> Bool {
   if not (0 <= at < @runs.size and @runs[at].part == part) { return false }
@@ -82,30 +61,6 @@ pub spec fn Pattern.grew_at(self, at: Int, before: Pattern, part: Int, count: In
     and before.runs[at].part == part
     and before.runs[at].count + count == @runs[at].count
     and before.runs.without(at) == @runs.without(at)
-}
-
-pub proof fn Pattern.count_after_growing(
-  self,
-  at: Int,
-  before: Pattern,
-  part: Int,
-  count: Int,
-  any_part: Int,
-) {
-  require @grew_at(at, before, part, count)
-  claim @count_of(any_part) == before.count_of(any_part) + if any_part == part { count } else { 0 }
-
-  sum_without(@runs, at, run => if run.part == any_part { run.count } else { 0 })
-  if @runs[at].count != count {
-    sum_without(before.runs, at, run => if run.part == any_part { run.count } else { 0 })
-  }
-}
-
-pub proof fn Pattern.count_of_run(self, at: Int) {
-  require 0 <= at < @runs.size
-  claim @count_of(@runs[at].part) == @runs[at].count
-
-  prove every i in 0..@runs.size { i == at or @runs[i].part != @runs[at].part }
 }
 
 // The pattern of a constant.

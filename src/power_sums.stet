@@ -1,8 +1,8 @@
 // The power sums of some data or of an equation's roots. Each is only worked out once.
 
 import ./fraction { Fraction }
-import ./generator_laws { generator_of_first }
 import ./meaning { Valuation, point_at }
+import ./proofs/generator_laws { generator_of_first }
 import ./roots { Roots }
 
 type Source = data([Fraction]) | roots(Roots)

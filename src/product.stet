@@ -6,12 +6,12 @@
 
 part proofs/product
 
-import ./counting_laws
 import ./form { Form }
 import ./fraction { Fraction }
 import ./meaning { Slot, Valuation, degree_of, slots_of, written_out }
-import ./pairing_laws { Pair, length_of, paired_off, with_pairs }
 import ./pattern { Pattern, Run }
+import ./proofs/counting_laws
+import ./proofs/pairing_laws { Pair, length_of, paired_off, with_pairs }
 import ./rational { Rational }
 import ./terms { Terms }
 import ./whole { Whole }

@@ -2,8 +2,8 @@
 
 import big
 import system
-import ./counting_laws { factorial }
-import ./divisors
+import ./proofs/counting_laws { factorial }
+import ./proofs/divisors
 
 // The lowest Int is left out, so that negating a small number gives a small one.
 type Small = Int where it > Int.min_value()

@@ -1,9 +1,9 @@
 // How a pattern's value changes with its parts. Nothing here is built.
 
-import ./meaning { Slot, Valuation, degree_of, slots_of, taken, written_out }
+import ../meaning { Slot, Valuation, degree_of, slots_of, taken, written_out }
+import ../pattern { Pattern, Run }
+import ../rational { Rational, one }
 import ./pairing_laws
-import ./pattern { Pattern, Run }
-import ./rational { Rational, one }
 
 // With no exponents left to deal, there's just one way.
 pub proof fn nothing_left(slots: [Slot], xs: [Int]) {

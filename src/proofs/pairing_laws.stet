@@ -2,7 +2,7 @@
 //
 // Each law is about whole numbers for the variables, and is proved by taking off the last variable.
 
-import ./meaning { Slot, degree_of, taken, written_out }
+import ../meaning { Slot, degree_of, taken, written_out }
 
 // Two slots, whose exponents one variable may get both of.
 pub spec data Pair { first: Int, second: Int }

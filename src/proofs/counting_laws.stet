@@ -1,9 +1,9 @@
 // Why slots with equal exponents can be merged, at the price of a count. Nothing here is built.
 
+import ../meaning { Slot, slots_of, taken, written_out }
+import ../pattern { Pattern }
 import ./divisors
-import ./meaning { Slot, slots_of, taken, written_out }
 import ./pairing_laws
-import ./pattern { Pattern }
 
 pub spec fn factorial(n: Int) -> Int {
   opaque
