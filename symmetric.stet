@@ -128,11 +128,7 @@ pub fn from_terms(form: Form, terms: [Term]) -> Polynomial fails Problem {
   }
 
   var sum = Terms.zero()
-  for done, term in terms {
-    invariant every pattern: Pattern {
-      sum.coefficient_value(pattern) == total_of_pattern(pattern, terms[..done])
-    }
-
+  for term in terms {
     sum.add_term(checked_pattern(form, term.pattern), term.coefficient)
   }
 
@@ -235,11 +231,7 @@ fn collected(variable_count: Size, terms: [WrittenTerm]) -> Written fails Proble
   }
 
   var sum = Written.zero(variable_count)
-  for done, term in terms {
-    invariant every exponents: List<Int> {
-      sum.coefficient_value(exponents) == total_of_exponents(exponents, terms[..done])
-    }
-
+  for term in terms {
     if term.exponents.size != variable_count {
       fail Problem.variable_counts_differ(variable_count, term.exponents.size)
     }
@@ -437,7 +429,6 @@ pub fn Polynomial.neg(self) -> Polynomial {
 
   claim every pattern, _ in @sum.coefficients { result.sum.coefficients.has(pattern) } by {
     rational.difference_is_zero(rational.zero(), @coefficient_value(pattern))
-    rational.identities(@coefficient_value(pattern).negated())
   }
 
   claim every point: Point { result.value(point) == @value(point).negated() }

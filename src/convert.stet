@@ -38,8 +38,6 @@ fn Generators.form(self) -> Form {
 fn Generators.monomial(self, index: Int) -> Pattern {
   claim every at: Valuation {
     if at.form == :monomial { at.of(result) == at.in_form(@form()).generator(index) }
-  } by {
-    generator_laws.one_run(result, at.in_form(@form()))
   }
 
   match self {
@@ -102,11 +100,7 @@ fn restrict(terms: Terms, form: Form, variable_count: Size?) -> Terms {
   if form != :power_sum { return terms.fitting(form, count) }
 
   var replacements = Map<Int, Terms>()
-  for index in terms.parts() {
-    invariant are_replacements(replacements, :power_sum, :power_sum, count)
-
-    replacements[index] = power_sum_in(count, index)
-  }
+  for index in terms.parts() { replacements[index] = power_sum_in(count, index) }
 
   substitute(terms, proof_only(:power_sum), replacements, :power_sum, count)
 }
@@ -126,11 +120,7 @@ fn to_monomials(terms: Terms, source: Generators, variable_count: Size?) -> Term
   claim is_rewritten(terms, source.form(), result, :monomial, variable_count)
 
   var replacements = Map<Int, Terms>()
-  for index in terms.parts() {
-    invariant are_replacements(replacements, source.form(), :monomial, variable_count)
-
-    replacements[index] = Terms.of(source.monomial(index))
-  }
+  for index in terms.parts() { replacements[index] = Terms.of(source.monomial(index)) }
 
   substitute(terms, proof_only(source.form()), replacements, :monomial, variable_count)
 }
@@ -206,6 +196,8 @@ fn substitute(
   proof goal.start(answer, pending)
   loop {
     invariant answer.fits(to, variable_count) and pending.fits(to, variable_count)
+
+    // What's done and what's pending always add up to the value of `terms`.
     invariant goal.is_split(answer, pending)
 
     spec before = pending
@@ -265,8 +257,6 @@ fn Factors.multiply(edit self, sum: Terms, index: Int, form: Form, variable_coun
     if at.suits(form, variable_count) and (old self).are_right_at(at) {
       result.value(at) == at.generator(index).times(sum.value(at))
     }
-  } by {
-    rational.commute(at.generator(index), sum.value(at))
   }
 
   match edit self {

@@ -45,9 +45,7 @@ pub fn at_roots(terms: Terms, form: Form, take roots: Roots) -> Fraction {
 // Returns e0 to e(highest), which are the first coefficients of the product of every 1 + x*t.
 fn elementary_of(data: [Fraction], highest: Int) -> List<Fraction> {
   spec at = Valuation { form: :elementary, point: point_at(data) }
-  claim every k, value in result { value.value() == at.generator(k) } by {
-    prove result[k].value() == generator_of_first(data.size, k, at)
-  }
+  claim every k, value in result { value.value() == at.generator(k) }
 
   var values = [Fraction(1)] + List.filled(highest, Fraction(0))
   prove every k in 0..=highest { values[k].value() == generator_of_first(0, k, at) } by {
@@ -68,7 +66,6 @@ fn elementary_of(data: [Fraction], highest: Int) -> List<Fraction> {
     }
 
     for k in reverse 0..min(seen + 1, highest) {
-      invariant values.size == highest + 1
       invariant every j in 0..=highest {
         values[j].value()
           == if j <= k {
@@ -124,11 +121,6 @@ fn of_generators(terms: Terms, values: Map<Int, Fraction>) -> Fraction {
   var sum = Fraction(0)
   spec var done = 0
   for pattern, coefficient in terms.coefficients {
-    invariant done == terms.coefficients.size - _rest.size()
-    invariant every at: Valuation {
-      if are_generators(values, at) { sum.value() == terms.value_so_far(done, at) }
-    }
-
     sum = sum.add(of_term(pattern, coefficient, values))
     spec done += 1
     prove every at: Valuation {
@@ -144,33 +136,22 @@ fn of_generators(terms: Terms, values: Map<Int, Fraction>) -> Fraction {
 fn of_term(pattern: Pattern, coefficient: Fraction, values: Map<Int, Fraction>) -> Fraction {
   claim every at: Valuation {
     if are_generators(values, at) { result.value() == coefficient.value().times(at.of(pattern)) }
-  } by {
-    unfold at.of(pattern)
-    prove pattern.runs[..pattern.runs.size] == pattern.runs
   }
 
   var product = coefficient
   prove every at: Valuation {
     product.value() == coefficient.value().times(at.product(pattern.runs[..0]))
   } by {
-    unfold at.product(pattern.runs[..0])
     rational.identities(coefficient.value())
   }
 
   for done, run in pattern.runs {
-    invariant every at: Valuation {
-      if are_generators(values, at) {
-        product.value() == coefficient.value().times(at.product(pattern.runs[..done]))
-      }
-    }
-
     product = product.mul(values[run.part].pow(run.count))
     prove every at: Valuation {
       if are_generators(values, at) {
         product.value() == coefficient.value().times(at.product(pattern.runs[..done + 1]))
       }
     } by {
-      generator_laws.next_run(pattern.runs, done, at)
       rational.regroup_product(
         coefficient.value(),
         at.product(pattern.runs[..done]),

@@ -46,9 +46,8 @@ pub fn Fraction.new(n: Int) -> Fraction {
 }
 
 pub fn from_whole(take n: Whole) -> Fraction {
-  claim result.value() == ratio((old n).value(), 1) by { unfold result.value() }
+  claim result.value() == ratio((old n).value(), 1)
 
-  proof divisors.coprime_to_one(n.value())
   Fraction { top: n, bottom: Whole(1) }
 }
 
@@ -89,7 +88,7 @@ pub fn Fraction.to_float(self) -> F64? { @numerator().divide_to_float(@denominat
 pub fn Fraction.sign(self) -> Int { @top.sign() }
 
 pub fn Fraction.is_zero(self) -> Bool {
-  claim result == (@value() == rational.zero()) by { @has_value(0, 1) }
+  claim result == (@value() == rational.zero())
 
   @sign() == 0
 }
@@ -97,8 +96,6 @@ pub fn Fraction.is_zero(self) -> Bool {
 pub fn Fraction.neg(self) -> Fraction {
   claim result.is_ratio(-@top.value(), @bottom.value())
   claim result.value() == @value().negated() by {
-    unfold @value()
-    result.has_value(-@top.value(), @bottom.value())
     rational.ratios_multiply(@top.value(), @bottom.value(), -1, 1)
   }
 
@@ -186,8 +183,6 @@ pub fn Fraction.reciprocal(self) -> Fraction? {
   claim (result is none) == (@value() == rational.zero()) by { @has_value(0, 1) }
   claim if result is some(inverse) { @value().times(inverse.value()) == rational.one() } by {
     if result is some(inverse) {
-      unfold @value()
-      unfold inverse.value()
       (a, b) = (@top.value(), @bottom.value())
       (c, d) = (inverse.top.value(), inverse.bottom.value())
       rational.ratios_multiply(a, b, c, d)
@@ -207,14 +202,12 @@ pub fn Fraction.reciprocal(self) -> Fraction? {
 pub fn Fraction.pow(self, exponent: Size) -> Fraction {
   claim result.is_ratio(@top.value().power(exponent), @bottom.value().power(exponent))
   claim result.value() == @value().power(exponent) by {
-    unfold @value()
     result.has_value(@top.value().power(exponent), @bottom.value().power(exponent))
     rational.power_of_ratio(@top.value(), @bottom.value(), exponent)
   }
 
   proof if big_gcd_is_right() {
     divisors.power_is_coprime(@top.value(), @bottom.value(), exponent)
-    divisors.power_is_coprime(@bottom.value().power(exponent), @top.value(), exponent)
   }
 
   Fraction { top: @top.pow(exponent), bottom: @bottom.pow(exponent) }

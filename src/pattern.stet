@@ -137,7 +137,6 @@ pub fn Pattern.insert(edit self, run: Run) -> ignorable Int {
     @runs.insert(at, run)
   }
 
-  prove @grew_at(at, old self, run.part, run.count)
   prove every each: Valuation {
     each.product(@runs) == each.product(old @runs).times(generator_laws.factor(run, each))
   } by {
@@ -157,18 +156,12 @@ pub fn Pattern.joined(self, other: Pattern) -> Pattern {
 
   claim every at: Valuation {
     if at.form != :monomial { at.of(result) == at.of(self).times(at.of(other)) }
-  } by {
-    unfold at.of(result)
-    unfold at.of(self)
-    unfold at.of(other)
-    prove other.runs[..other.runs.size] == other.runs
   }
 
   var both = copy self
   prove every at: Valuation {
     at.product(both.runs) == at.product(@runs).times(at.product(other.runs[..0]))
   } by {
-    unfold at.product(other.runs[..0])
     rational.identities(at.product(@runs))
   }
 
@@ -181,7 +174,6 @@ pub fn Pattern.joined(self, other: Pattern) -> Pattern {
     prove every at: Valuation {
       at.product(both.runs) == at.product(@runs).times(at.product(other.runs[..done + 1]))
     } by {
-      generator_laws.next_run(other.runs, done, at)
       rational.regroup_product(
         at.product(@runs),
         at.product(other.runs[..done]),
@@ -222,8 +214,6 @@ fn Pattern.split_run(self, at: Int) -> (Int, Pattern) {
       each.of(self) == each.of(result.1).times(each.generator(result.0))
     }
   } by {
-    unfold each.of(self)
-    unfold each.of(result.1)
     generator_laws.after_growing(self, at, result.1, result.0, 1, each)
     rational.small_powers(each.generator(result.0))
   }

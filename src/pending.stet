@@ -64,9 +64,6 @@ pub fn Pending.of(terms: Terms, order: Order) -> Pending {
   var pending = Pending { order, queue: SortedMap.new() }
   prove every at: Valuation {
     every form: Form { pending.value(at, form) == rational.zero() }
-  } by {
-    unfold pending.value(at, form)
-    rational.total_of_nothing(worths(pending.queue.entries(), at, form))
   }
 
   pending.add_each(terms, Terms.of(Pattern.empty()), Fraction(1))
@@ -106,15 +103,6 @@ pub fn Pending.add_each(edit self, patterns: Terms, terms: Terms, factor: Fracti
   }
 
   for pattern, coefficient in patterns.coefficients {
-    invariant done == patterns.coefficients.size - _rest.size()
-    invariant every at: Valuation {
-      every form: Form {
-        @value(at, form) == start.value(at, form).plus(
-          patterns.value_so_far(done, at).times(terms.value(at.in_form(form)).times(factor.value()))
-        )
-      }
-    }
-
     @add_scaled(pattern, terms, coefficient.mul(factor))
     spec done += 1
     prove every at: Valuation {

@@ -161,7 +161,6 @@ fn total(runs: [Unpaired]) -> Int { runs.sum(run => run.count) }
 fn Pairing.term(self) -> Deal {
   claim result.slots == @slots()
 
-  proof counting_laws.nothing_dealt(Pattern.empty())
   var deal = Deal { pattern: Pattern.empty(), ways: Whole(1), slots: proof_only([]) }
   for at, run in @left {
     invariant deal.slots == unpaired_slots(@left[..at])
@@ -257,7 +256,6 @@ fn add_multiple(
 
   for other, coefficient in terms.coefficients {
     invariant done == terms.coefficients.size - _rest.size()
-    invariant if is_fitting { sum.fits(form, variable_count) }
     invariant every at: Valuation {
       if at.suits(form, variable_count) {
         sum.value(at) == start.value(at)
@@ -306,14 +304,6 @@ pub fn of(left: Terms, right: Terms, form: Form, variable_count: Size?) -> Terms
   }
 
   for pattern, coefficient in left.coefficients {
-    invariant done == left.coefficients.size - _rest.size()
-    invariant if is_fitting or form == :monomial { sum.fits(form, variable_count) }
-    invariant every at: Valuation {
-      if at.suits(form, variable_count) {
-        sum.value(at) == left.value_so_far(done, at).times(right.value(at))
-      }
-    }
-
     add_multiple(edit sum, pattern, coefficient, right, form, variable_count)
     spec done += 1
     prove every at: Valuation {

@@ -48,7 +48,7 @@ spec fn Terms.comes_from(self, first: Terms, second: Terms) -> Bool {
 
 pub fn Terms.zero() -> Terms {
   claim result.coefficients.is_empty()
-  claim every at: Valuation { result.value(at) == zero() } by { result.zero_has_no_value(at) }
+  claim every at: Valuation { result.value(at) == zero() }
 
   Terms { coefficients: Map() }
 }
@@ -79,8 +79,6 @@ pub fn Terms.single(pattern: Pattern, take coefficient: Fraction) -> Terms {
 pub fn Terms.is_zero(self) -> Bool {
   claim every at: Valuation {
     if result { @value(at) == zero() }
-  } by {
-    if result { @zero_has_no_value(at) }
   }
 
   @coefficients.is_empty()
@@ -209,7 +207,6 @@ pub fn Terms.add_scaled(edit self, other: Terms, factor: Fraction) {
       .plus(other.coefficient_value(pattern).times(factor.value()))
   } by {
     rational.identities((old self).coefficient_value(pattern))
-    rational.identities(factor.value())
   }
 
   claim every at: Valuation {

@@ -140,11 +140,7 @@ pub fn Whole.gcd(self, other: Whole) -> Whole {
   claim result.value() >= 0
   claim if big_gcd_is_right() { result.value() == divisors.gcd(@value(), other.value()) }
 
-  proof {
-    divisors.coprime_to_one(@value())
-    divisors.coprime_to_one(other.value())
-    divisors.gcd_ignores_signs(@value(), other.value())
-  }
+  proof divisors.gcd_ignores_signs(@value(), other.value())
 
   if @is_one() or other.is_one() { return Whole(1) }
   if self is :small(a) and other is :small(b) {
@@ -161,13 +157,10 @@ pub fn binomial(n: Int, k: Int) -> Whole {
   claim result.value() * factorial(k) * factorial(n - k) == factorial(n)
 
   var ways = Whole(1)
-  proof unfold factorial(0)
   for chosen in 0..min(k, n - k) {
     invariant ways.value() * factorial(chosen) * factorial(n - chosen) == factorial(n)
 
-    spec before = ways.value()
     ways = ways.mul(Whole(n - chosen)).div_exact(Whole(chosen + 1))
-    proof counting_laws.next_binomial(n, chosen, before, ways.value())
   }
 
   ways

@@ -93,7 +93,6 @@ proof fn Goal.finish(self, answer: Terms, pending: Pending) {
     if @covers(at) { answer.value(at) == @terms.value(at.in_form(@from)) }
   } by {
     rational.identities(answer.value(at))
-    prove pending.value(at.in_form(@from), @to) == rational.zero()
   }
 }
 
@@ -153,7 +152,6 @@ proof fn isolate(
   rational.regroup_sum(both, both.negated(), own)
   rational.identities(both)
   rational.identities(own)
-  prove both.plus(others.negated()) == own
   rational.regroup_product(count, monomial, share)
   rational.identities(monomial)
 }
@@ -177,9 +175,7 @@ proof fn put_back(
   (both, scaled, minus) = (generator.times(rest), share.times(sum), rational.ratio(-1, 1))
   rational.commute(share, sum)
   prove rest.times(generator.times(sum).times(share)) == both.times(scaled) by {
-    rational.regroup_product(generator, sum, share)
     rational.regroup_product(rest, generator, scaled)
-    rational.commute(rest, generator)
   }
 
   prove others.times(sum.times(share.negated())) == others.negated().times(scaled) by {

@@ -29,14 +29,7 @@ pub proof fn shuffles_without(slots: [Slot], at: Int) {
   decreases slots.size
 
   front = slots[..slots.size - 1]
-  unfold shuffles(slots)
-  if at < slots.size - 1 {
-    shuffles_without(front, at)
-    unfold shuffles(slots.without(at))
-    prove slots.without(at)[..slots.size - 2] == front.without(at)
-  } else {
-    prove slots.without(at) == front
-  }
+  if at < slots.size - 1 { shuffles_without(front, at) }
 }
 
 // How many variables get this exponent.
@@ -77,7 +70,6 @@ proof fn last_variable(slots: [Slot], xs: [Int]) {
     == shuffles(slots) * written_out(slots, others)
       + range_list(0, slots.size).sum(i => slots[i].count * after_taking(slots, i, others, x))
 
-  unfold written_out(slots, xs)
   prove every i in 0..slots.size {
     slots[i].count * after_taking(slots, i, others, x)
       == shuffles(slots) * (x.power(slots[i].part) * written_out(taken(slots, i, 1), others))
@@ -91,7 +83,6 @@ proof fn last_variable(slots: [Slot], xs: [Int]) {
       shuffles_without(rest, i)
       prove rest.without(i) == slots.without(i)
       unfold factorial(slots[i].count)
-      prove shuffles(slots) == slots[i].count * shuffles(rest)
     }
   }
 
@@ -143,8 +134,6 @@ proof fn merged_after_taking(merged: [Slot], slots: [Slot], i: Int, j: Int) {
   require is_merged(merged, slots), 0 <= i < slots.size, 0 <= j < merged.size
   require slots[i].count > 0, slots[i].part == merged[j].part
   claim is_merged(taken(merged, j, 1), taken(slots, i, 1))
-
-  count_includes(slots, i)
 }
 
 // With every shuffle counted, it doesn't matter how the exponents are split into slots.
@@ -171,17 +160,7 @@ pub proof fn merging_keeps_value(merged: [Slot], slots: [Slot], xs: [Int]) {
 
     sum_by_exponent(merged, slots, each, merged_each)
   } else {
-    unfold written_out(slots, xs)
-    unfold written_out(merged, xs)
-    prove every i in 0..slots.size { count_of(merged, slots[i].part) >= slots[i].count } by {
-      count_includes(slots, i)
-    }
-
-    prove slots.all(slot => slot.count == 0) == merged.all(slot => slot.count == 0)
-    if slots.all(slot => slot.count == 0) {
-      nothing_to_shuffle(slots)
-      nothing_to_shuffle(merged)
-    }
+    if slots.all(slot => slot.count == 0) { nothing_to_shuffle(slots) }
   }
 }
 
@@ -190,17 +169,7 @@ pub proof fn nothing_to_shuffle(slots: [Slot]) {
   claim shuffles(slots) == 1
   decreases slots.size
 
-  unfold shuffles(slots)
-  unfold factorial(0)
   if slots.size > 0 { nothing_to_shuffle(slots[..slots.size - 1]) }
-}
-
-pub proof fn next_binomial(n: Int, k: Int, ways: Int, next: Int) {
-  require 0 <= k < n, next * (k + 1) == ways * (n - k)
-  claim next * factorial(k + 1) * factorial(n - k - 1) == ways * factorial(k) * factorial(n - k)
-
-  unfold factorial(k + 1)
-  unfold factorial(n - k)
 }
 
 // Says that a term of the pattern comes about in this many ways from the slots.
@@ -213,22 +182,10 @@ pub spec fn is_dealt(pattern: Pattern, ways: Int, slots: [Slot]) -> Bool {
     and ways * shuffles(slots) == shuffles(slots_of(pattern.runs))
 }
 
-pub proof fn nothing_dealt(pattern: Pattern) {
-  require pattern.runs.size == 0
-  claim is_dealt(pattern, 1, [])
-
-  nothing_to_shuffle([])
-  nothing_to_shuffle(slots_of(pattern.runs))
-  unfold is_dealt(pattern, 1, [])
-}
-
 // Every part is counted alike, whether or not the pattern or the slots have it.
 proof fn counts_agree(pattern: Pattern, ways: Int, slots: [Slot], part: Int) {
   require is_dealt(pattern, ways, slots)
   claim pattern.count_of(part) == count_of(slots, part)
-
-  unfold is_dealt(pattern, ways, slots)
-  if pattern.runs.find_where(run => run.part == part) is some(at) { pattern.count_of_run(at) }
 }
 
 pub proof fn empty_slot_dealt(pattern: Pattern, ways: Int, slots: [Slot], part: Int) {
@@ -238,11 +195,6 @@ pub proof fn empty_slot_dealt(pattern: Pattern, ways: Int, slots: [Slot], part: 
   claim is_dealt(pattern, ways, longer)
 
   counts_agree(pattern, ways, slots, part)
-  unfold is_dealt(pattern, ways, slots)
-  unfold is_dealt(pattern, ways, longer)
-  unfold shuffles(longer)
-  unfold factorial(0)
-  prove longer[..slots.size] == slots
 }
 
 // `choices` is the number of ways to choose the slot's variables from all those with its exponent.
@@ -271,7 +223,6 @@ pub proof fn slot_dealt(
   prove shuffles(now) == shuffles(was) * choices * factorial(slot.count) by {
     shuffles_without(now, at)
     if total == slot.count {
-      unfold factorial(0)
       prove now.without(at) == was
     } else {
       shuffles_without(was, at)
@@ -280,7 +231,6 @@ pub proof fn slot_dealt(
   }
 
   prove ways * choices * shuffles(longer) == shuffles(now) by {
-    unfold shuffles(longer)
     prove longer[..slots.size] == slots
   }
 
@@ -291,11 +241,8 @@ pub proof fn slot_dealt(
 
   prove every i, run in after.runs { run.count == count_of(longer, run.part) } by {
     counts_agree(before, ways, slots, run.part)
-    after.count_after_growing(at, before, slot.part, slot.count, run.part)
     after.count_of_run(i)
   }
-
-  unfold is_dealt(after, ways * choices, longer)
 }
 
 pub proof fn value_of_dealt(pattern: Pattern, ways: Int, slots: [Slot], xs: [Int]) {
@@ -303,12 +250,9 @@ pub proof fn value_of_dealt(pattern: Pattern, ways: Int, slots: [Slot], xs: [Int
   claim written_out(slots, xs) == ways * written_out(slots_of(pattern.runs), xs)
 
   merged = slots_of(pattern.runs)
-  unfold is_dealt(pattern, ways, slots)
   prove every j in 0..merged.size {
     every i in 0..j { pattern.runs[i].part != pattern.runs[j].part }
   }
 
-  prove every slot in slots { count_of(merged, slot.part) == pattern.count_of(slot.part) }
   merging_keeps_value(merged, slots, xs)
-  divisors.cancel(written_out(slots, xs), ways * written_out(merged, xs), shuffles(slots))
 }

@@ -79,12 +79,6 @@ proof fn coprime_by(a: Int, b: Int, a_weight: Int, b_weight: Int) {
   gcd_is(1, b, a, b_weight, a_weight)
 }
 
-pub proof fn coprime_to_one(a: Int) {
-  claim are_coprime(a, 1) and are_coprime(1, a) and gcd(a, 1) == 1 and gcd(1, a) == 1
-
-  coprime_by(a, 1, 0, 1)
-}
-
 pub spec fn lowest_terms(top: Int, bottom: Int) -> (Int, Int) {
   opaque
 
@@ -102,7 +96,6 @@ proof fn shares_are_coprime(a_share: Int, b_share: Int, divisor: Int) {
   claim are_coprime(a_share, b_share) and are_coprime(b_share, a_share)
 
   found = euclid(a_share * divisor, b_share * divisor)
-  cancel(found.a_weight * a_share + found.b_weight * b_share, 1, divisor)
   coprime_by(a_share, b_share, found.a_weight, found.b_weight)
 }
 
@@ -124,7 +117,6 @@ proof fn product_is_coprime(a: Int, b: Int, c: Int) {
   claim are_coprime(a, b * c) and are_coprime(b * c, a)
 
   (x, y) = (euclid(a, b), euclid(a, c))
-  prove (x.a_weight * a + x.b_weight * b) * (y.a_weight * a + y.b_weight * c) == 1
   coprime_by(
     a,
     b * c,
@@ -146,9 +138,7 @@ pub proof fn power_is_coprime(a: Int, b: Int, exponent: Int) {
   claim are_coprime(a, b.power(exponent)) and are_coprime(b.power(exponent), a)
   decreases exponent
 
-  if exponent <= 0 {
-    coprime_to_one(a)
-  } else {
+  if exponent > 0 {
     power_is_coprime(a, b, exponent - 1)
     product_is_coprime(a, b, b.power(exponent - 1))
   }
@@ -184,7 +174,6 @@ pub proof fn sum_is_in_lowest_terms(
   rest = euclid(top * common, shared).b_share
   shares_are_coprime(top, rest, common)
   product_is_coprime(top, d, rest)
-  product_is_coprime(top, b, d * rest)
   prove d * shared / common == d * rest
 }
 
@@ -213,13 +202,16 @@ pub proof fn product_is_in_lowest_terms(a: Int, b: Int, c: Int, d: Int, first: I
   require second > 0, gcd(c * second, b * second) == second
   claim are_coprime(a * c, b * d)
 
-  factors_are_coprime(a, first, b, second)
-  factors_are_coprime(c, second, d, first)
-  shares_are_coprime(a, d, first)
-  shares_are_coprime(c, b, second)
-  product_is_coprime(a, b, d)
-  product_is_coprime(c, b, d)
-  product_is_coprime(b * d, a, c)
+  // Neither a nor c shares a factor with b or with d, and so their products don't either.
+  proof {
+    factors_are_coprime(a, first, b, second)
+    factors_are_coprime(c, second, d, first)
+    shares_are_coprime(a, d, first)
+    shares_are_coprime(c, b, second)
+    product_is_coprime(a, b, d)
+    product_is_coprime(c, b, d)
+    product_is_coprime(b * d, a, c)
+  }
 }
 
 // A number has just one spelling in lowest terms.

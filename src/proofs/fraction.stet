@@ -6,7 +6,6 @@ proof fn Fraction.has_value(self, top: Int, bottom: Int) {
   require bottom > 0
   claim (@value() == ratio(top, bottom)) == @is_ratio(top, bottom)
 
-  unfold @value()
   rational.ratios_are_equal(@top.value(), @bottom.value(), top, bottom)
 }
 
@@ -17,9 +16,6 @@ proof fn Fraction.follows_from(self, x: Fraction, y: Fraction) {
   claim if @is_ratio(a * c, b * d) { @value() == x.value().times(y.value()) }
 
   x.has_value(a, b)
-  y.has_value(c, d)
-  @has_value(a * d + c * b, b * d)
-  @has_value(a * c, b * d)
   rational.ratios_add(a, b, c, d)
   rational.ratios_multiply(a, b, c, d)
 }
@@ -28,8 +24,6 @@ pub proof fn Fraction.equals_by_value(self, other: Fraction) {
   require big_gcd_is_right()
   claim (self == other) == (@value() == other.value())
 
-  unfold other.value()
-  @has_value(other.top.value(), other.bottom.value())
   @top.equals_by_value(other.top)
   @bottom.equals_by_value(other.bottom)
   if @is_ratio(other.top.value(), other.bottom.value()) {

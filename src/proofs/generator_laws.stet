@@ -11,7 +11,6 @@ pub proof fn nothing_left(slots: [Slot], xs: [Int]) {
   claim written_out(slots, xs) == 1
   decreases xs.size
 
-  unfold written_out(slots, xs)
   if xs.last() is some(x) {
     others = xs[..xs.size - 1]
     nothing_left(slots, others)
@@ -28,21 +27,11 @@ pub proof fn empty_pattern(pattern: Pattern, at: Valuation) {
   require pattern.runs.size == 0
   claim at.of(pattern) == one()
 
-  unfold at.of(pattern)
-  unfold at.product(pattern.runs)
   nothing_left(slots_of(pattern.runs), at.point.numerators)
   at.point.scaled_constants(1, 0)
 }
 
 pub spec fn factor(run: Run, at: Valuation) -> Rational { at.generator(run.part).power(run.count) }
-
-pub proof fn next_run(runs: [Run], done: Int, at: Valuation) {
-  require 0 <= done < runs.size
-  claim at.product(runs[..done + 1]) == at.product(runs[..done]).times(factor(runs[done], at))
-
-  unfold at.product(runs[..done + 1])
-  prove runs[..done + 1][..done] == runs[..done]
-}
 
 // Any one run can be multiplied in last.
 pub proof fn product_without(runs: [Run], index: Int, at: Valuation) {
@@ -51,18 +40,13 @@ pub proof fn product_without(runs: [Run], index: Int, at: Valuation) {
   decreases runs.size
 
   (front, last) = (runs[..runs.size - 1], runs[runs.size - 1])
-  unfold at.product(runs)
   if index < runs.size - 1 {
     product_without(front, index, at)
-    unfold at.product(runs.without(index))
-    prove runs.without(index)[..runs.size - 2] == front.without(index)
     rational.regroup_product(
       at.product(front.without(index)),
       factor(runs[index], at),
       factor(last, at),
     )
-  } else {
-    prove runs.without(index) == front
   }
 }
 
@@ -94,7 +78,6 @@ pub proof fn too_few_variables(pattern: Pattern, count: Size, at: Valuation) {
   require at.form != :power_sum, at.point.numerators.size <= count, not pattern.fits(at.form, count)
   claim at.of(pattern) == rational.zero()
 
-  unfold at.of(pattern)
   if at.form == :monomial {
     pairing_laws.too_long(slots_of(pattern.runs), at.point.numerators)
     at.point.scaled_constants(0, degree_of(slots_of(pattern.runs)))
@@ -103,7 +86,6 @@ pub proof fn too_few_variables(pattern: Pattern, count: Size, at: Valuation) {
     run = pattern.runs[index]
     product_without(pattern.runs, index, at)
     elementary_past_the_end(run.part, at)
-    unfold rational.zero().power(run.count)
     rational.identities(rational.zero().power(run.count - 1))
     rational.identities(at.product(pattern.runs.without(index)))
   }
@@ -115,7 +97,6 @@ pub proof fn elementary_past_the_end(k: Int, at: Valuation) {
 
   unfold at.generator(k)
   pairing_laws.too_long([Slot { part: 1, count: k }], at.point.numerators)
-  at.point.scaled_constants(0, k)
 }
 
 // A generator can be written as a pattern in its own form, or as a monomial.
@@ -133,14 +114,7 @@ pub proof fn one_run(pattern: Pattern, at: Valuation) {
   }
 
   unfold at.of(pattern)
-  unfold at.in_form(:monomial).of(pattern)
-  unfold at.product(pattern.runs)
-  unfold at.product(pattern.runs[..0])
-  unfold at.generator(run.part)
-  unfold at.generator(run.count)
-  prove slots_of(pattern.runs) == [Slot { part: run.part, count: run.count }]
   rational.small_powers(at.generator(run.part))
-  rational.identities(at.generator(run.part))
 }
 
 // A generator's value in just the first `count` variables.
@@ -169,10 +143,6 @@ proof fn one_slot(slot: Slot, xs: [Int], done: Int) {
         [Slot { part: slot.part, count: slot.count - 1 }],
         xs[..done],
       )
-
-  unfold written_out([slot], xs[..done + 1])
-  prove xs[..done + 1][..done] == xs[..done]
-  prove taken([slot], 0, 1) == [Slot { part: slot.part, count: slot.count - 1 }]
 }
 
 pub proof fn first_generators(count: Int, k: Int, at: Valuation) {
@@ -183,11 +153,9 @@ pub proof fn first_generators(count: Int, k: Int, at: Valuation) {
   }
 
   xs = at.point.numerators[..count]
-  unfold generator_of_first(count, k, at)
   at.point.scaled_constants(1, k)
   nothing_left([Slot { part: 1, count: 0 }], xs)
   if count < k { pairing_laws.too_long([Slot { part: 1, count: k }], xs) }
-  if count == 0 { pairing_laws.too_long([Slot { part: k, count: 1 }], xs) }
 }
 
 // Each variable adds its k-th power to the k-th power sum.
@@ -197,11 +165,8 @@ pub proof fn next_power(done: Int, k: Int, at: Valuation) {
     == generator_of_first(done, k, at).plus(at.point.coordinate(done).power(k))
 
   (xs, slot) = (at.point.numerators, Slot { part: k, count: 1 })
-  unfold generator_of_first(done, k, at)
-  unfold generator_of_first(done + 1, k, at)
   one_slot(slot, xs, done)
   nothing_left([Slot { part: k, count: 0 }], xs[..done])
-  unfold at.point.scaled(xs[done].power(k), k)
   rational.power_of_ratio(xs[done], at.point.denominator, k)
   at.point.scaled_sum(written_out([slot], xs[..done]), xs[done].power(k), k)
 }
@@ -217,9 +182,6 @@ pub proof fn next_elementary(done: Int, k: Int, at: Valuation) {
     written_out([Slot { part: 1, count: k }], xs[..done]),
     written_out([Slot { part: 1, count: k + 1 }], xs[..done]),
   )
-  unfold generator_of_first(done, k, at)
-  unfold generator_of_first(done, k + 1, at)
-  unfold generator_of_first(done + 1, k + 1, at)
   one_slot(Slot { part: 1, count: k + 1 }, xs, done)
   unfold at.point.scaled(xs[done], 1)
   at.point.scaled_product(lower, k, xs[done], 1)

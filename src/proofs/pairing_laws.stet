@@ -86,8 +86,6 @@ proof fn last_variable(slots: [Slot], pairs: [Pair], least: Int, xs: [Int]) {
     == with_pairs(slots, pairs, least, others)
       + by_slots(slots, pairs, least, others, x).sum()
       + by_pairs(slots, pairs, least, others, x).sum()
-
-  unfold with_pairs(slots, pairs, least, xs)
 }
 
 proof fn sums_add(both: [Int], a: [Int], b: [Int]) {
@@ -106,8 +104,6 @@ pub proof fn without_pairs(slots: [Slot], pairs: [Pair], xs: [Int]) {
   claim with_pairs(slots, pairs, 0, xs) == written_out(slots, xs)
   decreases xs.size
 
-  unfold with_pairs(slots, pairs, 0, xs)
-  unfold written_out(slots, xs)
   if xs.last() is some(x) {
     others = xs[..xs.size - 1]
     without_pairs(slots, pairs, others)
@@ -130,7 +126,6 @@ pub proof fn overdrawn(slots: [Slot], pairs: [Pair], least: Int, xs: [Int], at: 
   claim with_pairs(slots, pairs, least, xs) == 0
   decreases xs.size
 
-  unfold with_pairs(slots, pairs, least, xs)
   if xs.last() is some(x) {
     others = xs[..xs.size - 1]
     overdrawn(slots, pairs, least, others, at)
@@ -161,7 +156,6 @@ pub proof fn too_few_variables(
   claim with_pairs(slots, pairs, 0, xs) == 0
   decreases xs.size
 
-  unfold with_pairs(slots, pairs, 0, xs)
   if xs.last() is some(x) {
     others = xs[..xs.size - 1]
     too_few_variables(slots, pairs, others, a, b, c, d)
@@ -200,9 +194,6 @@ proof fn length_after_taking(slots: [Slot], at: Int, a: Int, b: Int, c: Int, d: 
   claim length_of(after) == length_of(slots) - 1
   claim length_of(after[a..b]) == length_of(slots[a..b]) - if a <= at < b { 1 } else { 0 }
   claim length_of(after[c..d]) == length_of(slots[c..d]) - if c <= at < d { 1 } else { 0 }
-
-  prove after[a..b] == if a <= at < b { taken(slots[a..b], at - a, 1) } else { slots[a..b] }
-  prove after[c..d] == if c <= at < d { taken(slots[c..d], at - c, 1) } else { slots[c..d] }
 }
 
 proof fn empty_slot(slots: [Slot], pairs: [Pair], xs: [Int], part: Int) {
@@ -310,7 +301,6 @@ pub proof fn unused_or_used(slots: [Slot], pairs: [Pair], xs: [Int]) {
     == with_pairs(slots, pairs[1..], 0, xs) + with_pairs(slots, pairs, 1, xs)
 
   exactly_or_more(slots, pairs, 0, xs)
-  prove both_taken(slots, pairs[0], 0) == slots
   empty_slot(slots, pairs[1..], xs, joint_part(slots, pairs[0]))
 }
 
@@ -330,16 +320,6 @@ pub spec fn table(rows: Int, columns: Int) -> [Pair] {
     .map(cell => Pair { first: cell / columns, second: rows + cell % columns })
 }
 
-// The cells from this one on are in the rest of its row, or in the rows below.
-pub proof fn reading_order(rows: Int, columns: Int, cell: Int) {
-  require rows >= 0, columns >= 0, 0 <= cell < rows * columns
-
-  spec start = table(rows, columns)[cell]
-  claim every pair in table(rows, columns)[cell..] {
-    pair.first > start.first or pair.first == start.first and pair.second >= start.second
-  }
-}
-
 proof fn sum_of_table(a: [Int], b: [Int], products: [Int], row: Int, column: Int) {
   require products.size == a.size * b.size,
     0 <= row <= a.size,
@@ -352,7 +332,6 @@ proof fn sum_of_table(a: [Int], b: [Int], products: [Int], row: Int, column: Int
 
   if column > 0 {
     sum_of_table(a, b, products, row, column - 1)
-    index_splits(row, column - 1, b.size)
   } else if row > 0 {
     sum_of_table(a, b, products, row - 1, b.size)
   }
@@ -399,9 +378,6 @@ pub proof fn product_is_all_pairings(left: [Slot], right: [Slot], xs: [Int]) {
   decreases xs.size
 
   slots = left + right
-  unfold with_pairs(slots, pairs, 0, xs)
-  unfold written_out(left, xs)
-  unfold written_out(right, xs)
   if xs.last() is some(x) {
     others = xs[..xs.size - 1]
     (a, b) = (shares(left, others, x), shares(right, others, x))
@@ -410,7 +386,6 @@ pub proof fn product_is_all_pairings(left: [Slot], right: [Slot], xs: [Int]) {
     prove every i in 0..left.size {
       by_slot(slots, pairs, 0, others, x, i) == without_b * a[i]
     } by {
-      prove taken(slots, i, 1) == taken(left, i, 1) + right
       product_is_all_pairings(taken(left, i, 1), right, others)
     }
 
@@ -426,7 +401,6 @@ pub proof fn product_is_all_pairings(left: [Slot], right: [Slot], xs: [Int]) {
       (row, column) = (pairs[cell].first, pairs[cell].second - left.size)
       product_is_all_pairings(taken(left, row, 1), taken(right, column, 1), others)
       both_sides(left, right, pairs, others, x, cell)
-      prove products[cell] == a[row] * b[column]
     }
 
     sum_of_table(a, b, products, a.size, 0)

@@ -35,16 +35,9 @@ pub proof fn Pattern.count_after_growing(
 ) {
   require @grew_at(at, before, part, count)
   claim @count_of(any_part) == before.count_of(any_part) + if any_part == part { count } else { 0 }
-
-  sum_without(@runs, at, run => if run.part == any_part { run.count } else { 0 })
-  if @runs[at].count != count {
-    sum_without(before.runs, at, run => if run.part == any_part { run.count } else { 0 })
-  }
 }
 
 pub proof fn Pattern.count_of_run(self, at: Int) {
   require 0 <= at < @runs.size
   claim @count_of(@runs[at].part) == @runs[at].count
-
-  prove every i in 0..@runs.size { i == at or @runs[i].part != @runs[at].part }
 }

@@ -90,8 +90,6 @@ proof fn Job.own_term_is_added(self, term: Deal, sum: Terms) {
     }
   } by {
     (ways, slots, xs) = (term.ways.value(), slots_of(term.pattern.runs), at.point.numerators)
-    unfold @start_plus(@pairing.own_value(at), at)
-    unfold at.of(term.pattern)
     prove degree_of(slots) == term.pattern.exact_degree()
     counting_laws.value_of_dealt(term.pattern, ways, term.slots, xs)
     at.point.scaled_constants(ways, 0)
@@ -111,7 +109,6 @@ proof fn Job.own_term_is_zero(self) {
   } by {
     if @covers(at) {
       pairing_laws.too_long(@pairing.slots(), at.point.numerators)
-      unfold @start_plus(0, at)
       at.point.scaled_constants(0, degree_of(@pairing.slots()))
       rational.identities(@factor)
       rational.identities(@start.value(at))
@@ -153,10 +150,7 @@ proof fn Pairing.too_few_pairs(self, cell: Int, at: Valuation) {
 
   (slots, cells, xs) = (@slots(), @cells()[cell..], at.point.numerators)
   (rows, end) = (@left.size, @left.size + @right.size)
-  unfold @value_from(cell, 0, at)
-  pairing_laws.reading_order(rows, @right.size, cell)
   prove slots[rows..end] == unpaired_slots(@right)
-  prove slots[rows + column..end] == unpaired_slots(@right[column..])
   prove slots[row..rows] == unpaired_slots(@left[row..])
   prove slots[row + 1..rows] == unpaired_slots(@left[row + 1..])
   if xs.size < length_of(slots) - length_of(slots[rows..end]) {
@@ -173,10 +167,6 @@ proof fn Job.start_cell(self, sum: Terms, cell: Int) {
   claim @has_reached(sum, cell, 1)
 
   prove every at: Valuation { @added_by(cell, 0, at) == @added_by(cell, 1, at) } by {
-    unfold @pairing.value_from(cell, 0, at)
-    unfold @pairing.value_from(cell, 1, at)
-    unfold @pairing.value_from(cell + 1, 0, at)
-    prove @pairing.cells()[cell..][1..] == @pairing.cells()[cell + 1..]
     pairing_laws.unused_or_used(@pairing.slots(), @pairing.cells()[cell..], at.point.numerators)
   }
 }
@@ -206,18 +196,10 @@ proof fn Job.next_count(self, inner: Job, sum: Terms, cell: Int, count: Int) {
     if @covers(at) {
       (so_far, gain) = (@added_by(cell, count, at), inner.pairing.value_from(cell + 1, 0, at))
       prove @added_by(cell, count + 1, at) == so_far + gain by {
-        unfold @pairing.value_from(cell, count, at)
-        unfold @pairing.value_from(cell, count + 1, at)
-        unfold inner.pairing.value_from(cell + 1, 0, at)
-        prove cells[cell..][1..] == cells[cell + 1..]
         pairing_laws.exactly_or_more(slots, cells[cell..], count, at.point.numerators)
       }
 
-      prove inner.start.value(at) == @start_plus(so_far, at)
       prove inner.covers(at) and sum.value(at) == inner.start_plus(gain, at)
-      unfold @start_plus(so_far, at)
-      unfold @start_plus(so_far + gain, at)
-      unfold inner.start_plus(gain, at)
       (a, b) = (at.point.scaled(so_far, degree_of(slots)), at.point.scaled(gain, degree_of(slots)))
       at.point.scaled_sum(so_far, gain, degree_of(slots))
       rational.distribute(a, b, @factor)
@@ -238,7 +220,6 @@ proof fn Job.finish_cell(self, sum: Terms, cell: Int, count: Int) {
   prove every at: Valuation { @added_by(cell + 1, 0, at) == @added_by(cell, count, at) } by {
     slots = @pairing.slots()
     short = if count > slots[pair.first].count { pair.first } else { pair.second }
-    unfold @pairing.value_from(cell, count, at)
     pairing_laws.overdrawn(slots, @pairing.cells()[cell..], count, at.point.numerators, short)
   }
 }
@@ -253,7 +234,6 @@ proof fn Job.finish(self, sum: Terms) {
   prove every at: Valuation {
     @added_by(end, 0, at) == @pairing.value_from(@first_cell, 0, at)
   } by {
-    unfold @pairing.value_from(end, 0, at)
     pairing_laws.without_pairs(@pairing.slots(), @pairing.cells()[end..], at.point.numerators)
   }
 }
@@ -279,14 +259,8 @@ proof fn Job.whole_product(self, left: Pattern, right: Pattern, sum: Terms, vari
     if at.suits(:monomial, variable_count) {
       (a, b, xs) = (slots_of(left.runs), slots_of(right.runs), at.point.numerators)
       prove @covers(at) and sum.value(at) == @start_plus(@pairing.value_from(0, 0, at), at)
-      unfold @pairing.value_from(0, 0, at)
-      unfold @start_plus(@pairing.value_from(0, 0, at), at)
-      unfold at.of(left)
-      unfold at.of(right)
       pairing_laws.product_is_all_pairings(a, b, xs)
       at.point.scaled_product(written_out(a, xs), degree_of(a), written_out(b, xs), degree_of(b))
     }
   }
-
-  prove @pairing.slots() == slots_of(left.runs) + slots_of(right.runs)
 }

@@ -5,8 +5,6 @@ part of rational
 proof fn ratio_is(top: Int, bottom: Int) {
   require bottom > 0
   claim ratio(top, bottom).top * bottom == top * ratio(top, bottom).bottom
-
-  unfold ratio(top, bottom)
 }
 
 pub proof fn ratios_are_equal(a: Int, b: Int, c: Int, d: Int) {
@@ -15,31 +13,18 @@ pub proof fn ratios_are_equal(a: Int, b: Int, c: Int, d: Int) {
 
   (x, y) = (ratio(a, b), ratio(c, d))
   ratio_is(a, b)
-  ratio_is(c, d)
   if a * d == c * b {
-    divisors.cancel(x.top * y.bottom, y.top * x.bottom, b * d)
     divisors.lowest_terms_are_unique(x.top, x.bottom, y.top, y.bottom)
-  } else if x == y {
-    divisors.cancel(a * d, c * b, x.bottom)
-  }
+  } else if x == y {}
 }
 
-pub proof fn is_own_ratio(x: Rational) {
-  claim x == ratio(x.top, x.bottom)
-
-  y = ratio(x.top, x.bottom)
-  ratio_is(x.top, x.bottom)
-  divisors.lowest_terms_are_unique(x.top, x.bottom, y.top, y.bottom)
-}
+pub proof fn is_own_ratio(x: Rational) { claim x == ratio(x.top, x.bottom) }
 
 pub proof fn ratios_add(a: Int, b: Int, c: Int, d: Int) {
   require b > 0, d > 0
   claim ratio(a, b).plus(ratio(c, d)) == ratio(a * d + c * b, b * d)
 
   (x, y) = (ratio(a, b), ratio(c, d))
-  ratio_is(a, b)
-  ratio_is(c, d)
-  unfold x.plus(y)
   ratios_are_equal(x.top * y.bottom + y.top * x.bottom, x.bottom * y.bottom, a * d + c * b, b * d)
 }
 
@@ -48,9 +33,6 @@ pub proof fn ratios_multiply(a: Int, b: Int, c: Int, d: Int) {
   claim ratio(a, b).times(ratio(c, d)) == ratio(a * c, b * d)
 
   (x, y) = (ratio(a, b), ratio(c, d))
-  ratio_is(a, b)
-  ratio_is(c, d)
-  unfold x.times(y)
   ratios_are_equal(x.top * y.top, x.bottom * y.bottom, a * c, b * d)
 }
 
@@ -67,7 +49,6 @@ pub proof fn power_of_ratio(top: Int, bottom: Int, exponent: Int) {
   claim ratio(top, bottom).power(exponent) == ratio(top.power(exponent), bottom.power(exponent))
   decreases exponent
 
-  unfold ratio(top, bottom).power(exponent)
   if exponent > 0 {
     power_of_ratio(top, bottom, exponent - 1)
     ratios_multiply(top, bottom, top.power(exponent - 1), bottom.power(exponent - 1))
@@ -87,34 +68,22 @@ pub proof fn identities(x: Rational) {
   ratios_multiply(x.top, x.bottom, -1, 1)
   numerators_add(x.top, -x.top, x.bottom)
   ratios_are_equal(0, x.bottom, 0, 1)
-  commute(x, zero())
-  commute(x, one())
 }
 
 pub proof fn commute(x: Rational, y: Rational) {
   claim x.plus(y) == y.plus(x) and x.times(y) == y.times(x)
-
-  unfold x.plus(y)
-  unfold y.plus(x)
-  unfold x.times(y)
-  unfold y.times(x)
 }
 
 pub proof fn regroup_sum(x: Rational, y: Rational, z: Rational) {
   claim x.plus(y).plus(z) == x.plus(y.plus(z)) and x.plus(y).plus(z) == x.plus(z).plus(y)
 
-  sums_associate(x, y, z)
   sums_associate(x, z, y)
-  commute(y, z)
 }
 
 proof fn sums_associate(x: Rational, y: Rational, z: Rational) {
   claim x.plus(y).plus(z) == x.plus(y.plus(z))
 
   is_own_ratio(x)
-  is_own_ratio(z)
-  unfold x.plus(y)
-  unfold y.plus(z)
   ratios_add(x.top * y.bottom + y.top * x.bottom, x.bottom * y.bottom, z.top, z.bottom)
   ratios_add(x.top, x.bottom, y.top * z.bottom + z.top * y.bottom, y.bottom * z.bottom)
 }
@@ -122,18 +91,13 @@ proof fn sums_associate(x: Rational, y: Rational, z: Rational) {
 pub proof fn regroup_product(x: Rational, y: Rational, z: Rational) {
   claim x.times(y).times(z) == x.times(y.times(z)) and x.times(y).times(z) == x.times(z).times(y)
 
-  products_associate(x, y, z)
   products_associate(x, z, y)
-  commute(y, z)
 }
 
 proof fn products_associate(x: Rational, y: Rational, z: Rational) {
   claim x.times(y).times(z) == x.times(y.times(z))
 
   is_own_ratio(x)
-  is_own_ratio(z)
-  unfold x.times(y)
-  unfold y.times(z)
   ratios_multiply(x.top * y.top, x.bottom * y.bottom, z.top, z.bottom)
   ratios_multiply(x.top, x.bottom, y.top * z.top, y.bottom * z.bottom)
 }
@@ -144,9 +108,6 @@ pub proof fn distribute(x: Rational, y: Rational, z: Rational) {
 
   (top, bottom) = (x.top * y.bottom + y.top * x.bottom, x.bottom * y.bottom)
   is_own_ratio(z)
-  unfold x.plus(y)
-  unfold x.times(z)
-  unfold y.times(z)
   ratios_multiply(top, bottom, z.top, z.bottom)
   ratios_add(x.top * z.top, x.bottom * z.bottom, y.top * z.top, y.bottom * z.bottom)
   ratios_are_equal(
@@ -155,9 +116,6 @@ pub proof fn distribute(x: Rational, y: Rational, z: Rational) {
     top * z.top * z.bottom,
     bottom * z.bottom * z.bottom,
   )
-  commute(x.plus(y), z)
-  commute(x, z)
-  commute(y, z)
 }
 
 // This is a step of any loop that adds `factor` times each term to `start`.
@@ -179,8 +137,6 @@ pub proof fn add_next(
 pub proof fn small_powers(x: Rational) {
   claim x.power(0) == one() and x.power(1) == x
 
-  unfold x.power(0)
-  unfold x.power(1)
   identities(x)
 }
 
@@ -189,11 +145,9 @@ pub proof fn exponents_add(x: Rational, m: Int, n: Int) {
   claim x.power(m + n) == x.power(m).times(x.power(n))
   decreases m
 
-  unfold x.power(m)
   if m == 0 {
     identities(x.power(n))
   } else {
-    unfold x.power(m + n)
     exponents_add(x, m - 1, n)
     regroup_product(x, x.power(m - 1), x.power(n))
   }
@@ -204,10 +158,7 @@ proof fn power_of_square(x: Rational, n: Int) {
   claim x.times(x).power(n) == x.power(2 * n)
   decreases n
 
-  unfold x.times(x).power(n)
-  unfold x.power(2 * n)
   if n > 0 {
-    unfold x.power(2 * n - 1)
     power_of_square(x, n - 1)
     regroup_product(x, x, x.power(2 * n - 2))
   }
@@ -227,7 +178,6 @@ pub proof fn lower_exponent(product: Rational, x: Rational, n: Int) {
   require n > 0
   claim product.times(x.power(n)) == product.times(x).times(x.power(n - 1))
 
-  unfold x.power(n)
   regroup_product(product, x, x.power(n - 1))
 }
 
@@ -235,23 +185,18 @@ pub proof fn rotate_product(x: Rational, y: Rational, z: Rational) {
   claim x.times(y.times(z)) == y.times(x.times(z))
 
   regroup_product(x, y, z)
-  regroup_product(y, x, z)
-  commute(x, y)
 }
 
 pub proof fn swap_middle(a: Rational, b: Rational, c: Rational, d: Rational) {
   claim a.times(b).times(c.times(d)) == a.times(c).times(b.times(d))
 
-  regroup_product(a.times(b), c, d)
   regroup_product(a, b, c)
-  regroup_product(a.times(c), b, d)
 }
 
 pub proof fn negated_twice(x: Rational) {
   claim x.negated().negated() == x
 
   regroup_product(x, ratio(-1, 1), ratio(-1, 1))
-  ratios_multiply(-1, 1, -1, 1)
   identities(x)
 }
 
@@ -276,8 +221,6 @@ pub proof fn cancel_sum(x: Rational, y: Rational, z: Rational) {
 pub proof fn total_of_nothing(numbers: [Rational]) {
   require numbers.size == 0
   claim total(numbers) == zero()
-
-  unfold total(numbers)
 }
 
 // Any one number can be added last.
@@ -287,14 +230,9 @@ pub proof fn total_without(numbers: [Rational], at: Int) {
   decreases numbers.size
 
   (front, last) = (numbers[..numbers.size - 1], numbers[numbers.size - 1])
-  unfold total(numbers)
   if at < numbers.size - 1 {
     total_without(front, at)
-    unfold total(numbers.without(at))
-    prove numbers.without(at)[..numbers.size - 2] == front.without(at)
     regroup_sum(total(front.without(at)), numbers[at], last)
-  } else {
-    prove numbers.without(at) == front
   }
 }
 
@@ -303,9 +241,7 @@ pub proof fn total_after_change(before: [Rational], after: [Rational], at: Int, 
   require 0 <= at < before.size, after == before.with_item_at(at, before[at].plus(gain))
   claim total(after) == total(before).plus(gain)
 
-  total_without(before, at)
   total_without(after, at)
-  prove after.without(at) == before.without(at)
   regroup_sum(total(before.without(at)), before[at], gain)
 }
 
@@ -321,12 +257,7 @@ pub proof fn total_after_swap_remove(before: [Rational], after: [Rational], at: 
   claim total(before) == total(after).plus(before[at])
 
   total_without(before, at)
-  if at < after.size {
-    total_without(after, at)
-    total_after_insert(after.without(at), before.without(at), after.size - 1)
-  } else {
-    prove after == before.without(at)
-  }
+  if at < after.size { total_without(after, at) }
 }
 
 // Says that leaving out items that are worth nothing doesn't change a total.

@@ -31,8 +31,6 @@ pub proof fn Terms.next_term(self, done: Int, at: Valuation) {
 pub proof fn Terms.zero_has_no_value(self, at: Valuation) {
   require @coefficients.is_empty()
   claim @value(at) == zero()
-
-  prove @value_so_far(0, at) == zero()
 }
 
 pub proof fn Terms.value_of_constant(self, empty: Pattern, at: Valuation) {
@@ -45,7 +43,6 @@ pub proof fn Terms.value_of_constant(self, empty: Pattern, at: Valuation) {
   }
 
   prove entries.size <= 1 or entries[0].key != entries[1].key
-  prove @value_so_far(0, at) == zero()
   if entries.size > 0 {
     @next_term(0, at)
     generator_laws.empty_pattern(empty, at)

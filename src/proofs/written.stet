@@ -36,8 +36,6 @@ proof fn sorted_by_counts(a: [Int], b: [Int]) {
 
   if a.size > 0 {
     last = a.size - 1
-    prove every i in 0..a.size { a[i] <= a[last] and b[i] <= b[last] }
-    prove a.count_of(a[last]) > 0 and b.count_of(b[last]) > 0
     prove a[last] == b[last]
     sorted_by_counts(a[..last], b[..last])
   }
@@ -80,10 +78,7 @@ proof fn Written.in_any_order(self, exponents: List<Int>, pattern: Pattern, coef
     nearer = exchanged(exponents, i - 1, i)
     less_disorder(exponents, i)
     prove exchanged(nearer, i - 1, i) == exponents
-    prove @coefficients.get(nearer) == @coefficients.get(exponents)
     @in_any_order(nearer, pattern, coefficient)
-  } else {
-    prove @is_first_of(pattern, exponents)
   }
 }
 
