@@ -56,9 +56,9 @@ test "high and low power sums are right in any order" (seed: u64, is_monomial: B
   equation = draw_equation(edit rng)
   var sum = symmetric.constant(Fraction(0))
   for _ in 0..3 {
-    pattern = List.filled_by(2, _ => rng.below([8, 150][rng.below(2)]) + 1)
+    pattern = [rng.below([8, 300][rng.below(2)]) + 1, rng.below([8, 100][rng.below(2)]) + 1]
     sum = sum.add(model.single(if is_monomial { :monomial } else { :power_sum }, pattern))
   }
 
-  expect sum.evaluate_at_roots(equation) == value_from(traces(equation, 300), sum)
+  expect sum.evaluate_at_roots(equation) == value_from(traces(equation, 400), sum)
 }
