@@ -9,8 +9,9 @@
 2. Every form gives the value that I'd get by writing out the variables, whether I evaluate it from data or from an equation's coefficients.
 3. Sums and products are exact. No number is ever rounded, and none overflows.
 4. When I fix the number of variables, the monomial terms that need more are dropped, and no others are.
-5. Input is refused as not symmetric only with a swap that really changes it, and input that some swap changes is never accepted.
-6. I never pay for writing out the variables. Once there are as many as the degree, more cost nothing, apart from reading the data.
+5. Input is refused as not symmetric only with a swap that really changes it, and input that some swap changes is never accepted. What's accepted comes back as the same polynomial.
+6. A polynomial in n variables never holds a term that needs more, and a fraction is always in lowest terms, so `==` can compare them as they're stored.
+7. I never pay for writing out the variables. Once there are as many as the degree, more cost nothing, apart from reading the data.
 
 ## Other rules
 - A polynomial with a fixed number of variables can be combined with an open one, and the result is fixed. Two different fixed numbers are refused, as is data or an equation of another size.

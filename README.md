@@ -49,9 +49,26 @@ It's the degree that costs. A polynomial of degree d can have a term for each pa
 To evaluate a very high power sum, leave the number of variables open, since fixing it rewrites the power sum. Nothing limits time or memory, so limit the formulas that you take from strangers.
 
 ## What's proved
-- Adding, subtracting, multiplying and dividing fractions gives the exact answer, and a division is refused only if it's by zero. That a common factor divides evenly is checked on every call. That answers are in lowest terms, so that `==` compares their values, is only tested.
-- Fixing the number of variables of a polynomial in monomial form drops exactly the terms that need more, and leaves the other coefficients alone. That products and conversions drop them too is only tested.
-- Once written-out input has been multiplied out and collected, it's accepted only if no swap of two variables changes it, and a refusal's swap does change it. Parsing it, collecting it and turning it into patterns are only tested.
+A polynomial's *value* here is what writing out its variables would give, as src/meaning.stet defines it. These hold for polynomials of any size and for any rational numbers as the variables, up to as many as a fixed count allows.
+
+- **Converting.** `to` and `with_variables` never change a value, and return the form and the number of variables that were asked for.
+- **Arithmetic.** `add`, `sub`, `neg`, `scale`, `mul` and `pow` give the sum, difference, multiple, product or power of the values, in any mix of forms, and return the form and the number of variables that they should. `add` and `sub` are refused only for two different fixed numbers, and `pow` only for an exponent that's negative or too large. `mul` is refused only for too high a degree if the two sides have the same form and number of variables. Otherwise, that it isn't refused needlessly is only tested.
+- **Evaluating from data.** `evaluate` returns the value in every form, and is refused only for data of the wrong size.
+- **A fixed number of variables.** A polynomial in n variables never holds a monomial with more than n parts, an `e` or a `p` above the n-th, or a term whose coefficient is 0, whichever call made it. In monomial and elementary form, `with_variables` drops exactly the terms that need more, and leaves the other coefficients alone.
+- **Comparing.** If `is_equivalent` says true, the two have the same values. In the same form and number of variables, it says true exactly when all their coefficients agree. Otherwise, that it says true whenever it should is only tested.
+- **Terms.** `from_terms` gives each pattern the sum of the coefficients given for it, and `coefficient` returns that. Both refuse exactly a negative part, too high a degree, or a 0 in a power sum.
+- **Written-out input.** `from_written` accepts well-formed terms only if no swap of two variables changes them, and the polynomial that it returns, written out again, has the same coefficient for every term. Otherwise it refuses them with a swap that does change them, and the two coefficients that it reports are the real ones. The same holds for `parse_written` once the formula has been read and multiplied out, which is only tested.
+- **Fractions.** Adding, subtracting, multiplying, dividing and raising to a power give the exact answer, and a division is refused only if it's by zero. Every fraction is in lowest terms, so `==` compares values, on the one condition below.
+
+## Where the proofs stop
+- Lowest terms are proved on the condition that the `big` library's gcd is right, which is only tested, both there and here. That a refusal's two coefficients differ as numbers rests on this too. No other claim above does.
+- The proofs cover the calls that return. That a conversion ends and that no call panics are only tested.
+- Some facts are checked on every call, and would panic if they were false: that a common factor divides evenly, that a product used in a conversion has the monomial it's solved for, that a generator's replacement or value was worked out before it's used, and that indexes and machine integers stay in range.
 
 ## What's only tested
-Sums, products, conversions and both ways of evaluating are compared with a plain version that writes out the variables (tests/model.tests), on small patterns and on generated polynomials. Round trips are tried on every pattern up to degree 8, in every pair of forms. test/large.stet checks known answers at degree 30 and with a million variables.
+- **That a round trip gives back the very same terms.** It's proved to give the same values, with no term that needs more variables, but not that only one list of terms can do so. It's tried on every pattern up to degree 8 in every pair of forms, and on random polynomials of ten terms, up to degree 12 and twelve variables.
+- **`evaluate_at_roots`.** It's compared with the written-out value where the roots are rational, and with the equation's companion matrix where they needn't be.
+- **Text, and the smaller calls.** That covers `parse`, printing, `terms`, `degree`, `monomial`, `elementary`, `power_sum`, and a fraction's `parse`, `numerator`, `denominator` and `to_float`. Both parsers are tried on random formulas.
+- **That more variables cost nothing.** test/large.stet checks known answers at degree 30, with a million numbers as data, and in 2^56 variables.
+
+What's proved is also tested against a plain version that writes out the variables (tests/model.tests), on small patterns, on generated polynomials and on generated sequences of calls. That version shares nothing with src/meaning.stet, so it checks the definition of a value too.
