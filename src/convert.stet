@@ -186,6 +186,9 @@ fn substitute(
   variable_count: Size?,
 ) -> Terms {
   proved require from != :monomial and are_replacements(replacements, from, to, variable_count)
+
+  // An elementary term that doesn't fit is zero, but finding that out here could take any time.
+  proved require from == :power_sum or terms.fits(from, variable_count)
   claim result.fits(to, variable_count)
   claim is_rewritten(terms, from, result, to, variable_count)
 

@@ -1,7 +1,11 @@
 // Calls whose answers are short, but which a careless route would take hours to reach. Such a route
-// fails here by running past the limit on a test's steps.
+// fails here by running past a test's limit.
 
-import symmetric { Fraction, fractions, parse }
+import symmetric { Form, Fraction, elementary, fractions, monomial, parse }
+import ./model { Data, Part, Sample }
+
+// No call can take this many steps, or build a number with this many digits.
+const huge = 1_000_000_000_000
 
 test "a term that needs too many variables is dropped before it's converted" {
   in_twenty = parse("p1", 20)
@@ -10,4 +14,28 @@ test "a term that needs too many variables is dropped before it's converted" {
 
 test "a term that needs too many roots is dropped before it's evaluated" {
   expect parse("e1^1000000000000*e3").evaluate_at_roots(fractions([1, -3, 2])) == Fraction(0)
+}
+
+test "no call pays for a term that needs too many variables" (
+  sample: Sample,
+  numbers: Data,
+  k: Part,
+  form: Form,
+) {
+  data = numbers.map(number => number.fraction())
+  too_long = if each(true, false) {
+    elementary(k).pow(huge).mul(elementary(data.size + 1))
+  } else {
+    monomial([huge] + List.filled(data.size, Int(k)))
+  }
+
+  plain = sample.polynomial().to(too_long.form)
+  padded = plain.add(too_long)
+  fixed = plain.with_variables(data.size).to(form)
+  expect padded.with_variables(data.size).to(form) == fixed
+  expect fixed.sub(padded).is_zero() and padded.sub(fixed).is_zero()
+  expect fixed.mul(too_long).is_zero() and too_long.mul(fixed).is_zero()
+  expect fixed.is_equivalent(padded) and padded.is_equivalent(fixed)
+  expect padded.evaluate(data) == plain.evaluate(data)
+  expect padded.evaluate_at_roots(model.equation_with(data)) == plain.evaluate(data)
 }
