@@ -81,13 +81,14 @@ pub fn rewrite(terms: Terms, from: Form, to: Form, variable_count: Size?) -> Ter
   claim result.fits(to, variable_count)
   claim is_rewritten(terms, from, result, to, variable_count)
 
+  kept = if from == :elementary { restrict(terms, from, variable_count) } else { terms }
   match (generators_of(from), generators_of(to)) {
     (some(source), some(target)) if source != target =>
-      exchange(terms, source, target, variable_count)
-    (some(source), none) => to_monomials(terms, source, variable_count)
+      exchange(kept, source, target, variable_count)
+    (some(source), none) => to_monomials(kept, source, variable_count)
     (none, some(target)) =>
-      restrict(from_monomials(terms, target, variable_count), to, variable_count)
-    else => restrict(terms, to, variable_count)
+      restrict(from_monomials(kept, target, variable_count), to, variable_count)
+    else => restrict(kept, to, variable_count)
   }
 }
 
@@ -116,6 +117,7 @@ fn power_sum_in(count: Size, index: Int) -> Terms {
 }
 
 fn to_monomials(terms: Terms, source: Generators, variable_count: Size?) -> Terms {
+  proved require source == :power_sum or terms.fits(:elementary, variable_count)
   claim result.fits(:monomial, variable_count)
   claim is_rewritten(terms, source.form(), result, :monomial, variable_count)
 
@@ -161,6 +163,7 @@ pub fn value_of_monomials(monomials: Terms, take power_sums: PowerSums) -> Fract
 // Changes from one kind of generator to the other, without expanding any product into monomials.
 fn exchange(terms: Terms, source: Generators, target: Generators, variable_count: Size?) -> Terms {
   require source != target
+  proved require source == :power_sum or terms.fits(:elementary, variable_count)
   claim result.fits(target.form(), variable_count)
   claim is_rewritten(terms, source.form(), result, target.form(), variable_count)
 

@@ -37,9 +37,10 @@ pub fn at_roots(terms: Terms, form: Form, take roots: Roots) -> Fraction {
     return by_power_sums(terms, form, roots.count(), PowerSums.of_roots(roots))
   }
 
+  kept = terms.fitting(form, roots.count())
   var values = Map<Int, Fraction>()
-  for k in terms.parts() { values[k] = roots.elementary(k) }
-  of_generators(terms, values)
+  for k in kept.parts() { values[k] = roots.elementary(k) }
+  of_generators(kept, values)
 }
 
 // Returns e0 to e(highest), which are the first coefficients of the product of every 1 + x*t.

@@ -22,9 +22,8 @@ pub fn Roots.count(self) -> Size { @lower.size }
 
 // This is Vieta's formula.
 pub fn Roots.elementary(self, k: Int) -> Fraction {
-  require k >= 1
+  require 1 <= k <= @count()
 
-  if k > @count() { return Fraction(0) }
   if k % 2 == 1 { @lower[k - 1] } else { @lower[k - 1].neg() }
 }
 
