@@ -39,3 +39,7 @@ test "no call pays for a term that needs too many variables" (
   expect padded.evaluate(data) == plain.evaluate(data)
   expect padded.evaluate_at_roots(model.equation_with(data)) == plain.evaluate(data)
 }
+
+test "power sums that fit aren't rewritten when the number of variables is fixed" {
+  expect parse("p1^{huge}").with_variables(5) == parse("p1^{huge}", 5)
+}
