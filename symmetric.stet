@@ -281,7 +281,7 @@ pub fn Polynomial.with_variables(self, count: Size) -> Polynomial fails Problem 
   claim if succeeds { result.form == @form and result.variable_count == count }
   claim if @variable_count == count { succeeds and identical(result, self) }
   claim if succeeds { result.agrees_with(self) }
-  claim if succeeds and @form != :power_sum {
+  claim if succeeds and (@form != :power_sum or @sum.fits(@form, count)) {
     every pattern: Pattern {
       result.sum.coefficients.get(pattern)
         == if pattern.fits(@form, count) { @sum.coefficients.get(pattern) } else { none }

@@ -43,3 +43,22 @@ test "no call pays for a term that needs too many variables" (
 test "power sums that fit aren't rewritten when the number of variables is fixed" {
   expect parse("p1^{huge}").with_variables(5) == parse("p1^{huge}", 5)
 }
+
+test "no call pays for fixing the number of variables if every term fits" (
+  sample: Sample,
+  k: Part,
+) {
+  high = if sample.form == :monomial {
+    monomial([huge, k])
+  } else {
+    model.single(sample.form, [k]).pow(huge)
+  }
+
+  // A sample has at most three parts, and none is above 3.
+  count = each(3, 4, Size.largest())
+  open = high.add(sample.polynomial())
+  fixed = open.with_variables(count)
+  expect "{fixed}" == "{open}"
+  expect fixed.sub(open).is_zero() and open.is_equivalent(fixed)
+  expect open.mul(parse("1", count)) == fixed
+}
