@@ -76,10 +76,25 @@ pub spec fn is_rewritten(
   }
 }
 
+// Says that `after` has just the terms of `before` that fit, unless a power sum has to be
+// rewritten.
+pub spec fn has_kept_fitting_terms(
+  before: Terms,
+  after: Terms,
+  form: Form,
+  variable_count: Size?,
+) -> Bool {
+  (form == :power_sum and not before.fits(form, variable_count)) or every pattern: Pattern {
+    after.coefficients.get(pattern)
+      == if pattern.fits(form, variable_count) { before.coefficients.get(pattern) } else { none }
+  }
+}
+
 // The terms given may need more than `variable_count` variables, but those returned don't.
 pub fn rewrite(terms: Terms, from: Form, to: Form, variable_count: Size?) -> Terms {
   claim result.fits(to, variable_count)
   claim is_rewritten(terms, from, result, to, variable_count)
+  claim if from == to { has_kept_fitting_terms(terms, result, to, variable_count) }
 
   kept = if from == :elementary { restrict(terms, from, variable_count) } else { terms }
   match (generators_of(from), generators_of(to)) {
@@ -96,9 +111,13 @@ pub fn rewrite(terms: Terms, from: Form, to: Form, variable_count: Size?) -> Ter
 fn restrict(terms: Terms, form: Form, variable_count: Size?) -> Terms {
   claim result.fits(form, variable_count)
   claim is_rewritten(terms, form, result, form, variable_count)
+  claim has_kept_fitting_terms(terms, result, form, variable_count)
 
   count = variable_count else return terms
   if form != :power_sum { return terms.fitting(form, count) }
+  if terms.coefficients.all((pattern, _) => pattern.variables_needed(form) <= count) {
+    return terms
+  }
 
   var replacements = Map<Int, Terms>()
   for index in terms.parts() { replacements[index] = power_sum_in(count, index) }

@@ -192,7 +192,7 @@ pub fn Pattern.largest(self) -> Int {
   @runs.first()?.part else 0
 }
 
-// Returns the fewest variables in which a monomial or an elementary term isn't zero.
+// Returns the fewest variables that a polynomial with this term can have.
 pub fn Pattern.variables_needed(self, form: Form) -> Int {
   claim every count: Size { (result <= count) == @fits(form, count) }
 
