@@ -89,3 +89,7 @@ test "bad written-out formulas are refused" {
   expect parse_written("x^72057594037927936*x", ["x"]) fails Problem.degree_too_large
   expect parse_written("(x*x)^72057594037927936", ["x"]) fails Problem.degree_too_large
 }
+
+test "a variable that's named like a number isn't taken for that number" {
+  expect parse_written("2020 - 2021", ["2020", "2021"]) fails _
+}
