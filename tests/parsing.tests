@@ -93,3 +93,23 @@ test "bad written-out formulas are refused" {
 test "a variable that's named like a number isn't taken for that number" {
   expect parse_written("2020 - 2021", ["2020", "2021"]) fails _
 }
+
+test "a listed name is either read as that variable, or refused for what it is" {
+  starts: List<Text> = ["x", "é", "_"]
+  others: List<Text> = [".", "+", "-", "*", "^", "(", ")", " ", "[1]", "'", "₁"]
+  pieces = starts + ["", "0", "7"] + others
+  first = each(pieces)
+  for second in pieces {
+    for third in pieces {
+      name = first + second + third
+      names: List<Text> = [name, "y"]
+      if starts.any(start => name.starts_with(start)) and not others.any(o => name.contains(o)) {
+        expect parse_written("{name} + y", names) == parse("m[1]", 2)
+        expect parse_written("{name} - y", names) fails NotSymmetric { .. }
+      } else {
+        expect parse_written("{name} + y", names) fails Problem(_)
+        expect parse_written("1", names.reversed()) fails Problem(_)
+      }
+    }
+  }
+}
