@@ -21,4 +21,5 @@
 - Anything to the power 0 is 1, even 0. The zero polynomial has no degree.
 - A degree or an exponent above 2^56 is refused, since that's the largest exponent that big integers take.
 - A formula needs `*` between factors, can only divide by a number, and can nest parentheses 500 deep. Decimals are read exactly.
+- A variable's name in a formula has only letters, the digits 0 to 9 and `_`, and doesn't start with a digit. Any other name is refused, even if the formula doesn't use it.
 - Printed text doesn't include the number of variables, and a constant reads back in monomial form.

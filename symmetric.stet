@@ -170,7 +170,8 @@ pub fn parse(text: Str, variable_count: Size? = none) -> Polynomial fails ParseE
 }
 
 // Reads a formula in the variables that are listed, such as "(x - y)^2" in ["x", "y"], and then
-// does as `from_written` does. The formula is multiplied out, so this suits a few variables.
+// does as `from_written` does. The formula is multiplied out, so this suits a few variables. A
+// name has only letters, digits and _, and doesn't start with a digit.
 pub fn parse_written(text: Str, variables: [Text]) -> Polynomial
     fails ParseError | Problem | NotSymmetric {
   claim if multiplied_out(text, variables) returns sum {
@@ -196,6 +197,8 @@ fn multiplied_out(text: Str, variables: [Text]) -> Written fails ParseError | Pr
 
   var positions = Map<Text, Int>()
   for at, name in variables {
+    // A name such as "2020" would silently be read as a number.
+    if not formula.is_name(name) { fail Problem.bad_variable_name(name) }
     if positions.put(name, at) is not none { fail Problem.repeated_variable(name) }
   }
 

@@ -90,11 +90,18 @@ fn parse_atom(edit input: Scanner) -> Formula {
     return :number(Fraction.parse(number) else fail input.error_at(offset, "expected a number"))
   }
 
-  name = input.eat_chars_while(c => unicode.is_letter(c) or c.is_digit() or c == '_')
+  name = input.eat_chars_while(is_name_character)
   if name.is_empty() { fail input.error("expected a number, a name or \"(\"") }
 
   pattern = if input.eat_token("[") { some(parse_pattern(edit input)) } else { none }
   :symbol(Symbol { name, pattern, offset })
+}
+
+fn is_name_character(c: Char) -> Bool { unicode.is_letter(c) or c.is_digit() or c == '_' }
+
+// Says whether a formula would read this text as one name.
+pub fn is_name(text: Str) -> Bool {
+  text.get(0) is some(first) and not digits.has(first) and text.chars.all(is_name_character)
 }
 
 // Reads what follows a "[".

@@ -9,6 +9,7 @@ pub type Problem =
   | zeroth_power_sum
   | no_leading_coefficient
   | repeated_variable(Text)
+  | bad_variable_name(Text)
   | variable_counts_differ(Int, Int)
 
 Problem is Shown {
@@ -19,6 +20,8 @@ Problem is Shown {
       :zeroth_power_sum => "there is no p0, since that would be the number of variables"
       :no_leading_coefficient => "an equation has to start with a coefficient that isn't zero"
       :repeated_variable(name) => "the variable {name} is listed twice"
+      :bad_variable_name(name) =>
+        "\"{name}\" can't be a variable: use letters, digits and _, and don't start with a digit"
       :variable_counts_differ(has, given) =>
         "the polynomial has {has.with_noun("variable", "variables")}, and not {given}"
     }

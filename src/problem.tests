@@ -6,5 +6,6 @@ test message {
   :zeroth_power_sum             => "there is no p0, since that would be the number of variables"
   :no_leading_coefficient       => "an equation has to start with a coefficient that isn't zero"
   :repeated_variable("x")       => "the variable x is listed twice"
+  :bad_variable_name("2x")      => "\"2x\" can't be a variable: use letters, digits and _, and don't start with a digit"
   :variable_counts_differ(1, 3) => "the polynomial has 1 variable, and not 3"
 }

@@ -91,7 +91,7 @@ test "bad written-out formulas are refused" {
 }
 
 test "a variable that's named like a number isn't taken for that number" {
-  expect parse_written("2020 - 2021", ["2020", "2021"]) fails _
+  expect parse_written("2020 - 2021", ["2020", "2021"]) fails Problem.bad_variable_name("2020")
 }
 
 test "a listed name is either read as that variable, or refused for what it is" {
@@ -107,8 +107,8 @@ test "a listed name is either read as that variable, or refused for what it is" 
         expect parse_written("{name} + y", names) == parse("m[1]", 2)
         expect parse_written("{name} - y", names) fails NotSymmetric { .. }
       } else {
-        expect parse_written("{name} + y", names) fails Problem(_)
-        expect parse_written("1", names.reversed()) fails Problem(_)
+        expect parse_written("{name} + y", names) fails Problem.bad_variable_name(name)
+        expect parse_written("1", names.reversed()) fails Problem.bad_variable_name(name)
       }
     }
   }
