@@ -90,10 +90,24 @@ spec fn Polynomial.is_shaped_by(self, left: Polynomial, right: Polynomial) -> Bo
     and @variable_count == (left.variable_count else right.variable_count)
 }
 
+// Says that this is the one term with these parts, in any number of variables.
+spec fn Polynomial.is_single(self, form: Form, parts: [Int]) -> Bool {
+  @form == form and @variable_count is none and every pattern: Pattern {
+    @coefficient_value(pattern)
+      == if pattern.is_of(parts) { rational.one() } else { rational.zero() }
+  }
+}
+
 // Returns whole numbers as fractions, to use as data or as coefficients.
-pub fn fractions(numbers: [Int]) -> List<Fraction> { numbers.map(n => Fraction(n)) }
+pub fn fractions(numbers: [Int]) -> List<Fraction> {
+  claim result.size == numbers.size
+  claim every at, n in numbers { result[at].value() == rational.ratio(n, 1) }
+
+  numbers.map(n => Fraction(n))
+}
 
 pub fn constant(take value: Fraction) -> Polynomial {
+  claim result.form == :monomial and result.variable_count is none
   claim every point: Point { result.value(point) == (old value).value() } by {
     rational.identities((old value).value())
   }
@@ -104,17 +118,33 @@ pub fn constant(take value: Fraction) -> Polynomial {
 // Returns the sum of all the different terms that have these exponents, in any order. In two
 // variables, `monomial([2, 1])` is x^2*y + x*y^2.
 pub fn monomial(exponents: [Int]) -> Polynomial fails Problem {
-  from_terms(:monomial, [Term { pattern: exponents, coefficient: Fraction(1) }])
+  claim succeeds == is_valid_pattern(:monomial, exponents)
+  claim if succeeds { result.is_single(:monomial, exponents) }
+
+  single(:monomial, exponents)
 }
 
 // Returns the sum of all products of k different variables. It's 1 if k is 0.
 pub fn elementary(k: Int) -> Polynomial fails Problem {
-  from_terms(:elementary, [Term { pattern: [k], coefficient: Fraction(1) }])
+  claim succeeds == (0 <= k <= max_degree)
+  claim if succeeds { result.is_single(:elementary, [k]) }
+
+  single(:elementary, [k])
 }
 
 // Returns the sum of the k-th powers of the variables. k has to be at least 1.
 pub fn power_sum(k: Int) -> Polynomial fails Problem {
-  from_terms(:power_sum, [Term { pattern: [k], coefficient: Fraction(1) }])
+  claim succeeds == (1 <= k <= max_degree)
+  claim if succeeds { result.is_single(:power_sum, [k]) }
+
+  single(:power_sum, [k])
+}
+
+fn single(form: Form, pattern: [Int]) -> Polynomial fails Problem {
+  claim succeeds == is_valid_pattern(form, pattern)
+  claim if succeeds { result.is_single(form, pattern) } by { rational.identities(rational.one()) }
+
+  from_terms(form, [Term { pattern, coefficient: Fraction(1) }])
 }
 
 // Adds up terms. A pattern's order doesn't matter. Its zeros are ignored, except in power sum form,
@@ -210,6 +240,7 @@ fn multiplied_out(text: Str, variables: [Text]) -> Written fails ParseError | Pr
 // that changes it.
 pub fn from_written(variable_count: Size, terms: [WrittenTerm]) -> Polynomial
     fails Problem | NotSymmetric {
+  claim (succeeds or fails NotSymmetric(_)) == are_well_formed(variable_count, terms)
   claim if collected(variable_count, terms) returns sum {
     if fails NotSymmetric(swap) {
       sum.is_changed_by(swap)
@@ -222,11 +253,14 @@ pub fn from_written(variable_count: Size, terms: [WrittenTerm]) -> Polynomial
   Polynomial { form: :monomial, variable_count, sum: sum.to_monomials(at => "x{at + 1}") }
 }
 
-fn collected(variable_count: Size, terms: [WrittenTerm]) -> Written fails Problem {
-  claim succeeds == every term in terms {
+spec fn are_well_formed(variable_count: Size, terms: [WrittenTerm]) -> Bool {
+  every term in terms {
     written.are_exponents(term.exponents, variable_count) and term.exponents.sum() <= max_degree
   }
+}
 
+fn collected(variable_count: Size, terms: [WrittenTerm]) -> Written fails Problem {
+  claim succeeds == are_well_formed(variable_count, terms)
   claim if succeeds {
     result.variable_count == variable_count and every exponents: List<Int> {
       result.coefficient_value(exponents) == total_of_exponents(exponents, terms)
@@ -456,8 +490,8 @@ pub fn Polynomial.mul(take self, other: Polynomial) -> Polynomial fails Problem 
   spec first = old self
   claim if succeeds { result.is_shaped_by(first, other) }
   claim if first.clashes_with(other) { fails }
-  claim if fails and first.is_like(other) {
-    first.sum.exact_degree() + other.sum.exact_degree() > max_degree
+  claim if first.is_like(other) {
+    fails == (first.sum.exact_degree() + other.sum.exact_degree() > max_degree)
   }
 
   claim if succeeds {
@@ -503,6 +537,11 @@ pub fn Polynomial.evaluate(self, data: [Fraction]) -> Fraction fails Problem {
 // power, so [2, 0, -1] is 2x^2 - 1 = 0. If the number of variables is fixed, it fails unless that's
 // the equation's degree.
 pub fn Polynomial.evaluate_at_roots(self, coefficients: [Fraction]) -> Fraction fails Problem {
+  claim succeeds
+    == (coefficients.size > 0
+      and coefficients[0].value() != rational.zero()
+      and (@variable_count is none or @variable_count == coefficients.size - 1))
+
   // Skipping a leading zero would silently change the number of roots.
   equation = Roots.of(coefficients) else fail :no_leading_coefficient
   @check_count(equation.count())

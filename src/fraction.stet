@@ -52,6 +52,9 @@ pub fn from_whole(take n: Whole) -> Fraction {
 }
 
 pub fn Fraction.ratio(numerator: Int, denominator: Int) -> Fraction fails DivisionByZero {
+  claim fails == (denominator == 0)
+  claim if succeeds { result.is_ratio(numerator, denominator) }
+
   Fraction(numerator).div(Fraction(denominator))
 }
 
