@@ -44,7 +44,7 @@ pub data NotSymmetric {
   coefficient: Fraction,
   swapped_coefficient: Fraction,
   names: List<Text>,  // What the message calls the variables.
-}
+} where first < second and second < exponents.size and names.size == exponents.size
 
 NotSymmetric is Shown {
   fn text(self) -> Text {

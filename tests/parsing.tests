@@ -80,6 +80,16 @@ test "a formula that isn't symmetric is refused in its own names" {
   expect false
 }
 
+test "a refusal names the right variables, however far down the list they are" {
+  names: List<Text> = ["e", "d", "c", "b", "a"]
+  _ = parse_written("e + d + c + b + a/2", names) catch e {
+    expect "{e}" == "swapping b and a changes the polynomial: b has coefficient 1, but a has 1/2"
+    return
+  }
+
+  expect false
+}
+
 test "bad written-out formulas are refused" {
   expect parse_written("x + w", ["x"]) fails ParseError { column: 5, .. }
   expect parse_written("x[1]", ["x"]) fails ParseError { column: 1, .. }
