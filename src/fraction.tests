@@ -49,3 +49,14 @@ expect Fraction(0).pow(0) == Fraction(1)
 expect Fraction.ratio(1, 4).to_float() == 0.25 and Fraction(10).pow(400).to_float() is none
 expect "{DivisionByZero {}}" == "can't divide by zero"
 expect Fraction.from_big(big.Integer.from_int(-10).pow(31)) == Fraction(-10).pow(31)
+
+test "a decimal keeps all its places" {
+  places = each(1, 18, 19, 40, 400)
+  expect Fraction.parse("0." + "0".repeat(places - 1) + "1") == Fraction.ratio(1, 10).pow(places)
+}
+
+test "a float is found even if the numerator and the denominator are too large for one" {
+  tiny = Fraction.ratio(1, 10).pow(400)
+  expect Fraction.ratio(-1, 3).add(tiny).to_float() == -1.0 / 3.0
+  expect tiny.to_float() == 0.0
+}

@@ -70,4 +70,7 @@ test "an equation needs a leading coefficient, and the right degree" {
   expect power_sum(1)
     .with_variables(3)
     .evaluate_at_roots(fractions([1, 2, 3])) fails :variable_counts_differ(3, 2)
+  expect power_sum(1)
+    .with_variables(1)
+    .evaluate_at_roots(fractions([1, 2, 3])) fails :variable_counts_differ(1, 2)
 }

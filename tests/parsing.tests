@@ -12,6 +12,7 @@ test shown {
   "12/2/3*p1"        => "2*p1"
   "p1/2^2"           => "1/4*p1"
   "e0 + 0^0"         => "2"
+  "e12345*e10"       => "e10*e12345"
 }
 
 fn column_of_error(text: Str) -> Int? {
@@ -35,6 +36,8 @@ test column_of_error {
   "p1^99999999999999999999" => 4
   "1 / p1"                  => 5
   "p1/(2 - 2)"              => 4
+  "1/(p1 + 2)"              => 3
+  "1/(e2 + 2)"              => 3
 }
 
 expect parse("p0") fails Problem.zeroth_power_sum
@@ -94,10 +97,26 @@ test "bad written-out formulas are refused" {
   expect parse_written("x + w", ["x"]) fails ParseError { column: 5, .. }
   expect parse_written("x[1]", ["x"]) fails ParseError { column: 1, .. }
   expect parse_written("1/(x + 1)", ["x"]) fails ParseError { column: 3, .. }
+  expect parse_written("1/(x^2 + 1)", ["x"]) fails ParseError { column: 3, .. }
   expect parse_written("1/(x - x)", ["x"]) fails ParseError { column: 3, .. }
   expect parse_written("x", ["x", "x"]) fails Problem.repeated_variable("x")
   expect parse_written("x^72057594037927936*x", ["x"]) fails Problem.degree_too_large
   expect parse_written("(x*x)^72057594037927936", ["x"]) fails Problem.degree_too_large
+}
+
+test "both parsers agree on high powers" {
+  k = each(3, 4, 5, 11, 64)
+  expect parse_written("(x + y)^{k}", ["x", "y"]) == parse("m[1]^{k}", 2)
+  expect parse_written("(-2/3*x*y)^{k}", ["x", "y"]) == parse("(-2/3*m[1,1])^{k}", 2)
+}
+
+test "a written-out formula may have the largest degree, counting all its variables" {
+  half = symmetric.max_degree / 2
+  highest = monomial([half, half]).with_variables(2)
+  expect parse_written("(x*y)^{half}", ["x", "y"]) == highest
+  expect parse_written("x^{half}*y^{half}", ["x", "y"]) == highest
+  expect parse_written("(x*y)^{half + 1}", ["x", "y"]) fails Problem.degree_too_large
+  expect parse_written("(x*y)^{half}*x*y", ["x", "y"]) fails Problem.degree_too_large
 }
 
 test "a variable that's named like a number isn't taken for that number" {

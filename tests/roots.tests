@@ -2,7 +2,7 @@
 // equation's companion matrix, so the trace of its k-th power is their k-th power sum.
 
 import random
-import symmetric { Form, Fraction, Polynomial }
+import symmetric { Form, Fraction, Polynomial, elementary, power_sum }
 import ./model
 
 // Returns p0 to p(highest).
@@ -61,4 +61,17 @@ test "high and low power sums are right in any order" (seed: u64, is_monomial: B
   }
 
   expect sum.evaluate_at_roots(equation) == value_from(traces(equation, 400), sum)
+}
+
+test "every coefficient of a long equation counts" {
+  count = each(13, 20)
+  data = List.filled_by(count, i => Fraction(i % 5 + 1))
+  equation = model.equation_with(data)
+  for k in 1..=count + 1 {
+    expect elementary(k).evaluate_at_roots(equation) == elementary(k).evaluate(data)
+    expect power_sum(k).evaluate_at_roots(equation) == power_sum(k).evaluate(data)
+  }
+
+  // This one is high enough to be jumped to.
+  expect power_sum(1001).evaluate_at_roots(equation) == power_sum(1001).evaluate(data)
 }
