@@ -46,29 +46,35 @@ A polynomial stands for any number of variables until you fix one. With n of the
 ## What it costs
 It's the degree that costs. A polynomial of degree d can have a term for each partition of d, so `e40` has 37,338 terms in power sums, and takes about a second to convert. Evaluating one of degree 4 on a million decimals takes about as long. `parse_written` does multiply everything out, which takes 0.1 s for a sextic's discriminant and 20 s for the next one.
 
-To evaluate a very high power sum, leave the number of variables open, since fixing it rewrites the power sum. Nothing limits time or memory, so limit the formulas that you take from strangers.
+Some routes are much slower than others:
+- To evaluate a very high power sum, leave the number of variables open, since fixing it rewrites the power sum. `p100` has 46,244 terms in five variables.
+- In a few variables and at a high degree, go from power sums to monomials by way of `:elementary`. For `m[200]` in three variables, that takes about 2 s, and the direct way 45 s.
+- Evaluate a long monomial with few different parts in elementary form. A thousand ones take 10 s on a thousand numbers, and `e1000` takes 0.1 s.
+- `add`, `mul` and `is_equivalent` convert the right side to the left side's form, so put the one that's costly to convert on the left.
+
+Nothing limits time or memory, and a formula as short as `2^9999999999` or `p1 + e99` takes too much of both. So work on formulas from strangers inside `tasks.isolated`, with limits on its CPU time and memory.
 
 ## What's proved
 A polynomial's *value* here is what writing out its variables would give, as src/meaning.stet defines it. These hold for polynomials of any size and for any rational numbers as the variables, up to as many as a fixed count allows.
 
 - **Converting.** `to` and `with_variables` never change a value, and return the form and the number of variables that were asked for.
-- **Arithmetic.** `add`, `sub`, `neg`, `scale`, `mul` and `pow` give the sum, difference, multiple, product or power of the values, in any mix of forms, and return the form and the number of variables that they should. `add` and `sub` are refused only for two different fixed numbers, and `pow` only for an exponent that's negative or too large. `mul` is refused only for too high a degree if the two sides have the same form and number of variables. Otherwise, that it isn't refused needlessly is only tested.
-- **Evaluating from data.** `evaluate` returns the value in every form, and is refused only for data of the wrong size.
-- **A fixed number of variables.** A polynomial in n variables never holds a monomial with more than n parts, an `e` or a `p` above the n-th, or a term whose coefficient is 0, whichever call made it. In monomial and elementary form, `with_variables` drops exactly the terms that need more, and leaves the other coefficients alone.
+- **Arithmetic.** `add`, `sub`, `neg`, `scale`, `mul` and `pow` give the sum, difference, multiple, product or power of the values, in any mix of forms, and return the form and the number of variables that they should. `add` and `sub` are refused only for two different fixed numbers, and `pow` only for an exponent that's negative or too large. If the two sides have the same form and number of variables, `mul` is refused exactly when the degree would be too high. If they don't, it's proved to refuse two different fixed numbers, and that it isn't refused needlessly is only tested.
+- **Evaluating from data.** `evaluate` returns the value in every form, and is refused only for data of the wrong size. `evaluate_at_roots` is refused exactly when the equation has no leading coefficient or the wrong degree, but its value is only tested.
+- **A fixed number of variables.** A polynomial in n variables never holds a monomial with more than n parts, an `e` or a `p` above the n-th, or a term whose coefficient is 0, whichever call made it. In monomial and elementary form, `with_variables` drops exactly the terms that need more, and leaves the other coefficients alone. In power sum form, it changes no coefficient if every term fits.
 - **Comparing.** If `is_equivalent` says true, the two have the same values. In the same form and number of variables, it says true exactly when all their coefficients agree. Otherwise, that it says true whenever it should is only tested.
-- **Terms.** `from_terms` gives each pattern the sum of the coefficients given for it, and `coefficient` returns that. Both refuse exactly a negative part, too high a degree, or a 0 in a power sum.
-- **Written-out input.** `from_written` accepts well-formed terms only if no swap of two variables changes them, and the polynomial that it returns, written out again, has the same coefficient for every term. Otherwise it refuses them with a swap that does change them, and the two coefficients that it reports are the real ones. The same holds for `parse_written` once the formula has been read and multiplied out, which is only tested.
-- **Fractions.** Adding, subtracting, multiplying, dividing and raising to a power give the exact answer, and a division is refused only if it's by zero. Every fraction is in lowest terms, so `==` compares values, on the one condition below.
+- **Terms.** `from_terms` gives each pattern the sum of the coefficients given for it, and `coefficient` returns that. `monomial`, `elementary` and `power_sum` give just the term that was asked for, with a coefficient of 1. All five refuse exactly a negative part, too high a degree, or a 0 in a power sum.
+- **Written-out input.** `from_written` fails with a `Problem` exactly when a term has the wrong number of exponents, a negative one or too high a degree. It accepts other terms only if no swap of two variables changes them, and the polynomial that it returns, written out again, has the same coefficient for every term. Otherwise it refuses them with a swap that does change them, and the two coefficients that it reports are the real ones. `parse_written` accepts and refuses by the same rule about swaps, once the formula has been read and multiplied out, which is only tested.
+- **Fractions.** `Fraction(n)`, `Fraction.ratio` and `fractions` give the numbers that were asked for. Adding, subtracting, multiplying, dividing and raising to a power give the exact answer, and a division is refused only if it's by zero. Every fraction is in lowest terms, so `==` compares values, on the one condition below.
 
 ## Where the proofs stop
 - Lowest terms are proved on the condition that the `big` library's gcd is right, which is only tested, both there and here. That a refusal's two coefficients differ as numbers rests on this too. No other claim above does.
-- The proofs cover the calls that return. That a conversion ends and that no call panics are only tested.
+- The proofs cover the calls that return. That a conversion ends and that no call panics are only tested. A product can run out of stack, on a term with hundreds of thousands of different exponents.
 - Some facts are checked on every call, and would panic if they were false: that a common factor divides evenly, that a product used in a conversion has the monomial it's solved for, that a generator's replacement or value was worked out before it's used, and that indexes and machine integers stay in range.
 
 ## What's only tested
 - **That a round trip gives back the very same terms.** It's proved to give the same values, with no term that needs more variables, but not that only one list of terms can do so. It's tried on every pattern up to degree 8 in every pair of forms, and on random polynomials of ten terms, up to degree 12 and twelve variables.
-- **`evaluate_at_roots`.** It's compared with the written-out value where the roots are rational, and with the equation's companion matrix where they needn't be.
-- **Text, and the smaller calls.** That covers `parse`, printing, `terms`, `degree`, `monomial`, `elementary`, `power_sum`, and a fraction's `parse`, `numerator`, `denominator` and `to_float`. Both parsers are tried on random formulas.
-- **That more variables cost nothing.** test/large.stet checks known answers at degree 30, with a million numbers as data, and in 2^56 variables.
+- **The value from `evaluate_at_roots`.** It's compared with the written-out value where the roots are rational, and with the equation's companion matrix where they needn't be.
+- **Text, and the smaller calls.** That covers `parse`, variables' names, printing, `terms`, `degree`, `is_zero`, and a fraction's `parse`, `from_big`, `sign`, `numerator`, `denominator` and `to_float`. Both parsers are tried on random formulas.
+- **That more variables cost nothing.** test/large.stet checks known answers at degree 30, with a million numbers as data, and in 2^56 variables. tests/costs.tests checks that no time goes on a term that's dropped, or on fixing a number of variables that every term fits.
 
 What's proved is also tested against a plain version that writes out the variables (tests/model.tests), on small patterns, on generated polynomials and on generated sequences of calls. That version shares nothing with src/meaning.stet, so it checks the definition of a value too.

@@ -132,8 +132,8 @@ fn Pairing.extend(
         start: sum,
       }
 
-      // allow(deep-input): Each level fills a cell, and a product that can fill d cells has far more
-      // pairings than that, so time runs out long before the stack does.
+      // allow(deep-input): Each level fills a cell, so the stack only runs out on a term with
+      // hundreds of thousands of different exponents.
       @extend(cell + 1, pairs_needed - count, factor, edit sum)
       proof job.next_count(inner, sum, cell, count)
       @paired.pop()
