@@ -250,6 +250,8 @@ pub proof fn value_of_dealt(pattern: Pattern, ways: Int, slots: [Slot], xs: [Int
   claim written_out(slots, xs) == ways * written_out(slots_of(pattern.runs), xs)
 
   merged = slots_of(pattern.runs)
+
+  // Merging needs each part to have just one run.
   prove every j in 0..merged.size {
     every i in 0..j { pattern.runs[i].part != pattern.runs[j].part }
   }

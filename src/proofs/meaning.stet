@@ -19,6 +19,5 @@ pub proof fn Point.scaled_product(self, a: Int, a_degree: Int, b: Int, b_degree:
 pub proof fn Point.scaled_constants(self, whole: Int, degree: Int) {
   claim @scaled(0, degree) == rational.zero() and @scaled(whole, 0) == ratio(whole, 1)
 
-  unfold @scaled(0, degree)
   rational.ratios_are_equal(0, @denominator.power(degree), 0, 1)
 }

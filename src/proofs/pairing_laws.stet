@@ -392,7 +392,6 @@ pub proof fn product_is_all_pairings(left: [Slot], right: [Slot], xs: [Int]) {
     prove every i in left.size..slots.size {
       by_slot(slots, pairs, 0, others, x, i) == without_a * b[i - left.size]
     } by {
-      prove taken(slots, i, 1) == left + taken(right, i - left.size, 1)
       product_is_all_pairings(left, taken(right, i - left.size, 1), others)
     }
 
@@ -404,11 +403,9 @@ pub proof fn product_is_all_pairings(left: [Slot], right: [Slot], xs: [Int]) {
     }
 
     sum_of_table(a, b, products, a.size, 0)
-    prove products.sum() == a.sum() * b.sum()
     singles = by_slots(slots, pairs, 0, others, x)
     sum_of_multiples(singles[..left.size], without_b, a)
     sum_of_multiples(singles[left.size..], without_a, b)
-    prove singles.sum() == without_b * a.sum() + without_a * b.sum()
     last_variable(slots, pairs, 0, xs)
     prove written_out(left, xs) == without_a + a.sum()
       and written_out(right, xs) == without_b + b.sum()

@@ -152,7 +152,6 @@ proof fn Pairing.too_few_pairs(self, cell: Int, at: Valuation) {
   (rows, end) = (@left.size, @left.size + @right.size)
   prove slots[rows..end] == unpaired_slots(@right)
   prove slots[row..rows] == unpaired_slots(@left[row..])
-  prove slots[row + 1..rows] == unpaired_slots(@left[row + 1..])
   if xs.size < length_of(slots) - length_of(slots[rows..end]) {
     pairing_laws.too_few_variables(slots, cells, xs, 0, 0, rows, end)
   } else if xs.size < length_of(slots) - length_of(slots[row..rows]) {
