@@ -1,9 +1,7 @@
 # Notes
 
 ## Open questions
-- The spec says what a fixed number of variables does to monomials, but not to power sums. In n variables, a power sum above the n-th can be written with the first n, so one polynomial would have many spellings. We always rewrite it with the first n, so that a round trip gives back the very same terms. In two variables, `p3` is therefore `-1/2*p1^3 + 3/2*p1*p2`. The price is that the number of variables then matters a lot, against what the spec says: `m[60]` becomes `p60` at once in 60 variables, but not within a minute in 30. The alternative is to keep `p60` as it is. Values would stay right, but `==` and a round trip would no longer go by the terms alone.
-- Should the package limit the work that a formula can ask for? The spec names no limit, so there's none, and ten characters can fill the memory. The alternative is an option that caps the degree and the size of numbers.
-- We take "sums of products" and "elementary forms" both to mean the elementary symmetric polynomials.
+None.
 
 ## Rules that must always hold
 1. Converting a polynomial to another form and back gives me exactly what I started with.
@@ -13,8 +11,13 @@
 5. Input is refused as not symmetric only with a swap that really changes it, and input that some swap changes is never accepted. What's accepted comes back as the same polynomial.
 6. A polynomial in n variables never holds a term that needs more, and a fraction is always in lowest terms, so `==` can compare them as they're stored.
 7. I never pay for writing out the variables. Once there are as many as the degree, more cost nothing, apart from reading the data.
+8. The sum, the mean, the equation of the values and the product over groups each give exactly what I'd get by listing every group and evaluating the formula on it, whatever form the formula is in.
+9. I never pay for listing the groups to get a sum or a mean. Beyond the formula's degree, more members or a larger group cost only the longer numbers in the answer.
 
 ## Other rules
+- "Sums of products" and "elementary forms" both mean the elementary symmetric polynomials.
+- In n variables, a power sum above the n-th is always rewritten with the first n, in a sum or a mean over groups too, so that each polynomial has one spelling. In two variables, `p3` is `-1/2*p1^3 + 3/2*p1*p2`.
+- There's no limit on the work that a formula can ask for, and README.md warns of that.
 - A polynomial with a fixed number of variables can be combined with an open one, and the result is fixed. Two different fixed numbers are refused, as is data or an equation of another size.
 - A fixed number of variables can be lowered, which sets the spare ones to 0, but not raised. To open it again, pass the polynomial's terms to `from_terms`.
 - Zeros in a pattern are ignored, so `e0` is 1. `p0` is refused, since it would be the number of variables.
@@ -24,3 +27,7 @@
 - A formula needs `*` between factors, can only divide by a number, and can nest parentheses 500 deep. Decimals are read exactly.
 - A variable's name in a formula has only letters, the digits 0 to 9 and `_`, and doesn't start with a digit. Any other name is refused, even if the formula doesn't use it.
 - Printed text doesn't include the number of variables, and a constant reads back in monomial form.
+- A group is a set of k different positions among n members, where k is the formula's fixed number of variables. Equal numbers and repeated roots are separate members. If k is 0 there's one group, and if n is less than k there's none.
+- A sum or a mean over groups takes any n up to 2^56, and is fixed at n variables, in the formula's form. With no groups the sum is zero, and the mean is refused by a message that gives k and n.
+- The equation of the values has a root for each group of an equation's roots, with repeats and zeros kept. Its coefficients start with the highest power's, which is 1. With no groups it's [1], and the product of the values is 1.
+- All four calls on groups refuse an open number of variables, even for a constant, by a message that says to fix the size of a group. The equation of the values and the product then refuse an empty equation or a leading zero, and then, at once, more than 2^56 groups, as too high a degree.
