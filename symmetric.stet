@@ -8,6 +8,7 @@ import ./src/evaluate as evaluation
 import ./src/form as forms
 import ./src/formula
 import ./src/fraction
+import ./src/groups { Groups }
 import ./src/meaning { Point, Valuation }
 import ./src/notation
 import ./src/pattern { Pattern }
@@ -553,3 +554,13 @@ fn Polynomial.check_count(self, given: Size) fails Problem {
     fail :variable_counts_differ(count, given)
   }
 }
+
+// Adds up this formula over every group of its size among `members` variables. A group is a set of
+// different positions, and its size is the formula's number of variables, which has to be fixed.
+// The sum has the formula's form and `members` variables, and is zero if there are no groups.
+pub fn Polynomial.sum_over_groups(self, members: Size) -> Polynomial fails Problem {
+  groups = Groups { size: @group_size(), members }
+  Polynomial { form: @form, variable_count: members, sum: groups.sum(@sum, @form) }
+}
+
+fn Polynomial.group_size(self) -> Size fails Problem { @variable_count else fail :open_group_size }

@@ -11,6 +11,7 @@ pub type Problem =
   | repeated_variable(Text)
   | bad_variable_name(Text)
   | variable_counts_differ(Int, Int)
+  | open_group_size
 
 Problem is Shown {
   fn text(self) -> Text {
@@ -24,6 +25,8 @@ Problem is Shown {
         "\"{name}\" can't be a variable: use letters, digits and _, and don't start with a digit"
       :variable_counts_differ(has, given) =>
         "the polynomial has {has.with_noun("variable", "variables")}, and not {given}"
+      :open_group_size =>
+        "the number of variables is open: fix the size of a group first, using with_variables"
     }
   }
 }

@@ -8,4 +8,5 @@ test message {
   :repeated_variable("x")       => "the variable x is listed twice"
   :bad_variable_name("2x")      => "\"2x\" can't be a variable: use letters, digits and _, and don't start with a digit"
   :variable_counts_differ(1, 3) => "the polynomial has 1 variable, and not 3"
+  :open_group_size              => "the number of variables is open: fix the size of a group first, using with_variables"
 }

@@ -62,3 +62,21 @@ test "no call pays for fixing the number of variables if every term fits" (
   expect fixed.sub(open).is_zero() and open.is_equivalent(fixed)
   expect open.mul(parse("1", count)) == fixed
 }
+
+test "a sum over groups costs nothing for their number" (form: Form) {
+  most = Size.largest()
+  expect parse("e2", 2).to(form).sum_over_groups(most) == parse("e2", most).to(form)
+  expect parse("e1", most - 1).to(form).sum_over_groups(most)
+    == parse("{most - 1}*e1", most).to(form)
+  expect parse("0", most / 2).to(form).sum_over_groups(most) == parse("0", most).to(form)
+}
+
+test "a sum over groups doesn't count them if each term is in just one" {
+  expect parse("e{huge}", huge).sum_over_groups(2 * huge) == parse("e{huge}", 2 * huge)
+}
+
+test "a formula isn't converted for one group or for none" {
+  high = parse(each("p1^{huge}", "e2^{huge}"), 5)
+  expect high.sum_over_groups(5) == high
+  expect high.sum_over_groups(4).is_zero()
+}

@@ -153,6 +153,32 @@ pub fn equation_with(roots: [Fraction]) -> List<Fraction> {
   coefficients
 }
 
+// Lists every set of `size` different positions among `members`.
+pub fn groups(size: Int, members: Int) -> List<List<Int>> {
+  var all = List<List<Int>>()
+  for bits in 0..2.pow(members) {
+    positions = List.filled_by(members, at => at).filter(at => bits / 2.pow(at) % 2 == 1)
+    if positions.size == size { all.push(positions) }
+  }
+
+  all
+}
+
+// Writes out a formula in each group's variables, and adds them all up.
+pub fn sum_over_groups(formula: Polynomial, size: Int, members: Int) -> Written {
+  written = write_out(formula, size)
+  var sum = Written()
+  for group in groups(size, members) {
+    for exponents, coefficient in written {
+      var spread = List.filled(members, 0)
+      for at, position in group { spread[position] = exponents[at] }
+      add_term(edit sum, spread, coefficient)
+    }
+  }
+
+  sum
+}
+
 // Returns every pattern whose degree is at most `degree`.
 pub fn patterns_up_to(degree: Int) -> List<List<Int>> {
   var all: List<List<Int>> = [[]], at = 0
