@@ -560,7 +560,15 @@ fn Polynomial.check_count(self, given: Size) fails Problem {
 // The sum has the formula's form and `members` variables, and is zero if there are no groups.
 pub fn Polynomial.sum_over_groups(self, members: Size) -> Polynomial fails Problem {
   groups = Groups { size: @group_size(), members }
-  Polynomial { form: @form, variable_count: members, sum: groups.sum(@sum, @form) }
+  sum = if groups.is_empty() { Terms.zero() } else { groups.carry(@sum, @form, :sum) }
+  Polynomial { form: @form, variable_count: members, sum }
+}
+
+// Returns the sum over the groups divided by their number. It fails if there are none.
+pub fn Polynomial.mean_over_groups(self, members: Size) -> Polynomial fails Problem {
+  groups = Groups { size: @group_size(), members }
+  if groups.is_empty() { fail :no_groups(groups.size, members) }
+  Polynomial { form: @form, variable_count: members, sum: groups.carry(@sum, @form, :mean) }
 }
 
 fn Polynomial.group_size(self) -> Size fails Problem { @variable_count else fail :open_group_size }

@@ -12,6 +12,7 @@ pub type Problem =
   | bad_variable_name(Text)
   | variable_counts_differ(Int, Int)
   | open_group_size
+  | no_groups(Int, Int)
 
 Problem is Shown {
   fn text(self) -> Text {
@@ -27,6 +28,7 @@ Problem is Shown {
         "the polynomial has {has.with_noun("variable", "variables")}, and not {given}"
       :open_group_size =>
         "the number of variables is open: fix the size of a group first, using with_variables"
+      :no_groups(size, members) => "there is no group of {size} among {members.with_noun("member", "members")}, so there is no mean"
     }
   }
 }

@@ -9,4 +9,5 @@ test message {
   :bad_variable_name("2x")      => "\"2x\" can't be a variable: use letters, digits and _, and don't start with a digit"
   :variable_counts_differ(1, 3) => "the polynomial has 1 variable, and not 3"
   :open_group_size              => "the number of variables is open: fix the size of a group first, using with_variables"
+  :no_groups(2, 1)              => "there is no group of 2 among 1 member, so there is no mean"
 }

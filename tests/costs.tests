@@ -77,6 +77,17 @@ test "a sum over groups doesn't count them if each term is in just one" {
 
 test "a formula isn't converted for one group or for none" {
   high = parse(each("p1^{huge}", "e2^{huge}"), 5)
-  expect high.sum_over_groups(5) == high
+  expect high.sum_over_groups(5) == high and high.mean_over_groups(5) == high
   expect high.sum_over_groups(4).is_zero()
+}
+
+test "a mean over groups doesn't count them" (form: Form) {
+  most = Size.largest()
+  expect parse("e1", most / 2).to(form).mean_over_groups(most) == parse("e1/2", most).to(form)
+  expect parse("7 + m[3] + m[2,1]", most / 2).to(form).mean_over_groups(most)
+    == parse("7 + m[3]/2 + m[2,1]/2*{most / 2 - 1}/{most - 1}", most).to(form)
+}
+
+test "a mean over groups that leave few out costs nothing for a term's length" {
+  expect parse("e{huge}", 4 * huge - 1).mean_over_groups(4 * huge) == parse("3/4*e{huge}", 4 * huge)
 }
