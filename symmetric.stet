@@ -8,6 +8,7 @@ import ./src/evaluate as evaluation
 import ./src/form as forms
 import ./src/formula
 import ./src/fraction
+import ./src/group_values
 import ./src/groups { Groups }
 import ./src/meaning { Point, Valuation }
 import ./src/notation
@@ -543,10 +544,14 @@ pub fn Polynomial.evaluate_at_roots(self, coefficients: [Fraction]) -> Fraction 
       and coefficients[0].value() != rational.zero()
       and (@variable_count is none or @variable_count == coefficients.size - 1))
 
-  // Skipping a leading zero would silently change the number of roots.
-  equation = Roots.of(coefficients) else fail :no_leading_coefficient
+  equation = roots_of(coefficients)
   @check_count(equation.count())
   evaluation.at_roots(@sum, @form, equation)
+}
+
+fn roots_of(coefficients: [Fraction]) -> Roots fails Problem {
+  // Skipping a leading zero would silently change the number of roots.
+  Roots.of(coefficients) else fail :no_leading_coefficient
 }
 
 fn Polynomial.check_count(self, given: Size) fails Problem {
@@ -569,6 +574,14 @@ pub fn Polynomial.mean_over_groups(self, members: Size) -> Polynomial fails Prob
   groups = Groups { size: @group_size(), members }
   if groups.is_empty() { fail :no_groups(groups.size, members) }
   Polynomial { form: @form, variable_count: members, sum: groups.carry(@sum, @form, :mean) }
+}
+
+// Returns an equation with one root for each group of the given equation's roots, which is this
+// formula's value on that group. Both have their highest power first, and the answer starts with 1.
+// No root is ever found. It fails if there are more than 2^56 groups.
+pub fn Polynomial.equation_over_groups(self, coefficients: [Fraction]) -> List<Fraction>
+    fails Problem {
+  group_values.equation(@sum, @form, @group_size(), roots_of(coefficients))
 }
 
 fn Polynomial.group_size(self) -> Size fails Problem { @variable_count else fail :open_group_size }

@@ -163,14 +163,17 @@ fn from_monomials(monomials: Terms, target: Generators, variable_count: Size?) -
   factor_out(monomials, target, none, edit factors)
 }
 
-// Converts to power sums with a number in place of each, so that no formula has to be built.
-pub fn value_of_monomials(monomials: Terms, take power_sums: PowerSums) -> Fraction {
+// Converts to power sums with a number in place of each, so that no formula has to be built. The
+// power sums that it works out are kept for the next call.
+pub fn value_of_monomials(monomials: Terms, edit power_sums: PowerSums) -> Fraction {
   claim every at: Valuation {
     if (old power_sums).are_for(at) { result.value() == monomials.value(at.in_form(:monomial)) }
   }
 
-  var factors = Factors.numbers(power_sums)
+  var factors = Factors.numbers(replace(edit power_sums, PowerSums.of_data([])))
   constant = factor_out(monomials, :power_sum, none, edit factors)
+  :numbers(extended) = take factors else panic("the factors are still numbers")
+  power_sums = extended
   coefficient = constant.coefficient(Pattern.empty())
   prove every at: Valuation { constant.value(at) == coefficient.value() } by {
     constant.value_of_constant(Pattern.empty(), at)

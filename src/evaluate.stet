@@ -93,11 +93,12 @@ fn by_power_sums(terms: Terms, form: Form, count: Size, take power_sums: PowerSu
     }
   }
 
+  var sums = power_sums
   if form == :monomial {
-    return convert.value_of_monomials(terms.fitting(form, count), power_sums)
+    return convert.value_of_monomials(terms.fitting(form, count), edit sums)
   }
 
-  var values = Map<Int, Fraction>(), sums = power_sums
+  var values = Map<Int, Fraction>()
   for k in terms.parts() {
     invariant every at: Valuation {
       if (old power_sums).are_for(at) { sums.are_for(at) and are_generators(values, at) }

@@ -14,6 +14,20 @@ pub data Groups { size: Size, members: Size }
 
 pub fn Groups.is_empty(self) -> Bool { @members < @size }
 
+// Returns the number of groups, or none if that's above 2^56. Each pass at least doubles the count,
+// so there are never many.
+pub fn Groups.count(self) -> Size? {
+  if @is_empty() { return 0 }
+
+  fewer = min(@size, @members - @size)
+  var count: Size = 1
+  for done in 0..fewer {
+    count = try Size.of(i128(count) * (@members - fewer + done + 1) / (done + 1))
+  }
+
+  count
+}
+
 pub type Tally = sum | mean
 
 // Takes terms in as many variables as a group has, and returns their sum or their mean over the

@@ -179,6 +179,10 @@ pub fn sum_over_groups(formula: Polynomial, size: Int, members: Int) -> Written 
   sum
 }
 
+pub fn values_on_groups(formula: Polynomial, size: Int, data: [Fraction]) -> List<Fraction> {
+  groups(size, data.size).map(group => value_at(formula, group.map(position => data[position])))
+}
+
 // Returns every pattern whose degree is at most `degree`.
 pub fn patterns_up_to(degree: Int) -> List<List<Int>> {
   var all: List<List<Int>> = [[]], at = 0

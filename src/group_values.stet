@@ -1,0 +1,51 @@
+// A formula's values on the groups of an equation's roots. Neither is ever found, but the sum of
+// the values' j-th powers is the sum of the formula's j-th power over the groups, and the
+// equation's coefficients are enough to evaluate that.
+
+import ./convert
+import ./evaluate
+import ./form { Form }
+import ./fraction { Fraction }
+import ./groups { Groups }
+import ./pattern { Pattern }
+import ./power_sums { PowerSums }
+import ./problem { Problem }
+import ./product
+import ./roots { Roots }
+import ./terms { Terms }
+
+// Takes terms in `size` variables, and returns the equation whose roots are their values.
+pub fn equation(terms: Terms, form: Form, size: Size, roots: Roots) -> List<Fraction>
+    fails Problem {
+  groups = Groups { size, members: roots.count() }
+  count = groups.count() else fail :degree_too_large
+  if count == 0 { return [Fraction(1)] }
+
+  // The only group is every root, so nothing has to be converted.
+  if size == roots.count() {
+    return [Fraction(1), evaluate.at_roots(terms, form, roots).neg()]
+  }
+
+  formula = convert.rewrite(terms, form, :monomial, size)
+  var power = Terms.of(Pattern.empty()), of_roots = PowerSums.of_roots(roots)
+  var of_values = List<Fraction>()
+  for _ in 0..count {
+    power = product.of(power, formula, :monomial, size)
+    of_values.push(convert.value_of_monomials(groups.carry(power, :monomial, :sum), edit of_roots))
+  }
+
+  equation_with_power_sums(of_values)
+}
+
+// Takes p1 to pn, and returns the equation of degree n whose roots have them, by Newton's
+// identities.
+fn equation_with_power_sums(sums: [Fraction]) -> List<Fraction> {
+  var coefficients: List<Fraction> = [Fraction(1)]
+  for done in 0..sums.size {
+    var total = Fraction(0)
+    for at, coefficient in coefficients { total = total.add(coefficient.mul(sums[done - at])) }
+    coefficients.push(total.mul(Fraction(-1 - done).reciprocal() else panic("it's negative")))
+  }
+
+  coefficients
+}

@@ -1,0 +1,84 @@
+import symmetric { Form, Fraction, Polynomial, fractions, parse, parse_written }
+import ./model { Count, Data, Sample }
+
+fn squared_gap() -> Polynomial { parse_written("(x - y)^2", ["x", "y"]) }
+
+// Returns x^degree - 1.
+fn roots_of_one(degree: Int) -> List<Fraction> {
+  fractions([1] + List.filled(degree - 1, 0) + [-1])
+}
+
+fn expect_values(formula: Polynomial, given: [Int], equation: Str) {
+  for form in Form.all {
+    expect "{formula.to(form).equation_over_groups(fractions(given))}" == equation
+  }
+}
+
+test "the roots may be complex" {
+  expect_values(parse_written("x^2", ["x"]), [1, 0, -1, -1], "[1, -2, 1, -1]")
+  expect_values(squared_gap(), [1, 0, -1, -1], "[1, -6, 9, 23]")
+  expect_values(squared_gap(), [2, 3, 5], "[1, 31/4]")
+}
+
+test "repeated roots are separate members, and equal values and zeros are kept" {
+  expect_values(parse_written("x + y", ["x", "y"]), [2, -8, 10, -4], "[1, -8, 21, -18]")
+  expect_values(squared_gap(), [2, -8, 10, -4], "[1, -2, 1, 0]")
+  expect_values(parse("0", 2), [2, -8, 10, -4], "[1, 0, 0, 0]")
+}
+
+test "there may be no groups, or just the empty one" {
+  expect_values(parse_written("x*y", ["x", "y"]), [2, -6], "[1]")
+  expect_values(parse("5", 1), [3], "[1]")
+  expect_values(parse("5", 0), [3], "[1, -5]")
+  expect_values(parse("5", 0), [1, 0, -1, -1], "[1, -5]")
+}
+
+test "the equation of the values can be passed on" {
+  squares = parse("p1^2", 1).equation_over_groups(fractions([1, 0, -1, -1]))
+  expect parse("p50").evaluate_at_roots(squares) == Fraction(1_630_580_875_002)
+  expect parse("p1^2", 1).equation_over_groups(squares) == fractions([1, -2, -3, -1])
+}
+
+test "an equation of degree 20 has 190 squared gaps" {
+  given = fractions([1] + List.filled(18, 0) + [-1, -1])
+  equation = squared_gap().equation_over_groups(given)
+  expect equation.size == 191
+  expect "{equation[190]}" == "-106836019655660313589123979"
+}
+
+test "the size of a group has to be fixed" {
+  open = parse(each("p2", "5", "0"))
+  expect open.equation_over_groups(fractions([1, 0, -1])) fails :open_group_size
+}
+
+test "an equation needs a leading coefficient" {
+  given = fractions([0, 1, 2][..each(0..=3)])
+  sum = parse_written("x + y", ["x", "y"])
+  expect sum.equation_over_groups(given) fails :no_leading_coefficient
+}
+
+test "more than 2^56 groups are refused" {
+  expect parse("e1", 50).equation_over_groups(roots_of_one(100)) fails :degree_too_large
+}
+
+fn expect_as_listed(open: Polynomial, size: Size, roots: [Fraction]) {
+  formula = open.with_variables(size)
+  values = model.values_on_groups(formula, size, roots)
+  listed = model.equation_with(values)
+  given = model.equation_with(roots)
+  expect formula.equation_over_groups(given) == listed.map(c => c.div(listed[0]))
+}
+
+test "every small pattern gives what listing the groups does" {
+  // The roots have a tie, a zero and both signs.
+  roots = [Fraction(3), Fraction.ratio(-1, 2), Fraction(3), Fraction(0), Fraction.ratio(5, 7)]
+  (form, size, members) = (each(Form.all), each(0..=5), each(0..=5))
+  for pattern in model.patterns_up_to(3) {
+    expect_as_listed(model.single(form, pattern), size, roots[..members])
+  }
+}
+
+test "any formula gives what listing the groups does" (sample: Sample, size: Count, data: Data) {
+  set_time_limit(120s)
+  expect_as_listed(sample.polynomial(), size, data.map(number => number.fraction()))
+}
