@@ -584,4 +584,10 @@ pub fn Polynomial.equation_over_groups(self, coefficients: [Fraction]) -> List<F
   group_values.equation(@sum, @form, @group_size(), roots_of(coefficients))
 }
 
+// Returns the product of this formula's values on the groups of an equation's roots, which is 1 if
+// there are none. It's refused whenever `equation_over_groups` is.
+pub fn Polynomial.product_over_groups(self, coefficients: [Fraction]) -> Fraction fails Problem {
+  group_values.product_of(@sum, @form, @group_size(), roots_of(coefficients))
+}
+
 fn Polynomial.group_size(self) -> Size fails Problem { @variable_count else fail :open_group_size }

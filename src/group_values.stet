@@ -37,6 +37,15 @@ pub fn equation(terms: Terms, form: Form, size: Size, roots: Roots) -> List<Frac
   equation_with_power_sums(of_values)
 }
 
+// Takes terms in `size` variables, and returns the product of their values.
+pub fn product_of(terms: Terms, form: Form, size: Size, roots: Roots) -> Fraction fails Problem {
+  count = Groups { size, members: roots.count() }.count() else fail :degree_too_large
+  if terms.is_constant() { return terms.coefficient(Pattern.empty()).pow(count) }
+
+  last = equation(terms, form, size, roots)[count]
+  if count % 2 == 0 { last } else { last.neg() }
+}
+
 // Takes p1 to pn, and returns the equation of degree n whose roots have them, by Newton's
 // identities.
 fn equation_with_power_sums(sums: [Fraction]) -> List<Fraction> {

@@ -79,6 +79,11 @@ test "a formula isn't converted for one group or for none" {
   high = parse(each("p1^{huge}", "e2^{huge}"), 5)
   expect high.sum_over_groups(5) == high and high.mean_over_groups(5) == high
   expect high.sum_over_groups(4).is_zero()
+
+  // The roots are 1 and four zeros.
+  equation = fractions([1, -1, 0, 0, 0, 0])
+  expect high.product_over_groups(equation) == high.evaluate_at_roots(equation)
+  expect high.product_over_groups(equation[..5]) == Fraction(1)
 }
 
 test "a mean over groups doesn't count them" (form: Form) {

@@ -8,29 +8,30 @@ fn roots_of_one(degree: Int) -> List<Fraction> {
   fractions([1] + List.filled(degree - 1, 0) + [-1])
 }
 
-fn expect_values(formula: Polynomial, given: [Int], equation: Str) {
+fn expect_values(formula: Polynomial, given: [Int], equation: Str, product: Str) {
   for form in Form.all {
     expect "{formula.to(form).equation_over_groups(fractions(given))}" == equation
+    expect "{formula.to(form).product_over_groups(fractions(given))}" == product
   }
 }
 
 test "the roots may be complex" {
-  expect_values(parse_written("x^2", ["x"]), [1, 0, -1, -1], "[1, -2, 1, -1]")
-  expect_values(squared_gap(), [1, 0, -1, -1], "[1, -6, 9, 23]")
-  expect_values(squared_gap(), [2, 3, 5], "[1, 31/4]")
+  expect_values(parse_written("x^2", ["x"]), [1, 0, -1, -1], "[1, -2, 1, -1]", "1")
+  expect_values(squared_gap(), [1, 0, -1, -1], "[1, -6, 9, 23]", "-23")
+  expect_values(squared_gap(), [2, 3, 5], "[1, 31/4]", "-31/4")
 }
 
 test "repeated roots are separate members, and equal values and zeros are kept" {
-  expect_values(parse_written("x + y", ["x", "y"]), [2, -8, 10, -4], "[1, -8, 21, -18]")
-  expect_values(squared_gap(), [2, -8, 10, -4], "[1, -2, 1, 0]")
-  expect_values(parse("0", 2), [2, -8, 10, -4], "[1, 0, 0, 0]")
+  expect_values(parse_written("x + y", ["x", "y"]), [2, -8, 10, -4], "[1, -8, 21, -18]", "18")
+  expect_values(squared_gap(), [2, -8, 10, -4], "[1, -2, 1, 0]", "0")
+  expect_values(parse("0", 2), [2, -8, 10, -4], "[1, 0, 0, 0]", "0")
 }
 
 test "there may be no groups, or just the empty one" {
-  expect_values(parse_written("x*y", ["x", "y"]), [2, -6], "[1]")
-  expect_values(parse("5", 1), [3], "[1]")
-  expect_values(parse("5", 0), [3], "[1, -5]")
-  expect_values(parse("5", 0), [1, 0, -1, -1], "[1, -5]")
+  expect_values(parse_written("x*y", ["x", "y"]), [2, -6], "[1]", "1")
+  expect_values(parse("5", 1), [3], "[1]", "1")
+  expect_values(parse("5", 0), [3], "[1, -5]", "5")
+  expect_values(parse("5", 0), [1, 0, -1, -1], "[1, -5]", "5")
 }
 
 test "the equation of the values can be passed on" {
@@ -44,21 +45,29 @@ test "an equation of degree 20 has 190 squared gaps" {
   equation = squared_gap().equation_over_groups(given)
   expect equation.size == 191
   expect "{equation[190]}" == "-106836019655660313589123979"
+  expect squared_gap().product_over_groups(given) == equation[190]
 }
 
 test "the size of a group has to be fixed" {
   open = parse(each("p2", "5", "0"))
   expect open.equation_over_groups(fractions([1, 0, -1])) fails :open_group_size
+  expect open.product_over_groups(fractions([1, 0, -1])) fails :open_group_size
 }
 
 test "an equation needs a leading coefficient" {
   given = fractions([0, 1, 2][..each(0..=3)])
   sum = parse_written("x + y", ["x", "y"])
   expect sum.equation_over_groups(given) fails :no_leading_coefficient
+  expect sum.product_over_groups(given) fails :no_leading_coefficient
 }
 
 test "more than 2^56 groups are refused" {
   expect parse("e1", 50).equation_over_groups(roots_of_one(100)) fails :degree_too_large
+  expect parse("e1", 50).product_over_groups(roots_of_one(100)) fails :degree_too_large
+
+  // There are 0.82 * 2^56 groups of 29 among 59, and 1.64 * 2^56 of 30 among 60.
+  expect parse("-1", 29).product_over_groups(roots_of_one(59)) == Fraction(1)
+  expect parse("-1", 30).product_over_groups(roots_of_one(60)) fails :degree_too_large
 }
 
 fn expect_as_listed(open: Polynomial, size: Size, roots: [Fraction]) {
@@ -67,6 +76,10 @@ fn expect_as_listed(open: Polynomial, size: Size, roots: [Fraction]) {
   listed = model.equation_with(values)
   given = model.equation_with(roots)
   expect formula.equation_over_groups(given) == listed.map(c => c.div(listed[0]))
+
+  var product = Fraction(1)
+  for value in values { product = product.mul(value) }
+  expect formula.product_over_groups(given) == product
 }
 
 test "every small pattern gives what listing the groups does" {
