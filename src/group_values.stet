@@ -11,6 +11,7 @@ import ./pattern { Pattern }
 import ./power_sums { PowerSums }
 import ./problem { Problem }
 import ./product
+import ./remainders { Remainders }
 import ./roots { Roots }
 import ./terms { Terms }
 
@@ -27,14 +28,7 @@ pub fn equation(terms: Terms, form: Form, size: Size, roots: Roots) -> List<Frac
   }
 
   formula = convert.rewrite(terms, form, :monomial, size)
-  var power = Terms.of(Pattern.empty()), of_roots = PowerSums.of_roots(roots)
-  var of_values = List<Fraction>()
-  for _ in 0..count {
-    power = product.of(power, formula, :monomial, size)
-    of_values.push(convert.value_of_monomials(groups.carry(power, :monomial, :sum), edit of_roots))
-  }
-
-  equation_with_power_sums(of_values)
+  equation_with_power_sums(power_sums_of_values(formula, groups, count, roots))
 }
 
 // Takes terms in `size` variables, and returns the product of their values.
@@ -44,6 +38,34 @@ pub fn product_of(terms: Terms, form: Form, size: Size, roots: Roots) -> Fractio
 
   last = equation(terms, form, size, roots)[count]
   if count % 2 == 0 { last } else { last.neg() }
+}
+
+// Returns p1 to p(count) of the values of some monomials.
+fn power_sums_of_values(
+  formula: Terms,
+  groups: Groups,
+  count: Size,
+  roots: Roots,
+) -> List<Fraction> {
+  // This is how many monomials have every exponent below the number of roots.
+  most_reduced = Groups { ..groups, members: groups.members + groups.size - 1 }.count()
+
+  var remainders = Remainders.of(roots), of_roots = PowerSums.of_roots(roots)
+  var power = Terms.of(Pattern.empty()), sums = List<Fraction>()
+  for _ in 0..count {
+    power = product.of(power, formula, :monomial, groups.size)
+
+    // Reducing a short power would usually make it longer, so that waits until it's sure to help,
+    // or until the degree is too high to evaluate.
+    is_long = most_reduced is some(most) and power.coefficients.size > most
+    if is_long or (power.degree() else 0) > problem.max_degree {
+      power = remainders.reduce(power, groups.size)
+    }
+
+    sums.push(convert.value_of_monomials(groups.carry(power, :monomial, :sum), edit of_roots))
+  }
+
+  sums
 }
 
 // Takes p1 to pn, and returns the equation of degree n whose roots have them, by Newton's

@@ -58,7 +58,9 @@ fn Roots.jump_to(edit self, k: Size) -> Fraction {
 }
 
 // Returns the coefficients of x^k modulo the equation, lowest power first.
-fn Roots.remainder_of_power(self, k: Size) -> List<Fraction> {
+pub fn Roots.remainder_of_power(self, k: Int) -> List<Fraction> {
+  require k >= 0
+
   var remainder = @reduced([Fraction(1)])
   for digit in k.to_radix(2).bytes {
     shift = Int(digit == '1')

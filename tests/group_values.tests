@@ -1,4 +1,5 @@
-import symmetric { Form, Fraction, Polynomial, fractions, parse, parse_written }
+import random
+import symmetric { Form, Fraction, Polynomial, Term, fractions, parse, parse_written }
 import ./model { Count, Data, Sample }
 
 fn squared_gap() -> Polynomial { parse_written("(x - y)^2", ["x", "y"]) }
@@ -94,4 +95,28 @@ test "every small pattern gives what listing the groups does" {
 test "any formula gives what listing the groups does" (sample: Sample, size: Count, data: Data) {
   set_time_limit(120s)
   expect_as_listed(sample.polynomial(), size, data.map(number => number.fraction()))
+}
+
+// These are drawn from a seed, so that most are long enough for their powers to be reduced.
+test "long formulas give what listing the groups does" (seed: u64, form: Form) {
+  set_time_limit(120s)
+  var rng = random.new(seed)
+  patterns = model.patterns_up_to(4)
+  terms = List.filled_by(6, _ => Term {
+    pattern: patterns[rng.below(patterns.size)],
+    coefficient: Fraction.ratio(rng.below(7) - 3, rng.below(2) + 1),
+  })
+
+  size = rng.below(4) + 1
+  roots = List.filled_by(rng.below(2) + 5, _ => Fraction.ratio(rng.below(9) - 4, rng.below(2) + 1))
+  expect_as_listed(symmetric.from_terms(form, terms), size, roots)
+}
+
+test "a formula may have the highest degree, though its powers' degrees are higher" {
+  top: Int = symmetric.max_degree
+  (pattern, size) = each(([top, 0], 1), ([top - 1, 1], 2), ([top / 2, top / 2], 3))
+  expect_as_listed(symmetric.monomial(pattern), size, fractions([1, -1, 0, -1, 1]))
+
+  // Raising the seventh roots of 1 to a power of 2 only shuffles them.
+  expect parse("m[{top}]", 1).equation_over_groups(roots_of_one(7)) == roots_of_one(7)
 }
