@@ -10,7 +10,7 @@ import ./src/formula
 import ./src/fraction
 import ./src/group_values
 import ./src/groups { Groups }
-import ./src/meaning { Point, Valuation }
+import ./src/meaning { Point, Valuation, choose }
 import ./src/notation
 import ./src/pattern { Pattern }
 import ./src/problem
@@ -98,6 +98,19 @@ spec fn Polynomial.is_single(self, form: Form, parts: [Int]) -> Bool {
     @coefficient_value(pattern)
       == if pattern.is_of(parts) { rational.one() } else { rational.zero() }
   }
+}
+
+// Lists every group of `size` among the point's numbers, and adds up the values on them.
+spec fn Polynomial.total_over_groups(self, size: Size, point: Point) -> Rational {
+  rational.total(Valuation { form: @form, point }.groups(size).map(group => @value(group.point)))
+}
+
+// Says that the size of a group is fixed, and the equation has roots that don't make too many.
+spec fn Polynomial.can_group_roots(self, coefficients: [Fraction]) -> Bool {
+  @variable_count is some(size)
+    and coefficients.size > 0
+    and coefficients[0].value() != rational.zero()
+    and choose(coefficients.size - 1, size) <= max_degree
 }
 
 // Returns whole numbers as fractions, to use as data or as coefficients.
@@ -564,6 +577,16 @@ fn Polynomial.check_count(self, given: Size) fails Problem {
 // different positions, and its size is the formula's number of variables, which has to be fixed.
 // The sum has the formula's form and `members` variables, and is zero if there are no groups.
 pub fn Polynomial.sum_over_groups(self, members: Size) -> Polynomial fails Problem {
+  claim if @variable_count is none { fails :open_group_size } else { succeeds }
+  claim if succeeds { result.form == @form and result.variable_count == members }
+  claim every point: Point {
+    if succeeds and @variable_count is some(size) and point.numerators.size == members {
+      result.value(point) == @total_over_groups(size, point)
+    }
+  } by {
+    rational.identities(result.value(point))
+  }
+
   groups = Groups { size: @group_size(), members }
   sum = if groups.is_empty() { Terms.zero() } else { groups.carry(@sum, @form, :sum) }
   Polynomial { form: @form, variable_count: members, sum }
@@ -571,6 +594,24 @@ pub fn Polynomial.sum_over_groups(self, members: Size) -> Polynomial fails Probl
 
 // Returns the sum over the groups divided by their number. It fails if there are none.
 pub fn Polynomial.mean_over_groups(self, members: Size) -> Polynomial fails Problem {
+  claim if @variable_count is some(size) {
+    if members < size {
+      fails Problem.no_groups(k, n) and k == size and n == members
+    } else {
+      succeeds
+    }
+  } else {
+    fails :open_group_size
+  }
+
+  claim if succeeds { result.form == @form and result.variable_count == members }
+  claim every point: Point {
+    if succeeds and @variable_count is some(size) and point.numerators.size == members {
+      result.value(point).times(rational.ratio(choose(members, size), 1))
+        == @total_over_groups(size, point)
+    }
+  }
+
   groups = Groups { size: @group_size(), members }
   if groups.is_empty() { fail :no_groups(groups.size, members) }
   Polynomial { form: @form, variable_count: members, sum: groups.carry(@sum, @form, :mean) }
@@ -581,12 +622,19 @@ pub fn Polynomial.mean_over_groups(self, members: Size) -> Polynomial fails Prob
 // No root is ever found. It fails if there are more than 2^56 groups.
 pub fn Polynomial.equation_over_groups(self, coefficients: [Fraction]) -> List<Fraction>
     fails Problem {
+  claim succeeds == @can_group_roots(coefficients)
+  claim if succeeds and @variable_count is some(size) {
+    result.size == choose(coefficients.size - 1, size) + 1 and result[0].value() == rational.one()
+  }
+
   group_values.equation(@sum, @form, @group_size(), roots_of(coefficients))
 }
 
 // Returns the product of this formula's values on the groups of an equation's roots, which is 1 if
 // there are none. It's refused whenever `equation_over_groups` is.
 pub fn Polynomial.product_over_groups(self, coefficients: [Fraction]) -> Fraction fails Problem {
+  claim succeeds == @can_group_roots(coefficients)
+
   group_values.product_of(@sum, @form, @group_size(), roots_of(coefficients))
 }
 

@@ -7,10 +7,12 @@ import ./evaluate
 import ./form { Form }
 import ./fraction { Fraction }
 import ./groups { Groups }
+import ./meaning
 import ./pattern { Pattern }
 import ./power_sums { PowerSums }
 import ./problem { Problem }
 import ./product
+import ./rational
 import ./remainders { Remainders }
 import ./roots { Roots }
 import ./terms { Terms }
@@ -18,6 +20,12 @@ import ./terms { Terms }
 // Takes terms in `size` variables, and returns the equation whose roots are their values.
 pub fn equation(terms: Terms, form: Form, size: Size, roots: Roots) -> List<Fraction>
     fails Problem {
+  spec group_count = meaning.choose(roots.count(), size)
+  claim if group_count > problem.max_degree { fails :degree_too_large } else { succeeds }
+  claim if succeeds {
+    result.size == group_count + 1 and result[0].value() == rational.one()
+  }
+
   groups = Groups { size, members: roots.count() }
   count = groups.count() else fail :degree_too_large
   if count == 0 { return [Fraction(1)] }
@@ -33,6 +41,9 @@ pub fn equation(terms: Terms, form: Form, size: Size, roots: Roots) -> List<Frac
 
 // Takes terms in `size` variables, and returns the product of their values.
 pub fn product_of(terms: Terms, form: Form, size: Size, roots: Roots) -> Fraction fails Problem {
+  spec group_count = meaning.choose(roots.count(), size)
+  claim if group_count > problem.max_degree { fails :degree_too_large } else { succeeds }
+
   count = Groups { size, members: roots.count() }.count() else fail :degree_too_large
   if terms.is_constant() { return terms.coefficient(Pattern.empty()).pow(count) }
 
@@ -47,6 +58,8 @@ fn power_sums_of_values(
   count: Size,
   roots: Roots,
 ) -> List<Fraction> {
+  claim result.size == count
+
   // This is how many monomials have every exponent below the number of roots.
   most_reduced = Groups { ..groups, members: groups.members + groups.size - 1 }.count()
 
@@ -71,6 +84,8 @@ fn power_sums_of_values(
 // Takes p1 to pn, and returns the equation of degree n whose roots have them, by Newton's
 // identities.
 fn equation_with_power_sums(sums: [Fraction]) -> List<Fraction> {
+  claim result.size == sums.size + 1 and result[0].value() == rational.one()
+
   var coefficients: List<Fraction> = [Fraction(1)]
   for done in 0..sums.size {
     var total = Fraction(0)

@@ -123,3 +123,37 @@ pub spec fn Valuation.of(self, pattern: Pattern) -> Rational {
   opaque
   if @form == :monomial { @point.monomial(slots_of(pattern.runs)) } else { @product(pattern.runs) }
 }
+
+// The number of ways to choose k things from n, by Pascal's triangle.
+pub spec fn choose(n: Int, k: Int) -> Int {
+  opaque
+
+  claim result >= 0 and (result > 0) == (0 <= k <= n)
+  decreases n
+
+  if n <= 0 {
+    return if n == 0 and k == 0 { 1 } else { 0 }
+  }
+
+  choose(n - 1, k) + choose(n - 1, k - 1)
+}
+
+// Lists the numbers at every set of `size` different positions. The last one is either in a set or
+// isn't.
+pub spec fn groups_of(xs: [Int], size: Int) -> [List<Int>] {
+  opaque
+
+  claim result.size == choose(xs.size, size)
+  claim every group in result { group.size == size }
+  decreases xs.size
+
+  unfold choose(xs.size, size)
+  x = xs.last() else return if size == 0 { [[]] } else { [] }
+  others = xs[..xs.size - 1]
+  groups_of(others, size) + groups_of(others, size - 1).map(group => group + [x])
+}
+
+pub spec fn Valuation.groups(self, size: Int) -> [Valuation] {
+  groups_of(@point.numerators, size)
+    .map(numerators => Valuation { form: @form, point: Point { ..@point, numerators } })
+}

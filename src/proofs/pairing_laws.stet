@@ -88,7 +88,7 @@ proof fn last_variable(slots: [Slot], pairs: [Pair], least: Int, xs: [Int]) {
       + by_pairs(slots, pairs, least, others, x).sum()
 }
 
-proof fn sums_add(both: [Int], a: [Int], b: [Int]) {
+pub proof fn sums_add(both: [Int], a: [Int], b: [Int]) {
   require both.size == a.size == b.size, every i in 0..both.size { both[i] == a[i] + b[i] }
   claim both.sum() == a.sum() + b.sum()
 }

@@ -284,3 +284,38 @@ pub proof fn total_of_filter<T: Exact>(items: [T], keep: fn(T) -> Bool, worth: f
     }
   }
 }
+
+pub proof fn total_of_zeros(numbers: [Rational]) {
+  require every number in numbers { number == zero() }
+  claim total(numbers) == zero()
+  decreases numbers.size
+
+  if numbers.size > 0 { total_of_zeros(numbers[..numbers.size - 1]) }
+  identities(zero())
+}
+
+// Says how the total changes when each number grows by a multiple of another.
+pub proof fn total_after_adding(
+  after: [Rational],
+  before: [Rational],
+  factor: Rational,
+  gains: [Rational],
+) {
+  require after.size == before.size == gains.size
+  require every i in 0..after.size { after[i] == before[i].plus(factor.times(gains[i])) }
+  claim total(after) == total(before).plus(factor.times(total(gains)))
+  decreases after.size
+
+  if after.size == 0 {
+    identities(factor)
+    identities(zero())
+  } else {
+    last = after.size - 1
+    total_after_adding(after[..last], before[..last], factor, gains[..last])
+    (a, b) = (total(before[..last]), factor.times(total(gains[..last])))
+    distribute(total(gains[..last]), gains[last], factor)
+    regroup_sum(a.plus(b), before[last], factor.times(gains[last]))
+    regroup_sum(a, b, before[last])
+    regroup_sum(a.plus(before[last]), b, factor.times(gains[last]))
+  }
+}
