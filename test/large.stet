@@ -1,6 +1,8 @@
 // Runs the package on large inputs whose answers are known from elsewhere.
 
-import symmetric { Form, Fraction, elementary, fractions, monomial, parse, power_sum }
+import symmetric {
+  Form, Fraction, elementary, fractions, monomial, parse, parse_written, power_sum,
+}
 
 fn check(title: Str, is_right: Bool) {
   if not is_right { panic("wrong answer: {title}") }
@@ -59,9 +61,67 @@ fn a_discriminant() {
   }
 }
 
+// The variance of 1, 2, … n is n (n + 1) / 12.
+fn every_pair_of_a_million() {
+  n = 1_000_000
+  data = List.filled_by(n, i => Fraction(i + 1))
+  variance = parse_written("(x - y)^2/2", ["x", "y"]).mean_over_groups(n)
+  check("a million's variance", variance.evaluate(data) == Fraction.ratio(n * (n + 1), 12))
+
+  equation = List.filled(n + 1, Fraction(1))
+  is_refused = {
+    _ = parse("e1", n / 2).product_over_groups(equation)
+    false
+  } catch :degree_too_large {
+    true
+  }
+
+  check("half of a million roots", is_refused)
+}
+
+// The discriminant is from the determinant of Sylvester's matrix. It's 7^38 times the product.
+fn every_pair_of_twenty_roots() {
+  equation = fractions([7, -3, 9, 4, -8, 1, 0, 6, -5, 2, 9, -7, 3, 8, -1, -9, 5, 4, -6, 2, -8])
+  for form in Form.all {
+    product = parse_written("(x - y)^2", ["x", "y"]).to(form).product_over_groups(equation)
+    check(
+      "a discriminant of degree 20",
+      "{product.mul(Fraction(7).pow(38))}"
+        == "-31156805410100537432609824046452803097420330184243638349063362672",
+    )
+  }
+}
+
+// The roots are 1, 2, … 12, so the groups can be listed.
+fn every_triple_of_twelve_roots() {
+  var sums = List<Int>()
+  for x in 1..=12 {
+    for y in 1..x {
+      for z in 1..y { sums.push(x + y + z) }
+    }
+  }
+
+  found = parse("e1", 3).equation_over_groups(equation_with(List.filled_by(12, i => i + 1)))
+  check("220 sums of three roots", found == equation_with(sums))
+}
+
+fn equation_with(roots: [Int]) -> List<Fraction> {
+  var coefficients = fractions([1] + List.filled(roots.size, 0))
+  for root in roots {
+    for at in reverse 0..roots.size {
+      coefficients[at + 1] = coefficients[at + 1].sub(coefficients[at].mul(Fraction(root)))
+    }
+  }
+
+  coefficients
+}
+
 fn main() {
   a_million_variables()
   the_most_variables()
   a_high_degree()
   a_discriminant()
+  every_pair_of_a_million()
+  every_pair_of_twenty_roots()
+  every_triple_of_twelve_roots()
 }
