@@ -1,5 +1,5 @@
 # symmetric
-Symmetric polynomials with exact fractions as coefficients. They're stored by their exponent patterns, so the number of variables barely matters. You can add and multiply them, rewrite them among three forms, and evaluate them from data or from an equation's coefficients, without finding its roots.
+Symmetric polynomials with exact fractions as coefficients. They're stored by their exponent patterns, so the number of variables barely matters. You can add and multiply them, rewrite them among three forms, and evaluate them from data or from an equation's coefficients, without finding its roots. You can also carry a formula about a few members to every pair, triple or larger group.
 
 Add it to your project with `stet add PATH/TO/THIS/FOLDER local/symmetric`, and then:
 
@@ -19,7 +19,7 @@ fn main() {
 }
 ```
 
-demo/main.stet is a longer tour, with a discriminant, a variance and a refusal.
+demo/main.stet is a longer tour, with discriminants, a variance and a refusal.
 
 ## The three forms
 | Form | The pattern [2, 1] prints as | In x, y and z, that's |
@@ -30,6 +30,28 @@ demo/main.stet is a longer tour, with a discriminant, a variance and a refusal.
 
 A polynomial stands for any number of variables until you fix one. With n of them, monomial and elementary terms that need more are dropped, and power sums above `pn` are rewritten with lower ones.
 
+## Every pair, triple or larger group
+A formula whose number of variables is fixed at k can be carried to every *group*, which is a set of k different positions among n members. Equal numbers and repeated roots are still separate members.
+
+```stet
+import local/symmetric { fractions, parse_written }
+
+fn main() {
+  // A variance is the mean of this over all the pairs in a sample.
+  variance = parse_written("(x - y)^2/2", ["x", "y"]).mean_over_groups(4)
+  Console.print("{variance}")  // 1/4*m[2] - 1/6*m[1,1]
+  Console.print("{variance.evaluate(fractions([1, 2, 2, 7]))}")  // 22/3
+
+  // A discriminant is the product of this over all the pairs of roots, here of x^3 - x - 1.
+  gap = parse_written("(x - y)^2", ["x", "y"])
+  cubic = fractions([1, 0, -1, -1])
+  Console.print("{gap.product_over_groups(cubic)}")  // -23
+  Console.print("{gap.equation_over_groups(cubic)}")  // [1, -6, 9, 23]
+}
+```
+
+If an equation of degree n starts with a, and not with 1, a textbook's discriminant is that product times a^(2n - 2).
+
 ## Calls
 | Call | What it does |
 |-|-|
@@ -39,6 +61,8 @@ A polynomial stands for any number of variables until you fix one. With n of the
 | `add`, `sub`, `mul`, `neg`, `scale(c)`, `pow(k)` | Do arithmetic. Forms may be mixed, and the result has the left side's, unless only that side is a constant. |
 | `to(form)`, `with_variables(n)` | Change the form, or fix the number of variables. |
 | `evaluate(data)`, `evaluate_at_roots(coefficients)` | Work out the value. An equation's coefficients start with its highest power. |
+| `sum_over_groups(n)`, `mean_over_groups(n)` | Add up or average a formula over every group of n members, for any n up to 2^56. The result is a polynomial in n variables, in the formula's form. With no groups, the sum is zero and the mean is refused. |
+| `equation_over_groups(coefficients)`, `product_over_groups(coefficients)` | Take the formula's value on every group of an equation's roots, and return the equation that has those values as its roots, or their product. With no groups, that's [1] or 1. More than 2^56 groups are refused. |
 | `terms()`, `coefficient(pattern)`, `degree()`, `is_zero()`, `form`, `variable_count` | Look inside. |
 | `is_equivalent(other)` | Compare across forms. `==` also needs the same form and number of variables. |
 | `Fraction(3)`, `Fraction.ratio(1, 3)`, `Fraction.parse("2.5")`, `fractions([1, 2])` | Make numbers. They have `add`, `sub`, `mul`, `div`, `pow`, `numerator`, `denominator` and `to_float`. |
@@ -52,6 +76,19 @@ Some routes are much slower than others:
 - Evaluate a long monomial with few different parts in elementary form. A thousand ones take 10 s on a thousand numbers, and `e1000` takes 0.1 s.
 - `add`, `mul` and `is_equivalent` convert the right side to the left side's form, so put the one that's costly to convert on the left.
 
+A sum or a mean over groups never lists them. It costs a conversion to monomials in k variables and one back in n, so for `p1^20` and 2^56 members it takes 0.1 s. Beyond the degree, n and k only make the numbers longer. A mean's only grow with the digits of n and k, but a sum's count the groups, and take time by the square of their length. Summing `p2` over every half of 200,000 members gives 60,000 digits in 1.4 s, and of a million, 300,000 digits in 35 s.
+
+The equation of the values does pay for the number of groups, since that's its degree, and it raises the formula to every power up to that number. The product costs the same, unless the formula is a constant. These times are for one-digit coefficients:
+
+| Formula | The equation's degree | Groups | If it starts with 1 | If it starts with 7 |
+|-|-:|-:|-:|-:|
+| `(x - y)^2` | 20 | 190 | 0.05 s | 0.3 s |
+| `(x - y)^2` | 40 | 780 | 1.3 s | 21 s |
+| `x + y + z` | 15 | 455 | 1.2 s | 10 s |
+| `e1` in 5 variables | 10 | 252 | 3.6 s | 21 s |
+
+Large groups are slow even if there are few, since the formula's powers have so many terms. `e1` in 49 variables takes 18 s on an equation of degree 50.
+
 Nothing limits time or memory, and a formula as short as `2^9999999999` or `p1 + e99` takes too much of both. So work on formulas from strangers inside `tasks.isolated`, with limits on its CPU time and memory.
 
 ## What's proved
@@ -60,6 +97,8 @@ A polynomial's *value* here is what writing out its variables would give, as src
 - **Converting.** `to` and `with_variables` never change a value, and return the form and the number of variables that were asked for.
 - **Arithmetic.** `add`, `sub`, `neg`, `scale`, `mul` and `pow` give the sum, difference, multiple, product or power of the values, in any mix of forms, and return the form and the number of variables that they should. `add` and `sub` are refused only for two different fixed numbers, and `pow` only for an exponent that's negative or too large. If the two sides have the same form and number of variables, `mul` is refused exactly when the degree would be too high. If they don't, it's proved to refuse two different fixed numbers, and that it isn't refused needlessly is only tested.
 - **Evaluating from data.** `evaluate` returns the value in every form, and is refused only for data of the wrong size. `evaluate_at_roots` is refused exactly when the equation has no leading coefficient or the wrong degree, but its value is only tested.
+- **Sums and means over groups.** On any n numbers, `sum_over_groups(n)` has the value that you'd get by listing every group and adding up the formula's values, and `mean_over_groups(n)` has that divided by the number of groups. Both have the formula's form and n variables. They're refused exactly for an open number of variables or, for the mean, no groups, and that refusal holds the right k and n.
+- **Groups of roots.** `equation_over_groups` and `product_over_groups` are refused exactly for an open number of variables, no leading coefficient or more than 2^56 groups. The equation starts with 1, and its degree is the number of groups. Its other coefficients and the product are only tested.
 - **A fixed number of variables.** A polynomial in n variables never holds a monomial with more than n parts, an `e` or a `p` above the n-th, or a term whose coefficient is 0, whichever call made it. In monomial and elementary form, `with_variables` drops exactly the terms that need more, and leaves the other coefficients alone. In power sum form, it changes no coefficient if every term fits.
 - **Comparing.** If `is_equivalent` says true, the two have the same values. In the same form and number of variables, it says true exactly when all their coefficients agree. Otherwise, that it says true whenever it should is only tested.
 - **Terms.** `from_terms` gives each pattern the sum of the coefficients given for it, and `coefficient` returns that. `monomial`, `elementary` and `power_sum` give just the term that was asked for, with a coefficient of 1. All five refuse exactly a negative part, too high a degree, or a 0 in a power sum.
@@ -69,12 +108,13 @@ A polynomial's *value* here is what writing out its variables would give, as src
 ## Where the proofs stop
 - Lowest terms are proved on the condition that the `big` library's gcd is right, which is only tested, both there and here. That a refusal's two coefficients differ as numbers rests on this too. No other claim above does.
 - The proofs cover the calls that return. That a conversion ends and that no call panics are only tested. A product can run out of stack, on a term with hundreds of thousands of different exponents.
-- Some facts are checked on every call, and would panic if they were false: that a common factor divides evenly, that a product used in a conversion has the monomial it's solved for, that a generator's replacement or value was worked out before it's used, and that indexes and machine integers stay in range.
+- Some facts are checked on every call, and would panic if they were false: that a common factor divides evenly, that a product used in a conversion has the monomial it's solved for, that a generator's replacement or value was worked out before it's used, that a count isn't 0 when it's divided by, and that indexes and machine integers stay in range.
 
 ## What's only tested
 - **That a round trip gives back the very same terms.** It's proved to give the same values, with no term that needs more variables, but not that only one list of terms can do so. It's tried on every pattern up to degree 8 in every pair of forms, and on random polynomials of ten terms, up to degree 12 and twelve variables.
 - **The value from `evaluate_at_roots`.** It's compared with the written-out value where the roots are rational, and with the equation's companion matrix where they needn't be.
+- **The equation of the values, and their product.** They're compared with listing every group of up to six rational roots, in every form, and of twelve for `x + y + z`. Where the roots are complex, they're compared with known answers, up to discriminants of degree 20.
 - **Text, and the smaller calls.** That covers `parse`, variables' names, printing, `terms`, `degree`, `is_zero`, and a fraction's `parse`, `from_big`, `sign`, `numerator`, `denominator` and `to_float`. Both parsers are tried on random formulas.
-- **That more variables cost nothing.** test/large.stet checks known answers at degree 30, with a million numbers as data, and in 2^56 variables. tests/costs.tests checks that no time goes on a term that's dropped, or on fixing a number of variables that every term fits.
+- **That more variables cost nothing.** test/large.stet checks known answers at degree 30, with a million numbers as data, and in 2^56 variables. tests/costs.tests checks that no time goes on a term that's dropped, or on fixing a number of variables that every term fits, and that a sum or a mean doesn't list the groups of 2^56 members.
 
 What's proved is also tested against a plain version that writes out the variables (tests/model.tests), on small patterns, on generated polynomials and on generated sequences of calls. That version shares nothing with src/meaning.stet, so it checks the definition of a value too.

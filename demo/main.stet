@@ -20,12 +20,21 @@ fn show_roots() {
   Console.print("The roots' 100th powers add up to {parse("p100").evaluate_at_roots(cubic)}")
 }
 
+fn show_pairs_of_roots() {
+  gap = parse_written("(x - y)^2", ["x", "y"])
+  squares = gap.equation_over_groups(fractions([1, 0, -1, -1]))
+  Console.print("The squared gaps between those roots solve the equation {squares}")
+
+  twentieth = fractions([1] + List.filled(18, 0) + [-1, -1])
+  Console.print("The discriminant of x^20 - x - 1 is {gap.product_over_groups(twentieth)}")
+}
+
 fn show_sample() {
   count = 100_000
   sample = List.filled_by(count, i => Fraction.ratio(i % 7, 10))
 
-  // This is the mean of (x - y)^2 / 2 over all five billion pairs.
-  variance = parse("({count - 1}*m[2] - 2*m[1,1]) / ({count}*{count - 1})", count)
+  // There are five billion pairs, and they're never listed.
+  variance = parse_written("(x - y)^2/2", ["x", "y"]).mean_over_groups(count)
   Console.print("The variance of {count} numbers is {variance.evaluate(sample)}")
 }
 
@@ -38,6 +47,7 @@ fn show_refusal() {
 fn main() {
   show_forms()
   show_roots()
+  show_pairs_of_roots()
   show_sample()
   show_refusal()
 }
