@@ -151,7 +151,6 @@ fn Groups.weight(self, chosen: Int, tally: Tally) -> Fraction {
   claim @is_weight(result.value(), chosen, tally) by {
     rational.identities(result.value())
     group_laws.choose_others(@members, @size)
-    group_laws.choose_others(@members - chosen, @size - chosen)
   }
 
   match tally {

@@ -13,14 +13,9 @@ pub proof fn choose_by_factorials(n: Int, k: Int) {
   claim choose(n, k) * factorial(k) * factorial(n - k) == factorial(n)
   decreases n
 
-  unfold choose(n, k)
-  unfold factorial(0)
   if n > 0 {
     if k > 0 { choose_by_factorials(n - 1, k - 1) }
     if k < n { choose_by_factorials(n - 1, k) }
-    unfold factorial(n)
-    unfold factorial(k)
-    unfold factorial(n - k)
   }
 }
 
@@ -35,19 +30,11 @@ pub proof fn is_choose(ways: Int, n: Int, k: Int) {
 pub proof fn choose_others(n: Int, k: Int) {
   require 0 <= k <= n
   claim choose(n, k) == choose(n, n - k)
-
-  choose_by_factorials(n, k)
-  is_choose(choose(n, k), n, n - k)
 }
 
 pub proof fn choose_one_more(n: Int, k: Int) {
   require 0 <= k <= n
   claim choose(n + 1, k + 1) * (k + 1) == choose(n, k) * (n + 1)
-
-  choose_by_factorials(n, k)
-  choose_by_factorials(n + 1, k + 1)
-  unfold factorial(n + 1)
-  unfold factorial(k + 1)
 }
 
 pub proof fn choose_grows(n: Int, k: Int, more: Int) {
@@ -55,10 +42,7 @@ pub proof fn choose_grows(n: Int, k: Int, more: Int) {
   claim choose(n, k) <= choose(n + more, k + more)
   decreases more
 
-  if more > 0 {
-    choose_grows(n, k, more - 1)
-    unfold choose(n + more, k + more)
-  }
+  if more > 0 { choose_grows(n, k, more - 1) }
 }
 
 // Two sets with no member in common can be chosen in either order.
@@ -66,24 +50,17 @@ pub proof fn choose_in_either_order(n: Int, a: Int, b: Int) {
   require a >= 0, b >= 0, a + b <= n
   claim choose(n, a) * choose(n - a, b) == choose(n, b) * choose(n - b, a)
 
-  choose_both(n, a, b)
-  choose_both(n, b, a)
-}
-
-proof fn choose_both(n: Int, a: Int, b: Int) {
-  require a >= 0, b >= 0, a + b <= n
-  claim choose(n, a) * choose(n - a, b) * (factorial(a) * factorial(b) * factorial(n - a - b))
-    == factorial(n)
-
+  // Both sides are n! / (a! * b! * (n - a - b)!).
   choose_by_factorials(n, a)
   choose_by_factorials(n - a, b)
+  choose_by_factorials(n, b)
+  choose_by_factorials(n - b, a)
 }
 
 pub proof fn whole_group(xs: [Int]) {
   claim groups_of(xs, xs.size).size == 1 and groups_of(xs, xs.size)[0] == xs
   decreases xs.size
 
-  unfold groups_of(xs, xs.size)
   if xs.size > 0 { whole_group(xs[..xs.size - 1]) }
 }
 
@@ -107,21 +84,12 @@ proof fn one_more_member(slots: [Slot], groups: [List<Int>], x: Int) {
     front = groups[..groups.size - 1]
     one_more_member(slots, front, x)
     unfold written_out(slots, last + [x])
-    prove (last + [x])[..last.size] == last
-    prove every i in 0..slots.size {
-      summed(taken(slots, i, 1), groups)
-        == summed(taken(slots, i, 1), front) + written_out(taken(slots, i, 1), last)
-    }
 
     pairing_laws.sums_add(
       indexes.map(i => x.power(slots[i].part) * summed(taken(slots, i, 1), groups)),
       indexes.map(i => x.power(slots[i].part) * summed(taken(slots, i, 1), front)),
       indexes.map(i => x.power(slots[i].part) * written_out(taken(slots, i, 1), last)),
     )
-  } else {
-    prove every i in 0..slots.size {
-      x.power(slots[i].part) * summed(taken(slots, i, 1), groups) == 0
-    }
   }
 }
 
@@ -150,7 +118,6 @@ proof fn monomial_over_groups(slots: [Slot], xs: [Int], size: Int) {
   decreases xs.size
 
   ways = choose(xs.size - length, size - length)
-  unfold choose(xs.size - length, size - length)
   unfold written_out(slots, xs)
   if xs.last() is some(x) {
     others = xs[..xs.size - 1]
@@ -162,7 +129,6 @@ proof fn monomial_over_groups(slots: [Slot], xs: [Int], size: Int) {
       over_groups(taken(slots, i, 1), others, size - 1)
         == ways * written_out(taken(slots, i, 1), others)
     } by {
-      prove length_of(taken(slots, i, 1)) == length - 1
       monomial_over_groups(taken(slots, i, 1), others, size - 1)
     }
 
@@ -172,8 +138,6 @@ proof fn monomial_over_groups(slots: [Slot], xs: [Int], size: Int) {
       i => x.power(slots[i].part) * written_out(taken(slots, i, 1), others),
       i => x.power(slots[i].part) * over_groups(taken(slots, i, 1), others, size - 1),
     )
-  } else {
-    unfold groups_of(xs, size)
   }
 }
 
@@ -182,21 +146,12 @@ proof fn total_of_scaled(point: Point, groups: [List<Int>], slots: [Slot]) {
     == point.scaled(summed(slots, groups), degree_of(slots))
   decreases groups.size
 
-  values = groups.map(numerators => Point { ..point, numerators }.monomial(slots))
   degree = degree_of(slots)
   if groups.last() is some(last) {
     front = groups[..groups.size - 1]
     total_of_scaled(point, front, slots)
-    rational.total_after_insert(
-      front.map(numerators => Point { ..point, numerators }.monomial(slots)),
-      values,
-      front.size,
-    )
-    unfold point.scaled(written_out(slots, last), degree)
-    unfold Point { ..point, numerators: last }.scaled(written_out(slots, last), degree)
     point.scaled_sum(summed(slots, front), written_out(slots, last), degree)
   } else {
-    rational.total_of_nothing(values)
     point.scaled_constants(0, degree)
   }
 }

@@ -56,8 +56,6 @@ proof fn Groups.next_term(
     coefficient,
     groups.map(group => group.of(term.key)),
   )
-  unfold @total_so_far(terms, done, at)
-  unfold @total_so_far(terms, done + 1, at)
   group_laws.pattern_over_groups(term.key, at, @size)
   rational.distribute(so_far, coefficient.times(weight).times(worth), @divisor(tally))
   rational.regroup_product(coefficient, weight, worth)
@@ -73,17 +71,12 @@ proof fn Groups.only_group(self, terms: Terms, tally: Tally, at: Valuation) {
   values = at.groups(@size).map(group => terms.value(group))
   prove at.groups(@size)[0] == at
   rational.total_after_insert(values[..0], values, 0)
-  rational.total_of_nothing(values[..0])
   rational.identities(terms.value(at))
 }
 
 proof fn Groups.same_total(self, terms: Terms, monomials: Terms, at: Valuation) {
   require convert.is_rewritten(terms, at.form, monomials, :monomial, @size)
   claim @total(monomials, at.in_form(:monomial)) == @total(terms, at)
-
-  prove every group in at.groups(@size) {
-    monomials.value(group.in_form(:monomial)) == terms.value(group)
-  }
 
   prove at.in_form(:monomial).groups(@size).map(group => monomials.value(group))
     == at.groups(@size).map(group => terms.value(group))
@@ -103,7 +96,6 @@ proof fn either_set_first(first: Int, second: Int, members: Int, one_way: Ration
   claim missing.times(one_way).times(all) == wanted
 
   group_laws.choose_in_either_order(members, first, second)
-  rational.ratios_multiply(choose(members - more, fewer), 1, choose(members, second), 1)
   rational.ratios_multiply(choose(members - first, second), 1, choose(members, fewer), 1)
   rational.regroup_product(missing, one_way, all)
   rational.regroup_product(wanted, ratio(choose(members, fewer), 1), one_way)
