@@ -1,7 +1,7 @@
 // Runs the package on large inputs whose answers are known from elsewhere.
 
 import symmetric {
-  Form, Fraction, elementary, fractions, monomial, parse, parse_written, power_sum,
+  Form, Fraction, Problem, elementary, fractions, monomial, parse, parse_written, power_sum,
 }
 
 fn check(title: Str, is_right: Bool) {
@@ -72,7 +72,7 @@ fn every_pair_of_a_million() {
   is_refused = {
     _ = parse("e1", n / 2).product_over_groups(equation)
     false
-  } catch :degree_too_large {
+  } catch Problem.degree_too_large {
     true
   }
 
