@@ -1,11 +1,11 @@
 # Notes
 
 ## Open questions
-None.
+- **What should totals give if the fixed number of members can't have them?** The first n totals of n members decide all the later ones. In two variables, `p3` is `-1/2*p1^3 + 3/2*p1*p2`, so from the totals 1/2, 0, 7 it would be 7 as a monomial and -1/16 in the other two forms. Using each total as it's given would break rule 2, so for now such totals are refused. The other choice is to answer from the first n alone, which would suit rounded totals, but would silently ignore one that's wrong. It only comes up when the degree is above the fixed number of variables.
 
 ## Rules that must always hold
 1. Converting a polynomial to another form and back gives me exactly what I started with.
-2. Every form gives the value that I'd get by writing out the variables, whether I evaluate it from data or from an equation's coefficients.
+2. Every form gives the value that I'd get by writing out the variables, whether I evaluate it from data, from its totals or from an equation's coefficients.
 3. Sums and products are exact. No number is ever rounded, and none overflows.
 4. When I fix the number of variables, the monomial terms that need more are dropped, and no others are. I don't pay for working out a term that's dropped.
 5. Input is refused as not symmetric only with a swap that really changes it, and input that some swap changes is never accepted. What's accepted comes back as the same polynomial.
@@ -13,6 +13,8 @@ None.
 7. I never pay for writing out the variables. Once there are as many as the degree, more cost nothing, apart from reading the data.
 8. The sum, the mean, the equation of the values and the product over groups each give exactly what I'd get by listing every group and evaluating the formula on it, whatever form the formula is in.
 9. I never pay for listing the groups to get a sum or a mean. Beyond the formula's degree, more members or a larger group cost only the longer numbers in the answer.
+10. On the totals of any data, I get exactly what evaluating on that data gives.
+11. When I evaluate from totals, a larger sample costs only its longer numbers.
 
 ## Other rules
 - "Sums of products" and "elementary forms" both mean the elementary symmetric polynomials.
@@ -31,3 +33,6 @@ None.
 - A sum or a mean over groups takes any n up to 2^56, and is fixed at n variables, in the formula's form. With no groups the sum is zero, and the mean is refused by a message that gives k and n.
 - The equation of the values has a root for each group of an equation's roots, with repeats and zeros kept. Its coefficients start with the highest power's, which is 1. With no groups it's [1], and the product of the values is 1.
 - All four calls on groups refuse an open number of variables, even for a constant, by a message that says to fix the size of a group. The equation of the values and the product then refuse an empty equation or a leading zero, and then, at once, more than 2^56 groups, as too high a degree.
+- Totals are the sum, the sum of the squares and so on, in that order. Each is used as it's given and may be negative, so a formula for the sum of the k-th powers gives back the k-th total.
+- A polynomial of degree d needs the first d totals, even those that it doesn't mention, and ignores the rest. A shorter list is refused by a message that says how many are needed and how many were given. A constant needs none, and neither does zero.
+- If the number of variables is fixed at n and the degree d is higher, the first d totals have to be those of some n numbers, which may be complex. If they aren't, they're refused by a message that gives n and the first total that disagrees. A list that's too short is refused as that first.
