@@ -547,6 +547,14 @@ pub fn Polynomial.evaluate(self, data: [Fraction]) -> Fraction fails Problem {
   evaluation.at_data(@sum, @form, data)
 }
 
+// Returns the value on a sample, given its totals, which are its sum, the sum of its squares, the
+// sum of its cubes and so on. A polynomial of degree d needs the first d, and ignores the rest.
+pub fn Polynomial.evaluate_from_totals(self, totals: [Fraction]) -> Fraction fails Problem {
+  needed = @degree() else 0
+  if totals.size < needed { fail :too_few_totals(needed, totals.size) }
+  evaluation.at_totals(@sum, @form, totals[..needed])
+}
+
 // Returns the value when the variables are the roots of an equation, which are never found. They
 // may be complex, and a repeated root counts each time. The coefficients start with the highest
 // power, so [2, 0, -1] is 2x^2 - 1 = 0. If the number of variables is fixed, it fails unless that's

@@ -4,6 +4,7 @@ import ./convert
 import ./form { Form }
 import ./fraction { Fraction }
 import ./meaning { Valuation, point_at }
+import ./newton
 import ./pattern { Pattern }
 import ./power_sums { PowerSums }
 import ./proofs/generator_laws { generator_of_first }
@@ -30,6 +31,20 @@ pub fn at_data(terms: Terms, form: Form, data: [Fraction]) -> Fraction {
   }
 
   of_generators(kept, values)
+}
+
+// There has to be a total for every power up to the degree.
+pub fn at_totals(terms: Terms, form: Form, totals: [Fraction]) -> Fraction {
+  // Totals don't say how many members there are, so no term can be dropped.
+  if form != :elementary {
+    return by_power_sums(terms, form, Size.largest(), PowerSums.of_totals(totals))
+  }
+
+  indexes = terms.parts()
+  elementary = newton.elementary_of(totals[..indexes.keys().max() else 0])
+  var values = Map<Int, Fraction>()
+  for k in indexes { values[k] = elementary[k] }
+  of_generators(terms, values)
 }
 
 pub fn at_roots(terms: Terms, form: Form, take roots: Roots) -> Fraction {

@@ -1,11 +1,12 @@
-// The power sums of some data or of an equation's roots. Each is only worked out once.
+// The power sums of some data or of an equation's roots, or those that were given as totals. Each
+// is only worked out once.
 
 import ./fraction { Fraction }
 import ./meaning { Valuation, point_at }
 import ./proofs/generator_laws { generator_of_first }
 import ./roots { Roots }
 
-type Source = data([Fraction]) | roots(Roots)
+type Source = data([Fraction]) | totals([Fraction]) | roots(Roots)
 
 pub type PowerSums { source: Source, known: Map<Int, Fraction> }
   claim every at: Valuation {
@@ -25,6 +26,10 @@ pub fn PowerSums.of_data(data: [Fraction]) -> PowerSums {
   PowerSums { source: :data(data), known: Map() }
 }
 
+pub fn PowerSums.of_totals(totals: [Fraction]) -> PowerSums {
+  PowerSums { source: :totals(totals), known: Map() }
+}
+
 pub fn PowerSums.of_roots(take roots: Roots) -> PowerSums {
   PowerSums { source: :roots(roots), known: Map() }
 }
@@ -38,6 +43,7 @@ pub fn PowerSums.get(edit self, k: Int) -> Fraction {
 
   sum = match edit @source {
     :data(data) => power_sum_of(data, k)
+    :totals(totals) => totals[k - 1]
     :roots(roots) => roots.power_sum(k)
   }
 

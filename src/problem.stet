@@ -13,6 +13,7 @@ pub type Problem =
   | variable_counts_differ(Int, Int)
   | open_group_size
   | no_groups(Int, Int)
+  | too_few_totals(Int, Int)
 
 Problem is Shown {
   fn text(self) -> Text {
@@ -29,6 +30,8 @@ Problem is Shown {
       :open_group_size =>
         "the number of variables is open: fix the size of a group first, using with_variables"
       :no_groups(size, members) => "there is no group of {size} among {members.with_noun("member", "members")}, so there is no mean"
+      :too_few_totals(needed, given) =>
+        "the polynomial needs {needed.with_noun("total", "totals")}, but was given {given}"
     }
   }
 }

@@ -10,9 +10,11 @@ expect power_sum(2).evaluate(fractions([1, 2, 3])) == Fraction(14)
 fn expect_written_out_value(polynomial: Polynomial, data: [Fraction]) {
   expected = model.value(model.write_out(polynomial, data.size), data)
   expect model.value_at(polynomial, data) == expected
+  totals = model.totals(data, polynomial.degree() else 0)
   for form in Form.all {
     for version in [polynomial.to(form), polynomial.with_variables(data.size).to(form)] {
       expect version.evaluate(data) == expected
+      expect version.evaluate_from_totals(totals) == expected
       expect version.evaluate_at_roots(model.equation_with(data)) == expected
     }
   }

@@ -37,6 +37,7 @@ test "a large polynomial has the same value in every form, and comes back from e
     expect model.is_tidy(converted)
     expect value_at(converted, data) == expected
     expect converted.evaluate(data) == expected
+    expect converted.evaluate_from_totals(model.totals(data, 12)) == expected
     expect converted.evaluate_at_roots(model.equation_with(data)) == expected
     expect converted.to(from) == original
   }

@@ -130,6 +130,20 @@ pub fn value_at(polynomial: Polynomial, data: [Fraction]) -> Fraction {
   sum
 }
 
+// Returns the sum, the sum of the squares and so on, up to the sum of the `highest` powers.
+pub fn totals(data: [Fraction], highest: Int) -> List<Fraction> {
+  var sums = List.filled(highest, Fraction(0))
+  for x in data {
+    var power = Fraction(1)
+    for edit sum in sums {
+      power = power.mul(x)
+      sum = sum.add(power)
+    }
+  }
+
+  sums
+}
+
 pub fn swap(written: Written, first: Int, second: Int) -> Written {
   var swapped = Written()
   for exponents, coefficient in written {

@@ -44,9 +44,12 @@ test "every form has the right value at any equation's roots" (seed: u64, form: 
   equation = draw_equation(edit rng)
   patterns = model.patterns_up_to(10)
   open = model.single(form, patterns[rng.below(patterns.size)])
-  expected = value_from(traces(equation, 10), open)
-  expect open.evaluate_at_roots(equation) == expected
-  expect open.with_variables(equation.size - 1).evaluate_at_roots(equation) == expected
+  sums = traces(equation, 10)
+  expected = value_from(sums, open)
+  for version in [open, open.with_variables(equation.size - 1)] {
+    expect version.evaluate_at_roots(equation) == expected
+    expect version.evaluate_from_totals(sums[1..]) == expected
+  }
 }
 
 // A power sum is reached by steps or by a jump, depending on which were asked for before it.

@@ -1,0 +1,81 @@
+import symmetric {
+  Form, Fraction, Polynomial, elementary, fractions, monomial, parse, parse_written, power_sum,
+}
+import ./model { Number, Sample }
+
+fn half_squared_gap() -> Polynomial { parse_written("(x - y)^2/2", ["x", "y"]) }
+
+fn refusal(polynomial: Polynomial, totals: [Fraction]) -> Text {
+  _ = polynomial.evaluate_from_totals(totals) catch e { return "{e}" }
+  "accepted"
+}
+
+test "a polynomial needs as many totals as its degree, and ignores the rest" {
+  f = monomial([2, 1]).to(each(Form.all))
+  expect f.evaluate_from_totals(fractions([6, 14, 36])) == Fraction(48)
+  expect f.evaluate_from_totals(fractions([6, 14, 36, 98, 276])) == Fraction(48)
+  expect f.evaluate_from_totals(fractions([6, 14])) fails :too_few_totals(3, 2)
+  expect refusal(f, fractions([6, 14])) == "the polynomial needs 3 totals, but was given 2"
+  expect refusal(power_sum(1), []) == "the polynomial needs 1 total, but was given 0"
+}
+
+test "a total is needed even if the formula doesn't mention it" {
+  expect parse("p1^3").evaluate_from_totals(fractions([2])) fails :too_few_totals(3, 1)
+  expect parse("p3", 2).evaluate_from_totals(fractions([3, 5])) fails :too_few_totals(3, 2)
+}
+
+test "a constant needs no totals, and neither does zero" {
+  (form, count) = (each(Form.all), each(none, some(0), some(3)))
+  expect parse("5", count).to(form).evaluate_from_totals([]) == Fraction(5)
+  expect parse("0", count).to(form).evaluate_from_totals([]) == Fraction(0)
+}
+
+test "a mean over groups is evaluated as it is" {
+  form = each(Form.all)
+  variance = half_squared_gap().to(form).mean_over_groups(4)
+  expect variance.evaluate_from_totals(fractions([12, 58])) == Fraction.ratio(22, 3)
+
+  formula = parse_written("(2*x - y - z)*(2*y - x - z)*(2*z - x - y)/6", ["x", "y", "z"])
+  cumulant = formula.to(form).mean_over_groups(4)
+  expect cumulant.evaluate_from_totals(fractions([12, 58, 360])) == Fraction(36)
+}
+
+test "a trillion members cost nothing" {
+  variance = half_squared_gap().to(each(Form.all)).mean_over_groups(1_000_000_000_000)
+  expect variance.evaluate_from_totals(fractions([500_000_000_000, 500_000_000_000]))
+    == Fraction.ratio(250_000_000_000, 999_999_999_999)
+}
+
+test "the totals may be those of complex roots" {
+  gap = parse_written("(x - y)^2", ["x", "y"]).to(each(Form.all))
+  expect gap.evaluate_from_totals([Fraction.ratio(-3, 2), Fraction.ratio(-11, 4)])
+    == Fraction.ratio(-31, 4)
+}
+
+test "the sum of the cubes gives back the third total, however it's written" {
+  cubes = parse(each("p3", "m[3]", "e1^3 - 3*e1*e2 + 3*e3"))
+  expect cubes.evaluate_from_totals([Fraction.ratio(1, 2), Fraction(0), Fraction(7)]) == Fraction(7)
+}
+
+// In power sums, e50 has 204,226 terms.
+test "an elementary polynomial isn't converted" {
+  value = elementary(50).evaluate_from_totals(List.filled(50, Fraction(100)))
+  expect "{value}" == "100891344545564193334812497256"
+}
+
+// A sample's degree is at most 9.
+test "any totals are used as they're given" (sample: Sample, numbers: [Number; 9], form: Form) {
+  totals = numbers.map(number => number.fraction())
+  for at, total in totals {
+    expect power_sum(at + 1).to(form).evaluate_from_totals(totals) == total
+  }
+
+  var expected = Fraction(0)
+  for term in sample.polynomial().to(:power_sum).terms() {
+    var product = term.coefficient
+    for k in term.pattern { product = product.mul(totals[k - 1]) }
+    expected = expected.add(product)
+  }
+
+  expect sample.polynomial().to(form).evaluate_from_totals(totals) == expected
+}
