@@ -11,6 +11,7 @@ import ./src/fraction
 import ./src/group_values
 import ./src/groups { Groups }
 import ./src/meaning { Point, Valuation, choose }
+import ./src/newton
 import ./src/notation
 import ./src/pattern { Pattern }
 import ./src/problem
@@ -548,10 +549,20 @@ pub fn Polynomial.evaluate(self, data: [Fraction]) -> Fraction fails Problem {
 }
 
 // Returns the value on a sample, given its totals, which are its sum, the sum of its squares, the
-// sum of its cubes and so on. A polynomial of degree d needs the first d, and ignores the rest.
+// sum of its cubes and so on. A polynomial of degree d needs the first d, and ignores the rest. If
+// the number of variables is fixed, it fails unless that many numbers, which may be complex, can
+// have those d totals.
 pub fn Polynomial.evaluate_from_totals(self, totals: [Fraction]) -> Fraction fails Problem {
   needed = @degree() else 0
   if totals.size < needed { fail :too_few_totals(needed, totals.size) }
+
+  // The forms would disagree on such totals. In one variable, m[2] and p1^2 are the same
+  // polynomial.
+  if @variable_count is some(count)
+      and newton.first_impossible(totals[..needed], count) is some(k) {
+    fail :impossible_total(k, count)
+  }
+
   evaluation.at_totals(@sum, @form, totals[..needed])
 }
 

@@ -14,6 +14,7 @@ pub type Problem =
   | open_group_size
   | no_groups(Int, Int)
   | too_few_totals(Int, Int)
+  | impossible_total(Int, Int)
 
 Problem is Shown {
   fn text(self) -> Text {
@@ -32,6 +33,7 @@ Problem is Shown {
       :no_groups(size, members) => "there is no group of {size} among {members.with_noun("member", "members")}, so there is no mean"
       :too_few_totals(needed, given) =>
         "the polynomial needs {needed.with_noun("total", "totals")}, but was given {given}"
+      :impossible_total(k, count) => "with {count.with_noun("variable", "variables")}, total {k} can't be what was given, since the earlier ones decide it"
     }
   }
 }

@@ -1,7 +1,7 @@
 import symmetric {
   Form, Fraction, Polynomial, elementary, fractions, monomial, parse, parse_written, power_sum,
 }
-import ./model { Number, Sample }
+import ./model { Count, Data, Number, Sample }
 
 fn half_squared_gap() -> Polynomial { parse_written("(x - y)^2/2", ["x", "y"]) }
 
@@ -78,4 +78,54 @@ test "any totals are used as they're given" (sample: Sample, numbers: [Number; 9
   }
 
   expect sample.polynomial().to(form).evaluate_from_totals(totals) == expected
+}
+
+// Two numbers whose first totals are 1/2 and 0 have -1/16 as their third.
+test "totals that the fixed number of variables can't have are refused in every form" {
+  cubes = parse("p3", 2).to(each(Form.all))
+  start = [Fraction.ratio(1, 2), Fraction(0)]
+  third = Fraction.ratio(-1, 16)
+  expect cubes.evaluate_from_totals(start + [third]) == third
+  expect cubes.evaluate_from_totals(start + [Fraction(7)]) fails :impossible_total(3, 2)
+  expect refusal(cubes, start + [Fraction(7)])
+    == "with 2 variables, total 3 can't be what was given, since the earlier ones decide it"
+
+  // A total after the degree is still ignored, and a short list is refused as that.
+  expect cubes.evaluate_from_totals(start + [third, Fraction(7)]) == third
+  expect parse("p4", 2).evaluate_from_totals(start + [Fraction(7)]) fails :too_few_totals(4, 3)
+}
+
+test "a wrong total is found wherever the earlier ones decide it" (numbers: Data, form: Form) {
+  data = numbers.map(number => number.fraction())
+  f = power_sum(7).with_variables(data.size).to(form)
+  for k in data.size + 1..=9 {
+    var totals = model.totals(data, 9)
+    totals[k - 1] = totals[k - 1].add(Fraction.ratio(1, 3))
+    if k <= 7 and not data.is_empty() {
+      expect f.evaluate_from_totals(totals) fails :impossible_total(k, data.size)
+    } else {
+      expect f.evaluate_from_totals(totals) == f.evaluate(data)
+    }
+  }
+}
+
+fn outcome(polynomial: Polynomial, totals: [Fraction]) -> Text {
+  "{polynomial.evaluate_from_totals(totals)}" catch e { "{e}" }
+}
+
+test "on any totals, every form gives what the open polynomial does, or they're all refused" (
+  sample: Sample,
+  count: Count,
+  numbers: [Number; 9],
+) {
+  totals = numbers.map(number => number.fraction())
+  fixed = sample.polynomial().with_variables(count)
+  open = symmetric.from_terms(fixed.form, fixed.terms())
+  for form in Form.all {
+    expect outcome(fixed.to(form), totals) == outcome(fixed, totals)
+  }
+
+  if (fixed.degree() else 0) <= count or refusal(fixed, totals) == "accepted" {
+    expect fixed.evaluate_from_totals(totals) == open.evaluate_from_totals(totals)
+  }
 }
