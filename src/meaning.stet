@@ -113,6 +113,13 @@ pub spec fn Valuation.generator(self, k: Int) -> Rational {
   @point.monomial([slot])
 }
 
+// Says that these are the sum of the point's numbers, the sum of their squares and so on.
+pub spec fn Point.has_totals(self, totals: [Fraction]) -> Bool {
+  every i, total in totals {
+    total.value() == Valuation { form: :power_sum, point: self }.generator(i + 1)
+  }
+}
+
 pub spec fn Valuation.product(self, runs: [Run]) -> Rational {
   opaque
   last = runs.last() else return rational.one()
