@@ -553,6 +553,22 @@ pub fn Polynomial.evaluate(self, data: [Fraction]) -> Fraction fails Problem {
 // the number of variables is fixed, it fails unless that many numbers, which may be complex, can
 // have those d totals.
 pub fn Polynomial.evaluate_from_totals(self, totals: [Fraction]) -> Fraction fails Problem {
+  spec degree = @sum.exact_degree()
+  claim if totals.size < degree {
+    fails Problem.too_few_totals(wanted, given) and wanted == degree and given == totals.size
+  } else {
+    succeeds or (fails Problem.impossible_total(k, n) and @variable_count == n and n < k <= degree)
+  }
+
+  // A real sample's totals are never refused, and give what `evaluate` does.
+  claim every point: Point {
+    if totals.size >= degree
+        and point.has_totals(totals[..degree])
+        and point.has_at_most(@variable_count) {
+      succeeds and result.value() == @value(point)
+    }
+  }
+
   needed = @degree() else 0
   if totals.size < needed { fail :too_few_totals(needed, totals.size) }
 

@@ -3,7 +3,7 @@
 import ./convert
 import ./form { Form }
 import ./fraction { Fraction }
-import ./meaning { Valuation, point_at }
+import ./meaning { Point, Valuation, point_at }
 import ./newton
 import ./pattern { Pattern }
 import ./power_sums { PowerSums }
@@ -35,15 +35,26 @@ pub fn at_data(terms: Terms, form: Form, data: [Fraction]) -> Fraction {
 
 // There has to be a total for every power up to the degree.
 pub fn at_totals(terms: Terms, form: Form, totals: [Fraction]) -> Fraction {
+  claim every point: Point {
+    if point.has_totals(totals) { result.value() == terms.value(Valuation { form, point }) }
+  }
+
   // Totals don't say how many members there are, so no term can be dropped.
   if form != :elementary {
-    return by_power_sums(terms, form, Size.largest(), PowerSums.of_totals(totals))
+    return by_power_sums(terms, form, none, PowerSums.of_totals(totals))
   }
 
   indexes = terms.parts()
   elementary = newton.elementary_of(totals[..indexes.keys().max() else 0])
   var values = Map<Int, Fraction>()
-  for k in indexes { values[k] = elementary[k] }
+  for k in indexes {
+    invariant every point: Point {
+      if point.has_totals(totals) { are_generators(values, Valuation { form, point }) }
+    }
+
+    values[k] = elementary[k]
+  }
+
   of_generators(terms, values)
 }
 
@@ -100,7 +111,7 @@ fn elementary_of(data: [Fraction], highest: Int) -> List<Fraction> {
 }
 
 // Evaluates the monomial form or the power sum form.
-fn by_power_sums(terms: Terms, form: Form, count: Size, take power_sums: PowerSums) -> Fraction {
+fn by_power_sums(terms: Terms, form: Form, count: Size?, take power_sums: PowerSums) -> Fraction {
   require form != :elementary
   claim every at: Valuation {
     if (old power_sums).are_for(at) and at.point.has_at_most(count) {
@@ -110,7 +121,8 @@ fn by_power_sums(terms: Terms, form: Form, count: Size, take power_sums: PowerSu
 
   var sums = power_sums
   if form == :monomial {
-    return convert.value_of_monomials(terms.fitting(form, count), edit sums)
+    kept = if count is some(n) { terms.fitting(form, n) } else { terms }
+    return convert.value_of_monomials(kept, edit sums)
   }
 
   var values = Map<Int, Fraction>()

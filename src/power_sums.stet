@@ -2,7 +2,7 @@
 // is only worked out once.
 
 import ./fraction { Fraction }
-import ./meaning { Valuation, point_at }
+import ./meaning { Point, Valuation, point_at }
 import ./proofs/generator_laws { generator_of_first }
 import ./roots { Roots }
 
@@ -17,7 +17,11 @@ pub type PowerSums { source: Source, known: Map<Int, Fraction> }
 
 // Says that these are the power sums of the valuation's point. Nothing is proved about roots.
 pub spec fn PowerSums.are_for(self, at: Valuation) -> Bool {
-  @source is :data(data) and at == Valuation { form: :power_sum, point: point_at(data) }
+  at.form == :power_sum and match @source {
+    :data(data) => at.point == point_at(data)
+    :totals(totals) => at.point.has_totals(totals)
+    :roots(_) => false
+  }
 }
 
 pub fn PowerSums.of_data(data: [Fraction]) -> PowerSums {
@@ -27,6 +31,10 @@ pub fn PowerSums.of_data(data: [Fraction]) -> PowerSums {
 }
 
 pub fn PowerSums.of_totals(totals: [Fraction]) -> PowerSums {
+  claim every point: Point {
+    if point.has_totals(totals) { result.are_for(Valuation { form: :power_sum, point }) }
+  }
+
   PowerSums { source: :totals(totals), known: Map() }
 }
 
