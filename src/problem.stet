@@ -32,7 +32,7 @@ Problem is Shown {
         "the number of variables is open: fix the size of a group first, using with_variables"
       :no_groups(size, members) => "there is no group of {size} among {members.with_noun("member", "members")}, so there is no mean"
       :too_few_totals(needed, given) =>
-        "the polynomial needs {needed.with_noun("total", "totals")}, but was given {given}"
+        "too few totals: the polynomial needs {needed}, but was given {given}"
       :impossible_total(k, count) => "with {count.with_noun("variable", "variables")}, total {k} can't be what was given, since the earlier ones decide it"
     }
   }

@@ -15,8 +15,9 @@ test "a polynomial needs as many totals as its degree, and ignores the rest" {
   expect f.evaluate_from_totals(fractions([6, 14, 36])) == Fraction(48)
   expect f.evaluate_from_totals(fractions([6, 14, 36, 98, 276])) == Fraction(48)
   expect f.evaluate_from_totals(fractions([6, 14])) fails :too_few_totals(3, 2)
-  expect refusal(f, fractions([6, 14])) == "the polynomial needs 3 totals, but was given 2"
-  expect refusal(power_sum(1), []) == "the polynomial needs 1 total, but was given 0"
+  expect refusal(f, fractions([6, 14])) == "too few totals: the polynomial needs 3, but was given 2"
+  expect refusal(power_sum(2000), List.filled(1999, Fraction(1)))
+    == "too few totals: the polynomial needs 2000, but was given 1999"
 }
 
 test "a total is needed even if the formula doesn't mention it" {
