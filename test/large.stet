@@ -105,6 +105,38 @@ fn every_triple_of_twelve_roots() {
   check("220 sums of three roots", found == equation_with(sums))
 }
 
+// The totals of 1, 2, … n are n (n + 1) / 2 and that times (2n + 1) / 3.
+fn the_totals_of_the_most_members() {
+  n = Size.largest()
+  sum = Fraction(n / 2).mul(Fraction(n + 1))
+  totals = [sum, sum.mul(Fraction.ratio(2 * n + 1, 3))]
+  for form in Form.all {
+    variance = parse_written("(x - y)^2/2", ["x", "y"]).to(form).mean_over_groups(n)
+    check("2^56 members' variance", variance.evaluate_from_totals(totals) == sum.div(Fraction(6)))
+  }
+}
+
+fn long_lists_of_totals() {
+  of_ones = elementary(1000).evaluate_from_totals(List.filled(1000, Fraction(2000)))
+  check("a thousand totals", of_ones == elementary(1000).evaluate(List.filled(2000, Fraction(1))))
+
+  // These are the totals of the fifth roots of 1.
+  n = 1_000_000
+  var totals = List.filled_by(n, i => Fraction(if i % 5 == 4 { 5 } else { 0 }))
+  highest = monomial([n]).with_variables(5)
+  check("a million totals", highest.evaluate_from_totals(totals) == Fraction(5))
+
+  totals[n - 1] = Fraction(6)
+  is_refused = {
+    _ = highest.evaluate_from_totals(totals)
+    false
+  } catch Problem.impossible_total(k, count) {
+    k == n and count == 5
+  }
+
+  check("a wrong millionth total", is_refused)
+}
+
 fn equation_with(roots: [Int]) -> List<Fraction> {
   var coefficients = fractions([1] + List.filled(roots.size, 0))
   for root in roots {
@@ -124,4 +156,6 @@ fn main() {
   every_pair_of_a_million()
   every_pair_of_twenty_roots()
   every_triple_of_twelve_roots()
+  the_totals_of_the_most_members()
+  long_lists_of_totals()
 }

@@ -96,3 +96,15 @@ test "a mean over groups doesn't count them" (form: Form) {
 test "a mean over groups that leave few out costs nothing for a term's length" {
   expect parse("e{huge}", 4 * huge - 1).mean_over_groups(4 * huge) == parse("3/4*e{huge}", 4 * huge)
 }
+
+test "too few totals are refused before anything is worked out" {
+  high = parse(each("p1^{huge}", "e2^{huge / 2}", "m[{huge}]"), each(none, some(2)))
+  expect high.evaluate_from_totals(fractions([3, 5])) fails :too_few_totals(huge, 2)
+}
+
+// The members are all 1, so every group's product is 1. In power sums, e200 has trillions of terms.
+test "evaluating from totals costs nothing for the members, and converts nothing" {
+  members = each(200, huge, Size.largest())
+  mean = parse("e200", 200).to(each(:elementary, :monomial)).mean_over_groups(members)
+  expect mean.evaluate_from_totals(List.filled(200, Fraction(members))) == Fraction(1)
+}
