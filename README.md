@@ -1,5 +1,5 @@
 # symmetric
-Symmetric polynomials with exact fractions as coefficients. They're stored by their exponent patterns, so the number of variables barely matters. You can add and multiply them, rewrite them among three forms, and evaluate them from data or from an equation's coefficients, without finding its roots. You can also carry a formula about a few members to every pair, triple or larger group.
+Symmetric polynomials with exact fractions as coefficients. They're stored by their exponent patterns, so the number of variables barely matters. You can add and multiply them, rewrite them among three forms, and evaluate them from data, from its totals or from an equation's coefficients, without finding its roots. You can also carry a formula about a few members to every pair, triple or larger group.
 
 Add it to your project with `stet add PATH/TO/THIS/FOLDER local/symmetric`, and then:
 
@@ -52,6 +52,23 @@ fn main() {
 
 If an equation of degree n starts with a, and not with 1, a textbook's discriminant is that product times a^(2n - 2).
 
+## From a sample's totals
+A sample's *totals* are its sum, the sum of its squares, the sum of its cubes and so on. A polynomial of degree d can be evaluated from the first d, without the numbers themselves.
+
+```stet
+import local/symmetric { fractions, parse_written }
+
+fn main() {
+  // Four numbers add up to 12, and their squares to 58.
+  variance = parse_written("(x - y)^2/2", ["x", "y"]).mean_over_groups(4)
+  Console.print("{variance.evaluate_from_totals(fractions([12, 58]))}")  // 22/3
+}
+```
+
+A shorter list is refused, and later totals are ignored. The value is proved for the totals of any rational data, and only tested for others, such as those of complex roots.
+
+The first n totals of n numbers decide all the later ones. So if the number of variables is fixed below the degree, totals that no n numbers have, even complex ones, are refused. In two variables, `p3` gives -1/16 from 1/2, 0, -1/16, and refuses 1/2, 0, 7. Rounded totals will usually be refused there too. To use them anyway, open the polynomial by passing its terms to `from_terms`, though the value then depends on the form that it was in.
+
 ## Calls
 | Call | What it does |
 |-|-|
@@ -61,6 +78,7 @@ If an equation of degree n starts with a, and not with 1, a textbook's discrimin
 | `add`, `sub`, `mul`, `neg`, `scale(c)`, `pow(k)` | Do arithmetic. Forms may be mixed, and the result has the left side's, unless only that side is a constant. |
 | `to(form)`, `with_variables(n)` | Change the form, or fix the number of variables. |
 | `evaluate(data)`, `evaluate_at_roots(coefficients)` | Work out the value. An equation's coefficients start with its highest power. |
+| `evaluate_from_totals(totals)` | Work out the value from a sample's sum, the sum of its squares and so on, up to the degree. |
 | `sum_over_groups(n)`, `mean_over_groups(n)` | Add up or average a formula over every group of n members, for any n up to 2^56. The result is a polynomial in n variables, in the formula's form. With no groups, the sum is zero and the mean is refused. |
 | `equation_over_groups(coefficients)`, `product_over_groups(coefficients)` | Take the formula's value on every group of an equation's roots, and return the equation that has those values as its roots, or their product. With no groups, that's [1] or 1. More than 2^56 groups are refused. |
 | `terms()`, `coefficient(pattern)`, `degree()`, `is_zero()`, `form`, `variable_count` | Look inside. |
@@ -75,6 +93,8 @@ Some routes are much slower than others:
 - In a few variables and at a high degree, go from power sums to monomials by way of `:elementary`. For `m[200]` in three variables, that takes about 2 s, and the direct way 45 s.
 - Evaluate a long monomial with few different parts in elementary form. A thousand ones take 10 s on a thousand numbers, and `e1000` takes 0.1 s.
 - `add`, `mul` and `is_equivalent` convert the right side to the left side's form, so put the one that's costly to convert on the left.
+
+Evaluating from totals converts nothing, and the sample's size only makes the numbers longer. `e50` takes 0.1 ms, and `e1000` 0.2 s on the totals of 2^56 ones, or 6 s on made-up totals that give it long denominators. If the degree d is above a fixed number of variables n, checking the totals takes about d times n products.
 
 A sum or a mean over groups never lists them. It costs a conversion to monomials in k variables and one back in n, so for `p1^20` and 2^56 members it takes 0.1 s. Beyond the degree, n and k only make the numbers longer. A mean's only grow with the digits of n and k, but a sum's count the groups, and take time by the square of their length. Summing `p2` over every half of 200,000 members gives 60,000 digits in 1.4 s, and of a million, 300,000 digits in 35 s.
 
@@ -97,6 +117,7 @@ A polynomial's *value* here is what writing out its variables would give, as src
 - **Converting.** `to` and `with_variables` never change a value, and return the form and the number of variables that were asked for.
 - **Arithmetic.** `add`, `sub`, `neg`, `scale`, `mul` and `pow` give the sum, difference, multiple, product or power of the values, in any mix of forms, and return the form and the number of variables that they should. `add` and `sub` are refused only for two different fixed numbers, and `pow` only for an exponent that's negative or too large. If the two sides have the same form and number of variables, `mul` is refused exactly when the degree would be too high. If they don't, it's proved to refuse two different fixed numbers, and that it isn't refused needlessly is only tested.
 - **Evaluating from data.** `evaluate` returns the value in every form, and is refused only for data of the wrong size. `evaluate_at_roots` is refused exactly when the equation has no leading coefficient or the wrong degree, but its value is only tested.
+- **Evaluating from totals.** If the first d totals are those of some rational data, where d is the degree, `evaluate_from_totals` isn't refused and returns the value on that data, as `evaluate` does, whatever totals follow. It says that there are too few exactly when there are fewer than d, and that refusal holds both counts. Its only other refusal needs a number of variables that's fixed below d.
 - **Sums and means over groups.** On any n numbers, `sum_over_groups(n)` has the value that you'd get by listing every group and adding up the formula's values, and `mean_over_groups(n)` has that divided by the number of groups. Both have the formula's form and n variables. They're refused exactly for an open number of variables or, for the mean, no groups, and that refusal holds the right k and n.
 - **Groups of roots.** `equation_over_groups` and `product_over_groups` are refused exactly for an open number of variables, no leading coefficient or more than 2^56 groups. The equation starts with 1, and its degree is the number of groups. Its other coefficients and the product are only tested.
 - **A fixed number of variables.** A polynomial in n variables never holds a monomial with more than n parts, an `e` or a `p` above the n-th, or a term whose coefficient is 0, whichever call made it. In monomial and elementary form, `with_variables` drops exactly the terms that need more, and leaves the other coefficients alone. In power sum form, it changes no coefficient if every term fits.
@@ -113,8 +134,9 @@ A polynomial's *value* here is what writing out its variables would give, as src
 ## What's only tested
 - **That a round trip gives back the very same terms.** It's proved to give the same values, with no term that needs more variables, but not that only one list of terms can do so. It's tried on every pattern up to degree 8 in every pair of forms, and on random polynomials of ten terms, up to degree 12 and twelve variables.
 - **The value from `evaluate_at_roots`.** It's compared with the written-out value where the roots are rational, and with the equation's companion matrix where they needn't be.
+- **Totals that no rational data has.** The value is compared with substituting random totals into the power sum form, and with the companion matrix for an equation's roots. That totals which a fixed number of variables can't have are refused, and that those of complex roots aren't, is only tested too.
 - **The equation of the values, and their product.** They're compared with listing every group of up to six rational roots, in every form, and of twelve for `x + y + z`. Where the roots are complex, they're compared with known answers, up to discriminants of degree 20.
 - **Text, and the smaller calls.** That covers `parse`, variables' names, printing, `terms`, `degree`, `is_zero`, and a fraction's `parse`, `from_big`, `sign`, `numerator`, `denominator` and `to_float`. Both parsers are tried on random formulas.
-- **That more variables cost nothing.** test/large.stet checks known answers at degree 30, with a million numbers as data, and in 2^56 variables. tests/costs.tests checks that no time goes on a term that's dropped, or on fixing a number of variables that every term fits, and that a sum or a mean doesn't list the groups of 2^56 members.
+- **That more variables cost nothing.** test/large.stet checks known answers at degree 30, with a million numbers as data, and in 2^56 variables. tests/costs.tests checks that no time goes on a term that's dropped, or on fixing a number of variables that every term fits, that a sum or a mean doesn't list the groups of 2^56 members, and that evaluating from their totals doesn't pay for them.
 
 What's proved is also tested against a plain version that writes out the variables (tests/model.tests), on small patterns, on generated polynomials and on generated sequences of calls. That version shares nothing with src/meaning.stet, so it checks the definition of a value too.

@@ -36,6 +36,10 @@ fn show_sample() {
   // There are five billion pairs, and they're never listed.
   variance = parse_written("(x - y)^2/2", ["x", "y"]).mean_over_groups(count)
   Console.print("The variance of {count} numbers is {variance.evaluate(sample)}")
+
+  // Their sum and the sum of their squares are enough.
+  totals = [Fraction.ratio(299_995, 10), Fraction.ratio(1_299_965, 100)]
+  Console.print("From their totals {totals}, it's {variance.evaluate_from_totals(totals)} too")
 }
 
 fn show_refusal() {

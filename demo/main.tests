@@ -16,6 +16,7 @@ test "the tour prints what it should" {
     The squared gaps between those roots solve the equation [1, -6, 9, 23]
     The discriminant of x^20 - x - 1 is -106836019655660313589123979
     The variance of 100000 numbers is 1599979999/39999600000
+    From their totals [59999/2, 259993/20], it's 1599979999/39999600000 too
     Refused: swapping x and y changes the polynomial: x^2*y has coefficient 1, but x*y^2 has 0
 
     """
