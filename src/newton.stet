@@ -24,11 +24,6 @@ pub fn elementary_of(totals: [Fraction]) -> List<Fraction> {
   }
 
   for k in 1..totals.size + 1 {
-    invariant values.size == k
-    invariant every point: Point {
-      if point.has_totals(totals) { are_elementary(values, point) }
-    }
-
     share = Fraction(k).reciprocal() else panic("it's positive")
     values.push(alternating_sum(totals[..k], values).mul(share))
     prove every point: Point {

@@ -48,16 +48,12 @@ proof fn two_hooks(i: Int, j: Int, xs: [Int]) {
   claim products(j, xs) * powers(i, xs) == hook(i, j, xs) + hook(i + 1, j - 1, xs)
   decreases xs.size
 
-  unfold hook(i, j, xs)
   unfold hook(i + 1, j - 1, xs)
   if xs.last() is some(x) {
     others = xs[..xs.size - 1]
     last_variable(i, j, xs)
     two_hooks(i, j, others)
     two_hooks(i, j - 1, others)
-    prove x.power(i + 1) == x * x.power(i)
-  } else {
-    unfold written_out([Slot { part: i, count: 1 }], xs)
   }
 }
 
@@ -82,14 +78,10 @@ proof fn empty_hook(i: Int, j: Int, xs: [Int]) {
   claim if j < 0 or j > xs.size { products(j, xs) == 0 }
   decreases xs.size
 
-  unfold hook(i, j, xs)
   if xs.size > 0 {
     others = xs[..xs.size - 1]
-    last_variable(i, j, xs)
     empty_hook(i, j, others)
     empty_hook(i, j - 1, others)
-  } else {
-    unfold written_out([Slot { part: 1, count: j }], xs)
   }
 }
 
@@ -99,7 +91,6 @@ proof fn zero_hook(point: Point, k: Int, length: Int) {
 
   unfold hook_at(point, k, length)
   empty_hook(k - length + 1, length - 1, point.numerators)
-  point.scaled_constants(0, k)
 }
 
 proof fn next_hook(point: Point, k: Int, j: Int) {
@@ -114,10 +105,7 @@ proof fn next_hook(point: Point, k: Int, j: Int) {
   xs = point.numerators
   (longer, shorter) = (hook_at(point, k, j + 1), hook_at(point, k, j))
   prove at.generator(j).times(at.in_form(:power_sum).generator(k - j)) == longer.plus(shorter) by {
-    unfold at.generator(j)
     unfold at.in_form(:power_sum).generator(k - j)
-    unfold hook_at(point, k, j + 1)
-    unfold hook_at(point, k, j)
     two_hooks(k - j, j, xs)
     point.scaled_product(products(j, xs), j, powers(k - j, xs), k - j)
     point.scaled_sum(hook(k - j, j, xs), hook(k - j + 1, j - 1, xs), k)
@@ -135,8 +123,6 @@ proof fn longest_hook(point: Point, k: Int, share: Rational) {
   claim hook_at(point, k, k).times(share) == elementary
 
   prove hook_at(point, k, k) == elementary.times(rational.ratio(k, 1)) by {
-    unfold hook_at(point, k, k)
-    unfold Valuation { form: :elementary, point }.generator(k)
     flat_hook(k - 1, point.numerators)
     point.scaled_constants(k, 0)
     point.scaled_product(products(k, point.numerators), k, k, 0)
