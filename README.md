@@ -65,7 +65,7 @@ fn main() {
 }
 ```
 
-A shorter list is refused, and later totals are ignored. The value is proved for the totals of any rational data, and only tested for others, such as those of complex roots.
+A shorter list is refused, and later totals are ignored. Totals don't say how many members there are, so it's up to you to give a mean the right number. The value is proved for the totals of any rational data, and only tested for others, such as those of complex roots.
 
 The first n totals of n numbers decide all the later ones. So if the number of variables is fixed below the degree, totals that no n numbers have, even complex ones, are refused. In two variables, `p3` gives -1/16 from 1/2, 0, -1/16, and refuses 1/2, 0, 7. Rounded totals will usually be refused there too. To use them anyway, open the polynomial by passing its terms to `from_terms`, though the value then depends on the form that it was in.
 
@@ -94,7 +94,7 @@ Some routes are much slower than others:
 - Evaluate a long monomial with few different parts in elementary form. A thousand ones take 10 s on a thousand numbers, and `e1000` takes 0.1 s.
 - `add`, `mul` and `is_equivalent` convert the right side to the left side's form, so put the one that's costly to convert on the left.
 
-Evaluating from totals converts nothing, and the sample's size only makes the numbers longer. `e50` takes 0.1 ms, and `e1000` 0.2 s on the totals of 2^56 ones, or 6 s on made-up totals that give it long denominators. If the degree d is above a fixed number of variables n, checking the totals takes about d times n products.
+Evaluating from totals never builds the power sum form, and the sample's size only makes the numbers longer. `e50` takes 0.1 ms, and `e1000` 0.2 s on the totals of 2^56 ones, or 6 s on made-up totals that give it long denominators. If the degree d is above a fixed number of variables n, checking the totals takes about d times n products.
 
 A sum or a mean over groups never lists them. It costs a conversion to monomials in k variables and one back in n, so for `p1^20` and 2^56 members it takes 0.1 s. Beyond the degree, n and k only make the numbers longer. A mean's only grow with the digits of n and k, but a sum's count the groups, and take time by the square of their length. Summing `p2` over every half of 200,000 members gives 60,000 digits in 1.4 s, and of a million, 300,000 digits in 35 s.
 
@@ -117,7 +117,7 @@ A polynomial's *value* here is what writing out its variables would give, as src
 - **Converting.** `to` and `with_variables` never change a value, and return the form and the number of variables that were asked for.
 - **Arithmetic.** `add`, `sub`, `neg`, `scale`, `mul` and `pow` give the sum, difference, multiple, product or power of the values, in any mix of forms, and return the form and the number of variables that they should. `add` and `sub` are refused only for two different fixed numbers, and `pow` only for an exponent that's negative or too large. If the two sides have the same form and number of variables, `mul` is refused exactly when the degree would be too high. If they don't, it's proved to refuse two different fixed numbers, and that it isn't refused needlessly is only tested.
 - **Evaluating from data.** `evaluate` returns the value in every form, and is refused only for data of the wrong size. `evaluate_at_roots` is refused exactly when the equation has no leading coefficient or the wrong degree, but its value is only tested.
-- **Evaluating from totals.** If the first d totals are those of some rational data, where d is the degree, `evaluate_from_totals` isn't refused and returns the value on that data, as `evaluate` does, whatever totals follow. It says that there are too few exactly when there are fewer than d, and that refusal holds both counts. Its only other refusal needs a number of variables that's fixed below d.
+- **Evaluating from totals.** If the first d totals are those of some rational data, where d is the degree, `evaluate_from_totals` isn't refused and returns the value on that data, whatever totals follow. So it agrees with `evaluate` on any data that `evaluate` takes. It says that there are too few exactly when there are fewer than d, and that refusal holds both counts. Its only other refusal needs a number of variables that's fixed below d.
 - **Sums and means over groups.** On any n numbers, `sum_over_groups(n)` has the value that you'd get by listing every group and adding up the formula's values, and `mean_over_groups(n)` has that divided by the number of groups. Both have the formula's form and n variables. They're refused exactly for an open number of variables or, for the mean, no groups, and that refusal holds the right k and n.
 - **Groups of roots.** `equation_over_groups` and `product_over_groups` are refused exactly for an open number of variables, no leading coefficient or more than 2^56 groups. The equation starts with 1, and its degree is the number of groups. Its other coefficients and the product are only tested.
 - **A fixed number of variables.** A polynomial in n variables never holds a monomial with more than n parts, an `e` or a `p` above the n-th, or a term whose coefficient is 0, whichever call made it. In monomial and elementary form, `with_variables` drops exactly the terms that need more, and leaves the other coefficients alone. In power sum form, it changes no coefficient if every term fits.
