@@ -65,7 +65,7 @@ fn main() {
 }
 ```
 
-A shorter list is refused, and later totals are ignored. Totals don't say how many members there are, so it's up to you to give a mean the right number. The value is proved for the totals of any rational data, and only tested for others, such as those of complex roots.
+A shorter list is refused, and later totals are ignored. Totals don't say how many members there are, so it's up to you to give a mean the right number. The value is proved for the exact totals of any rational data that `evaluate` would take. It's only tested for others, such as rounded totals or those of complex roots.
 
 The first n totals of n numbers decide all the later ones. So if the number of variables is fixed below the degree, totals that no n numbers have, even complex ones, are refused. In two variables, `p3` gives -1/16 from 1/2, 0, -1/16, and refuses 1/2, 0, 7. Rounded totals will usually be refused there too. To use them anyway, open the polynomial by passing its terms to `from_terms`, though the value then depends on the form that it was in.
 
@@ -112,22 +112,24 @@ Large groups are slow even if there are few, since the formula's powers have so 
 Nothing limits time or memory, and a formula as short as `2^9999999999` or `p1 + e99` takes too much of both. So work on formulas from strangers inside `tasks.isolated`, with limits on its CPU time and memory.
 
 ## What's proved
-A polynomial's *value* here is what writing out its variables would give, as src/meaning.stet defines it. These hold for polynomials of any size and for any rational numbers as the variables, up to as many as a fixed count allows.
+A polynomial's *value* here is what writing out its variables would give, as src/meaning.stet defines it. The rules below hold for polynomials of any size, with any rational numbers as the variables. If the number of variables is fixed at n, that means at most n numbers, and any that are missing count as 0.
+
+Reading a formula and printing an answer are only tested. So the proofs start from the polynomial that `parse` or `parse_written` returns, and not from its text.
 
 - **Converting.** `to` and `with_variables` never change a value, and return the form and the number of variables that were asked for.
-- **Arithmetic.** `add`, `sub`, `neg`, `scale`, `mul` and `pow` give the sum, difference, multiple, product or power of the values, in any mix of forms, and return the form and the number of variables that they should. `add` and `sub` are refused only for two different fixed numbers, and `pow` only for an exponent that's negative or too large. If the two sides have the same form and number of variables, `mul` is refused exactly when the degree would be too high. If they don't, it's proved to refuse two different fixed numbers, and that it isn't refused needlessly is only tested.
+- **Arithmetic.** `add`, `sub`, `neg`, `scale`, `mul` and `pow` give the sum, difference, multiple, product or power of the values, in any mix of forms, and return the form and the number of variables that they should. `add` and `sub` are refused only for two different fixed numbers, and `pow` only for an exponent that's negative or too large. If the two sides have the same form and number of variables, `mul` is refused exactly when the degree would be too high. Otherwise it's proved that `mul` refuses two different fixed numbers, and only tested that it refuses nothing needlessly.
 - **Evaluating from data.** `evaluate` returns the value in every form, and is refused only for data of the wrong size. `evaluate_at_roots` is refused exactly when the equation has no leading coefficient or the wrong degree, but its value is only tested.
-- **Evaluating from totals.** If the first d totals are those of some rational data, where d is the degree, `evaluate_from_totals` isn't refused and returns the value on that data, whatever totals follow. So it agrees with `evaluate` on any data that `evaluate` takes. It says that there are too few exactly when there are fewer than d, and that refusal holds both counts. Its only other refusal needs a number of variables that's fixed below d.
+- **Evaluating from totals.** Take any data that `evaluate` accepts, and a polynomial of degree d. Given the data's first d totals, `evaluate_from_totals` returns what `evaluate` does, whatever totals follow. It refuses a list as too short exactly when it has fewer than d, and gives both counts. It can refuse a longer list only if the number of variables is fixed below d.
 - **Sums and means over groups.** On any n numbers, `sum_over_groups(n)` has the value that you'd get by listing every group and adding up the formula's values, and `mean_over_groups(n)` has that divided by the number of groups. Both have the formula's form and n variables. They're refused exactly for an open number of variables or, for the mean, no groups, and that refusal holds the right k and n.
 - **Groups of roots.** `equation_over_groups` and `product_over_groups` are refused exactly for an open number of variables, no leading coefficient or more than 2^56 groups. The equation starts with 1, and its degree is the number of groups. Its other coefficients and the product are only tested.
 - **A fixed number of variables.** A polynomial in n variables never holds a monomial with more than n parts, an `e` or a `p` above the n-th, or a term whose coefficient is 0, whichever call made it. In monomial and elementary form, `with_variables` drops exactly the terms that need more, and leaves the other coefficients alone. In power sum form, it changes no coefficient if every term fits.
 - **Comparing.** If `is_equivalent` says true, the two have the same values. In the same form and number of variables, it says true exactly when all their coefficients agree. Otherwise, that it says true whenever it should is only tested.
 - **Terms.** `from_terms` gives each pattern the sum of the coefficients given for it, and `coefficient` returns that. `monomial`, `elementary` and `power_sum` give just the term that was asked for, with a coefficient of 1. All five refuse exactly a negative part, too high a degree, or a 0 in a power sum.
-- **Written-out input.** `from_written` fails with a `Problem` exactly when a term has the wrong number of exponents, a negative one or too high a degree. It accepts other terms only if no swap of two variables changes them, and the polynomial that it returns, written out again, has the same coefficient for every term. Otherwise it refuses them with a swap that does change them, and the two coefficients that it reports are the real ones. `parse_written` accepts and refuses by the same rule about swaps, once the formula has been read and multiplied out, which is only tested.
-- **Fractions.** `Fraction(n)`, `Fraction.ratio` and `fractions` give the numbers that were asked for. Adding, subtracting, multiplying, dividing and raising to a power give the exact answer, and a division is refused only if it's by zero. Every fraction is in lowest terms, so `==` compares values, on the one condition below.
+- **Written-out input.** `from_written` fails with a `Problem` exactly when a term has the wrong number of exponents, a negative one or too high a degree. It accepts other terms only if no swap of two variables changes them, and the polynomial that it returns, written out again, has the same coefficient for every term. Otherwise it refuses them with a swap that does change them, and the two coefficients that it reports are the real ones. `parse_written` is proved to follow the same rule about swaps, but multiplying out its formula first is only tested.
+- **Fractions.** `Fraction(n)`, `Fraction.ratio` and `fractions` give the numbers that were asked for. Adding, subtracting, multiplying, dividing and raising to a power give the exact answer, and a division is refused only if it's by zero. Every fraction is in lowest terms, so `==` compares values, as long as the gcd is right (see below).
 
 ## Where the proofs stop
-- Lowest terms are proved on the condition that the `big` library's gcd is right, which is only tested, both there and here. That a refusal's two coefficients differ as numbers rests on this too. No other claim above does.
+- The `big` library's gcd is only tested, both there and here. Two rules are proved on the condition that it's right: that fractions are in lowest terms, and that input is never refused as not symmetric when it is symmetric. No other rule above depends on it.
 - The proofs cover the calls that return. That a conversion ends and that no call panics are only tested. A product can run out of stack, on a term with hundreds of thousands of different exponents.
 - Some facts are checked on every call, and would panic if they were false: that a common factor divides evenly, that a product used in a conversion has the monomial it's solved for, that a generator's replacement or value was worked out before it's used, that a count isn't 0 when it's divided by, and that indexes and machine integers stay in range.
 
