@@ -1,7 +1,7 @@
 # Notes
 
 ## Open questions
-- **What should totals give if the fixed number of members can't have them?** The first n totals of n members decide all the later ones. In two variables, `p3` is `-1/2*p1^3 + 3/2*p1*p2`, so from the totals 1/2, 0, 7 it would be 7 as a monomial and -1/16 in the other two forms. Using each total as it's given would break rule 2, so for now such totals are refused. The other choice is to answer from the first n alone, which would suit rounded totals, but would silently ignore one that's wrong. It only comes up when the degree is above the fixed number of variables.
+None.
 
 ## Rules that must always hold
 1. Converting a polynomial to another form and back gives me exactly what I started with.
@@ -14,7 +14,7 @@
 8. The sum, the mean, the equation of the values and the product over groups each give exactly what I'd get by listing every group and evaluating the formula on it, whatever form the formula is in.
 9. I never pay for listing the groups to get a sum or a mean. Beyond the formula's degree, more members or a larger group cost only the longer numbers in the answer.
 10. On the totals of any data, I get exactly what evaluating on that data gives.
-11. When I evaluate from totals, a larger sample costs only its longer numbers.
+11. When I evaluate from totals, a larger sample costs only its longer numbers, once there are as many members as the degree.
 
 ## Other rules
 - "Sums of products" and "elementary forms" both mean the elementary symmetric polynomials.
@@ -35,4 +35,4 @@
 - All four calls on groups refuse an open number of variables, even for a constant, by a message that says to fix the size of a group. The equation of the values and the product then refuse an empty equation or a leading zero, and then, at once, more than 2^56 groups, as too high a degree.
 - Totals are the sum, the sum of the squares and so on, in that order. Each is used as it's given and may be negative, so a formula for the sum of the k-th powers gives back the k-th total.
 - A polynomial of degree d needs the first d totals, even those that it doesn't mention, and ignores the rest. A shorter list is refused by a message that says how many are needed and how many were given. A constant needs none, and neither does zero.
-- If the number of variables is fixed at n and the degree d is higher, the first d totals have to be those of some n numbers, which may be complex. If they aren't, they're refused by a message that gives n and the first total that disagrees. A list that's too short is refused as that first.
+- If the number of variables is fixed at n and the degree d is higher, the first d totals have to be those of some n numbers, which may be complex. If they aren't, even if they were only rounded, they're refused by a message that gives n and the first total that disagrees. A list that's too short is refused as that first.
