@@ -1,7 +1,10 @@
 // The elementary form should cost about as much on fractions as on whole numbers. A route that
 // doesn't fails here by running past a test's limit.
 
+import big
+import random
 import symmetric { Fraction, elementary, parse_written }
+import ./model
 
 fn cents() -> List<Fraction> {
   List.filled_by(3000, i => Fraction(100 * (1 + i % 97) + 1 + i % 99))
@@ -25,4 +28,64 @@ test "the variance of 1, 1/2, … 1/30000 is the same in elementary form" {
   data = List.filled_by(30_000, i => Fraction.ratio(1, i + 1))
   variance = parse_written("(x - y)^2/2", ["x", "y"]).mean_over_groups(30_000)
   expect variance.to(:elementary).evaluate(data) == variance.evaluate(data)
+}
+
+// The answers below are checked by their remainders, which machine integers can work out.
+const prime = 2_147_483_647
+
+fn whole_remainder(n: big.Integer) -> Int {
+  n.div_rem_floor(big.Integer.from_int(prime))?.remainder.to_int() else panic("it's small")
+}
+
+// By Fermat's little theorem, dividing by n is multiplying by n^(prime - 2).
+fn remainder(x: Fraction) -> Int {
+  var product = whole_remainder(x.numerator()), square = whole_remainder(x.denominator())
+  for bit in 0..31 {
+    if ((prime - 2) >> bit) % 2 == 1 { product = product * square % prime }
+    square = square * square % prime
+  }
+
+  product
+}
+
+fn elementary_remainder(k: Size, data: [Fraction]) -> Int {
+  var values: List<Int> = [1] + List.filled(k, 0)
+  for x in data.map(x => remainder(x)) {
+    for j in reverse 0..k { values[j + 1] = (values[j + 1] + values[j] * x) % prime }
+  }
+
+  values[k]
+}
+
+type Numbers = decimals | long_decimals | sevenths | ratios | mostly_whole
+
+fn Numbers.draw(self, count: Size) -> List<Fraction> {
+  var rng = random.new(u64(count))
+  List.filled_by(count, at => {
+    bottom = match self {
+      :decimals => Fraction(100)
+      :long_decimals => Fraction(10).pow(20)
+      :sevenths => Fraction(7).pow(rng.below(4))
+      :ratios => Fraction(9000 + rng.below(2001))
+      :mostly_whole => if at % 500 == 0 { Fraction(3).pow(500 + at) } else { Fraction(1) }
+    }
+
+    Fraction(rng.below(20_001) - 10_000).div(bottom)
+  })
+}
+
+test "no kind of fraction makes the elementary form slow, at a high degree or a low one" {
+  (k, count) = each((700, 1400), (40, 2000), (3, 5000))
+  data = each(Numbers.all).draw(count)
+  expect remainder(elementary(k).evaluate(data)) == elementary_remainder(k, data)
+}
+
+test "no kind of fraction makes the elementary form slow on their totals" {
+  (numbers, k) = each((Numbers.decimals, 700), (:sevenths, 700), (:long_decimals, 250))
+
+  // Repeating a few numbers gives totals that are quick to work out.
+  few = numbers.draw(5)
+  totals = model.totals(few, k).map(total => total.mul(Fraction(k)))
+  data = few.flat_map(x => List.filled(k, x))
+  expect remainder(elementary(k).evaluate_from_totals(totals)) == elementary_remainder(k, data)
 }
