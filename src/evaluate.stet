@@ -1,13 +1,14 @@
 // Works out a polynomial's value from the values of its generators.
 
 import ./convert
+import ./elementary_values
 import ./form { Form }
 import ./fraction { Fraction }
 import ./meaning { Point, Valuation, point_at }
 import ./newton
 import ./pattern { Pattern }
 import ./power_sums { PowerSums }
-import ./proofs/generator_laws { generator_of_first }
+import ./proofs/generator_laws
 import ./rational
 import ./roots { Roots }
 import ./terms { Terms }
@@ -21,16 +22,7 @@ pub fn at_data(terms: Terms, form: Form, data: [Fraction]) -> Fraction {
   }
 
   kept = terms.fitting(form, data.size)
-  indexes = kept.parts()
-  elementary = elementary_of(data, indexes.keys().max() else 0)
-  var values = Map<Int, Fraction>()
-  for k in indexes {
-    invariant are_generators(values, at)
-
-    values[k] = elementary[k]
-  }
-
-  of_generators(kept, values)
+  of_generators(kept, elementary_values.of(data, kept.parts()))
 }
 
 // There has to be a total for every power up to the degree.
@@ -67,47 +59,6 @@ pub fn at_roots(terms: Terms, form: Form, take roots: Roots) -> Fraction {
   var values = Map<Int, Fraction>()
   for k in kept.parts() { values[k] = roots.elementary(k) }
   of_generators(kept, values)
-}
-
-// Returns e0 to e(highest), which are the first coefficients of the product of every 1 + x*t.
-fn elementary_of(data: [Fraction], highest: Int) -> List<Fraction> {
-  spec at = Valuation { form: :elementary, point: point_at(data) }
-  claim every k, value in result { value.value() == at.generator(k) }
-
-  var values = [Fraction(1)] + List.filled(highest, Fraction(0))
-  prove every k in 0..=highest { values[k].value() == generator_of_first(0, k, at) } by {
-    generator_laws.first_generators(0, k, at)
-  }
-
-  for seen, x in data {
-    invariant values.size == highest + 1
-    invariant every k in 0..=highest { values[k].value() == generator_of_first(seen, k, at) }
-
-    prove every k in 0..=highest {
-      if k == 0 or k > seen + 1 {
-        generator_of_first(seen + 1, k, at) == generator_of_first(seen, k, at)
-      }
-    } by {
-      generator_laws.first_generators(seen, k, at)
-      generator_laws.first_generators(seen + 1, k, at)
-    }
-
-    for k in reverse 0..min(seen + 1, highest) {
-      invariant every j in 0..=highest {
-        values[j].value()
-          == if j <= k {
-            generator_of_first(seen, j, at)
-          } else {
-            generator_of_first(seen + 1, j, at)
-          }
-      }
-
-      proof generator_laws.next_elementary(seen, k, at)
-      values[k + 1] = values[k + 1].add(values[k].mul(x))
-    }
-  }
-
-  values
 }
 
 // Evaluates the monomial form or the power sum form.

@@ -8,7 +8,7 @@ import ./rational { Rational, ratio }
 import ./whole { Whole, big_gcd_is_right }
 
 // It's kept in lowest terms, so `==` compares values.
-pub type Fraction { top: Whole, bottom: Whole }
+pub type Fraction { internal readonly top: Whole, internal readonly bottom: Whole }
   claim @bottom.value() > 0
   claim if big_gcd_is_right() { are_coprime(@top.value(), @bottom.value()) }
 
@@ -49,6 +49,16 @@ pub fn from_whole(take n: Whole) -> Fraction {
   claim result.value() == ratio((old n).value(), 1)
 
   Fraction { top: n, bottom: Whole(1) }
+}
+
+// Returns top / bottom in lowest terms.
+pub fn of_wholes(top: Whole, bottom: Whole) -> Fraction {
+  require bottom.sign() > 0
+  claim result.value() == ratio(top.value(), bottom.value()) by {
+    result.has_value(top.value(), bottom.value())
+  }
+
+  from_whole(top).mul(Fraction { top: Whole(1), bottom })
 }
 
 pub fn Fraction.ratio(numerator: Int, denominator: Int) -> Fraction fails DivisionByZero {

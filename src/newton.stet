@@ -7,6 +7,7 @@ import ./fraction { Fraction }
 import ./meaning { Point, Slot, Valuation, written_out }
 import ./proofs/generator_laws
 import ./rational { Rational }
+import ./running_sum { RunningSum }
 
 // Returns e0 to e(n), given n totals.
 pub fn elementary_of(totals: [Fraction]) -> List<Fraction> {
@@ -67,21 +68,26 @@ fn alternating_sum(totals: [Fraction], elementary: [Fraction]) -> Fraction {
     }
   }
 
-  var sum = Fraction(0)
+  var sum = RunningSum.zero()
   prove every point: Point { sum.value() == hook_at(point, totals.size, 0) } by {
     zero_hook(point, totals.size, 0)
   }
 
   for j, value in elementary {
-    sum = value.mul(totals[totals.size - 1 - j]).sub(sum)
+    sum.negate()
+    sum.add_product(value, totals[totals.size - 1 - j])
     prove every point: Point {
       if point.has_totals(totals) and are_elementary(elementary, point) {
         sum.value() == hook_at(point, totals.size, j + 1)
       }
     } by {
       next_hook(point, totals.size, j)
+      rational.commute(
+        hook_at(point, totals.size, j).negated(),
+        value.value().times(totals[totals.size - 1 - j].value()),
+      )
     }
   }
 
-  sum
+  sum.total()
 }

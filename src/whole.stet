@@ -71,6 +71,14 @@ pub fn Whole.is_one(self) -> Bool {
   self is :small(1)
 }
 
+// Returns how many bits the number has, apart from its sign.
+pub fn Whole.bit_length(self) -> Int {
+  match self {
+    :small(n) => 64 - u64(n.abs()).leading_zeros()
+    :large(n) => n.magnitude.bit_length()
+  }
+}
+
 pub fn Whole.neg(self) -> Whole {
   claim result.value() == -@value()
 
@@ -87,7 +95,11 @@ pub fn Whole.add(self, other: Whole) -> Whole {
     return Whole(sum)
   }
 
-  Whole.from_big(@to_big().add(other.to_big()))
+  match (self, other) {
+    (:large(a), :large(b)) => Whole.from_big(a.add(b.value))
+    (:large(a), :small(b)) | (:small(b), :large(a)) => Whole.from_big(a.add_int(b))
+    (:small(a), :small(b)) => Whole.from_big(big.Integer.from_int(a).add_int(b))
+  }
 }
 
 pub fn Whole.mul(self, other: Whole) -> Whole {
@@ -97,7 +109,12 @@ pub fn Whole.mul(self, other: Whole) -> Whole {
     return Whole(product)
   }
 
-  Whole.from_big(@to_big().mul(other.to_big()))
+  if other.is_one() { return self }
+  match (self, other) {
+    (:large(a), :large(b)) => Whole.from_big(a.mul(b.value))
+    (:large(a), :small(b)) | (:small(b), :large(a)) => Whole.from_big(a.mul_int(b))
+    (:small(a), :small(b)) => Whole.from_big(big.Integer.from_int(a).mul_int(b))
+  }
 }
 
 pub fn Whole.pow(self, exponent: Size) -> Whole {
