@@ -11,6 +11,7 @@ import ./power_sums { PowerSums }
 import ./proofs/generator_laws
 import ./rational
 import ./roots { Roots }
+import ./scaling
 import ./terms { Terms }
 
 pub fn at_data(terms: Terms, form: Form, data: [Fraction]) -> Fraction {
@@ -50,15 +51,29 @@ pub fn at_totals(terms: Terms, form: Form, totals: [Fraction]) -> Fraction {
   of_generators(terms, values)
 }
 
-pub fn at_roots(terms: Terms, form: Form, take roots: Roots) -> Fraction {
-  if form != :elementary {
-    return by_power_sums(terms, form, roots.count(), PowerSums.of_roots(roots))
+pub fn at_roots(terms: Terms, form: Form, roots: Roots) -> Fraction {
+  kept = if form == :power_sum { terms } else { terms.fitting(form, roots.count()) }
+  var values = Map<Int, Fraction>()
+  match form {
+    :monomial => return monomials_at_roots(kept, roots)
+    :elementary => for k in kept.parts() { values[k] = roots.elementary(k) }
+    :power_sum => {
+      // Each is scaled back by itself, since p1 may be 1 and be raised to any power.
+      indexes = kept.parts()
+      var (scaled, factor) = roots.scaled(indexes.keys().max() else 0)
+      share = factor.reciprocal() else panic("it's positive")
+      for k in indexes { values[k] = scaled.power_sum(k).mul(share.pow(k)) }
+    }
   }
 
-  kept = terms.fitting(form, roots.count())
-  var values = Map<Int, Fraction>()
-  for k in kept.parts() { values[k] = roots.elementary(k) }
   of_generators(kept, values)
+}
+
+fn monomials_at_roots(monomials: Terms, roots: Roots) -> Fraction {
+  (scaled, factor) = roots.scaled(monomials.degree() else 0)
+  (whole, share) = scaling.whole_terms(monomials, factor)
+  var sums = PowerSums.of_roots(scaled)
+  convert.value_of_monomials(whole, edit sums).mul(share)
 }
 
 // Evaluates the monomial form or the power sum form.

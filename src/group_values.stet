@@ -8,6 +8,7 @@ import ./form { Form }
 import ./fraction { Fraction }
 import ./groups { Groups }
 import ./meaning
+import ./newton
 import ./pattern { Pattern }
 import ./power_sums { PowerSums }
 import ./problem { Problem }
@@ -15,6 +16,7 @@ import ./product
 import ./rational
 import ./remainders { Remainders }
 import ./roots { Roots }
+import ./scaling
 import ./terms { Terms }
 
 // Takes terms in `size` variables, and returns the equation whose roots are their values.
@@ -35,8 +37,12 @@ pub fn equation(terms: Terms, form: Form, size: Size, roots: Roots) -> List<Frac
     return [Fraction(1), evaluate.at_roots(terms, form, roots).neg()]
   }
 
-  formula = convert.rewrite(terms, form, :monomial, size)
-  equation_with_power_sums(power_sums_of_values(formula, groups, count, roots))
+  (scaled, factor) = roots.scaled(roots.count())
+  (formula, share) = scaling.whole_terms(convert.rewrite(terms, form, :monomial, size), factor)
+  elementary = newton.elementary_of(power_sums_of_values(formula, groups, count, scaled))
+
+  // The coefficients are the values' elementary polynomials, with every other sign changed.
+  [Fraction(1)] + scaling.with_roots_times(elementary[1..], share.neg())
 }
 
 // Takes terms in `size` variables, and returns the product of their values.
@@ -79,19 +85,4 @@ fn power_sums_of_values(
   }
 
   sums
-}
-
-// Takes p1 to pn, and returns the equation of degree n whose roots have them, by Newton's
-// identities.
-fn equation_with_power_sums(sums: [Fraction]) -> List<Fraction> {
-  claim result.size == sums.size + 1 and result[0].value() == rational.one()
-
-  var coefficients: List<Fraction> = [Fraction(1)]
-  for done in 0..sums.size {
-    var total = Fraction(0)
-    for at, coefficient in coefficients { total = total.add(coefficient.mul(sums[done - at])) }
-    coefficients.push(total.mul(Fraction(-1 - done).reciprocal() else panic("it's negative")))
-  }
-
-  coefficients
 }

@@ -1,6 +1,7 @@
 // The generators' values at an equation's roots, worked out from its coefficients.
 
 import ./fraction { Fraction }
+import ./scaling
 
 // The roots of x^n = lower[0]*x^(n-1) + … + lower[n-1], complex and repeated ones included.
 pub type Roots {
@@ -14,11 +15,22 @@ pub type Roots {
 // and it isn't zero.
 pub fn Roots.of(coefficients: [Fraction]) -> Roots? {
   scale = (try (try coefficients.first()).reciprocal()).neg()
-  lower = coefficients[1..].map(coefficient => coefficient.mul(scale))
+  with_lower(coefficients[1..].map(coefficient => coefficient.mul(scale)))
+}
+
+fn with_lower(take lower: List<Fraction>) -> Roots {
   Roots { power_sums: [Fraction(lower.size)], lower }
 }
 
 pub fn Roots.count(self) -> Size { @lower.size }
+
+// Returns roots that are quicker to work with, and the factor that they were multiplied by. They
+// only have the right power sums up to `highest`, since later coefficients are left out.
+pub fn Roots.scaled(self, highest: Size) -> (Roots, Fraction) {
+  needed = @lower.first_items(highest)
+  factor = scaling.factor_for_roots(needed)
+  (with_lower(scaling.with_roots_times(needed, factor)), factor)
+}
 
 // This is Vieta's formula.
 pub fn Roots.elementary(self, k: Int) -> Fraction {

@@ -80,6 +80,11 @@ test "an equation isn't scaled where that would only make its numbers longer" {
   sparse = fractions([7] + List.filled(99, 0) + [-1])
   expect power_sum(20_000_000).evaluate_at_roots(sparse) == seventh.pow(200_000).mul(Fraction(100))
 
+  // The roots are 1, and the hundredth roots of 1/7.
+  shifted = fractions([7, -7] + List.filled(98, 0) + [-1, 1])
+  expect power_sum(100_000).evaluate_at_roots(shifted)
+    == seventh.pow(1000).mul(Fraction(100)).add(Fraction(1))
+
   long = List.filled_by(100_000, i => Fraction.ratio(1, i + 1))
   expect parse(each("p2", "m[2]")).evaluate_at_roots(long) == Fraction.ratio(-5, 12)
 }

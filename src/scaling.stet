@@ -1,0 +1,61 @@
+// Scales roots and formulas so that the work on them is done in whole numbers. Fractions take gcds
+// at every step, and on long numbers those cost tens of times what the step does.
+
+import ./fraction { Fraction }
+import ./terms { Terms }
+
+// Measured on power sums and discriminants, whole numbers are quicker than fractions until they're
+// about this many times as long.
+const most_growth = 16
+
+// Takes an equation's coefficients after a leading 1, and returns a factor for its roots that would
+// make them whole. Returns 1 if that wouldn't save time.
+pub fn factor_for_roots(coefficients: [Fraction]) -> Fraction {
+  // With a single term, there are no long sums to take gcds in.
+  if coefficients.count(coefficient => not coefficient.is_zero()) < 2 { return Fraction(1) }
+
+  var factor = Fraction(1)
+  for at, coefficient in coefficients {
+    // No prime divides the denominator more often than it has bits, so higher powers wouldn't help.
+    scaled = coefficient.mul(factor.pow(min(at + 1, coefficient.bottom.bit_length())))
+    factor = factor.mul(fraction.from_whole(scaled.bottom))
+  }
+
+  // A power sum's length follows that of the coefficient that's longest for its place. The roots of
+  // 7x^300 - x - 1 only gain a 7 in their denominators at every 300th power, and scaling them would
+  // add one at each.
+  for at, coefficient in coefficients {
+    length = coefficient.top.mul(coefficient.bottom).bit_length() - 1  // It's 0 for 1 and -1.
+    if (at + 1) * factor.top.bit_length() <= most_growth * length { return factor }
+  }
+
+  Fraction(1)
+}
+
+// Takes an equation's coefficients after its first, and multiplies its roots by `factor`.
+pub fn with_roots_times(coefficients: [Fraction], factor: Fraction) -> List<Fraction> {
+  claim result.size == coefficients.size
+
+  var power = Fraction(1), scaled = List<Fraction>()
+  for coefficient in coefficients {
+    power = power.mul(factor)
+    scaled.push(coefficient.mul(power))
+  }
+
+  scaled
+}
+
+// Returns terms with whole coefficients, and a `share`. On variables that are `factor` times as
+// large, their value times the share is the value of the given terms.
+pub fn whole_terms(terms: Terms, factor: Fraction) -> (Terms, Fraction) {
+  degree = terms.degree() else 0
+  var graded = Terms.zero(), multiple = Fraction(1)
+  for pattern, given in terms.coefficients {
+    coefficient = given.mul(factor.pow(degree - pattern.degree()))
+    graded.add_term(pattern, coefficient)
+    multiple = multiple.mul(fraction.from_whole(coefficient.mul(multiple).bottom))
+  }
+
+  share = factor.pow(degree).mul(multiple).reciprocal() else panic("neither is zero")
+  (graded.scaled(multiple), share)
+}
