@@ -1,7 +1,8 @@
 // Groups that leave out a few roots should cost about what groups of those few do. A route that
 // doesn't fails here by running past a test's limit.
 
-import symmetric { Fraction, Polynomial, fractions, parse }
+import random
+import symmetric { Form, Fraction, Polynomial, Term, fractions, parse }
 import ./model
 
 test "the sums of 11 of the roots of x^13 - x - 1" {
@@ -22,4 +23,76 @@ test "e2 of 12 of the roots 0, 0, 1, 2, … 12" {
   equation = parse("e2", 12).equation_over_groups(model.equation_with(roots))
   expect equation == listed_equation(parse("e2", 12), 12, roots)
   expect equation[..3] == fractions([1, -179_322, 15_896_671_362])
+}
+
+// The roots have ties, both signs and sometimes zeros.
+fn draw_roots(edit rng: random.Rng, count: Size) -> List<Fraction> {
+  List.filled_by(count, _ => Fraction.ratio(rng.below(13) - 6, rng.below(2) + 1))
+}
+
+test "no formula is slow on groups that leave out one or two roots" (seed: u64, form: Form) {
+  var rng = random.new(seed)
+  patterns = model.patterns_up_to(6)
+  terms = List.filled_by(3, _ => Term {
+    pattern: patterns[rng.below(patterns.size)],
+    coefficient: Fraction.ratio(rng.below(7) - 3, rng.below(2) + 1),
+  })
+
+  (size, roots) = (rng.below(2) + 9, draw_roots(edit rng, 11))
+  formula = symmetric.from_terms(form, terms).with_variables(size)
+  expect formula.equation_over_groups(model.equation_with(roots))
+    == listed_equation(formula, size, roots)
+}
+
+test "a term may need nearly every member of a large group" {
+  (text, form) = (each("e8", "e9", "e9^2 - e9/2 + 3", "e9 + e1", "e1*e9"), each(Form.all))
+  formula = parse(text, 9)
+
+  // Up to three of the roots are 0.
+  (members, zeros) = (each(10, 11), each(0, 1, 3))
+  roots = List.filled_by(members, at => Fraction.ratio(if at < zeros { 0 } else { 2 * at - 9 }, 2))
+  expect formula.to(form).equation_over_groups(model.equation_with(roots))
+    == listed_equation(formula, 9, roots)
+}
+
+test "the product of all but two of many roots isn't slow" {
+  roots = fractions([2, 3, 2] + List.filled(44, -1) + [each(-1, 0)])
+  var values = List<Fraction>()
+  for second in 0..48 {
+    for first in 0..second {
+      var product = Fraction(1)
+      for at, root in roots {
+        if at != first and at != second { product = product.mul(root) }
+      }
+
+      values.push(product)
+    }
+  }
+
+  listed = model.equation_with(values)
+  expect parse("e46", 46).equation_over_groups(model.equation_with(roots))
+    == listed.map(coefficient => coefficient.div(listed[0]))
+}
+
+// In the five roots that it leaves out, this formula's powers would have thousands of terms.
+test "the product of a group's members stays quick when it leaves out many" {
+  roots = fractions([1, -1, 2, -2, 1, 3, -1, 1, 2, -1, 1, -3])
+  expect parse("e7", 7).to(each(Form.all)).equation_over_groups(model.equation_with(roots))
+    == listed_equation(parse("e7", 7), 7, roots)
+}
+
+test "a high power stays quick on large groups" {
+  // Raising the fifth roots of 1 to a power of 2 only shuffles them, and to the 100,000th gives 1.
+  unity = fractions([1, 0, 0, 0, 0, -1])
+  high = symmetric.max_degree / 4
+  for size in [3, 4] {
+    expect parse("m[{high}]", size).equation_over_groups(unity)
+      == parse("e1", size).equation_over_groups(unity)
+    expect parse("m[1]", size).equation_over_groups(unity)
+      == parse("e1*e{size}^100000", size).equation_over_groups(unity)
+    expect symmetric.monomial(List.filled(size, high))
+        .with_variables(size)
+        .equation_over_groups(unity)
+      == parse("e{size}", size).equation_over_groups(unity)
+  }
 }
