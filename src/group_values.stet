@@ -7,12 +7,12 @@ import ./evaluate
 import ./form { Form }
 import ./fraction { Fraction }
 import ./groups { Groups }
+import ./left_out
 import ./meaning
 import ./newton
 import ./pattern { Pattern }
 import ./power_sums { PowerSums }
 import ./problem { Problem }
-import ./product
 import ./rational
 import ./remainders { Remainders }
 import ./roots { Roots }
@@ -28,8 +28,7 @@ pub fn equation(terms: Terms, form: Form, size: Size, roots: Roots) -> List<Frac
     result.size == group_count + 1 and result[0].value() == rational.one()
   }
 
-  groups = Groups { size, members: roots.count() }
-  count = groups.count() else fail :degree_too_large
+  count = Groups { size, members: roots.count() }.count() else fail :degree_too_large
   if count == 0 { return [Fraction(1)] }
 
   // The only group is every root, so nothing has to be converted.
@@ -37,12 +36,78 @@ pub fn equation(terms: Terms, form: Form, size: Size, roots: Roots) -> List<Frac
     return [Fraction(1), evaluate.at_roots(terms, form, roots).neg()]
   }
 
+  // The formula's powers have far fewer terms in fewer variables.
+  others = roots.count() - size
+  if others < size {
+    powers = left_out.powers_of_product(terms, form, size)
+      else return of_monomials(left_out.formula(terms, form, roots, others), others, count, roots)
+
+    // The group's product is the exception. Its powers are single terms in the group's variables,
+    // or in the others' reciprocals, but each reciprocal makes the numbers longer.
+    if others <= 2 { return of_products(powers, size, count, roots) }
+  }
+
+  of_monomials(convert.rewrite(terms, form, :monomial, size), size, count, roots)
+}
+
+// Returns the equation of some monomials' values on all `count` groups.
+fn of_monomials(monomials: Terms, size: Size, count: Size, roots: Roots) -> List<Fraction> {
+  claim result.size == count + 1 and result[0].value() == rational.one()
+
   (scaled, factor) = roots.scaled(roots.count())
-  (formula, share) = scaling.whole_terms(convert.rewrite(terms, form, :monomial, size), factor)
-  elementary = newton.elementary_of(power_sums_of_values(formula, groups, count, scaled))
+  var (formula, share) = scaling.whole_terms(monomials, factor)
+
+  // A constant would give each power all the terms of the lower ones, so it's put back afterward.
+  constant = formula.coefficient(Pattern.empty())
+  formula.add_term(Pattern.empty(), constant.neg())
+  var elementary = newton.elementary_of(power_sums_of_values(formula, size, count, scaled))
+  if not constant.is_zero() { add_to_each_value(edit elementary, constant) }
 
   // The coefficients are the values' elementary polynomials, with every other sign changed.
   [Fraction(1)] + scaling.with_roots_times(elementary[1..], share.neg())
+}
+
+// e0, e1 and so on are the coefficients of the product of every x + value, and this puts
+// x + constant in place of x, by Horner's rule.
+fn add_to_each_value(edit elementary: List<Fraction>, constant: Fraction) {
+  claim elementary.size == (old elementary).size
+
+  for last in reverse 0..elementary.size {
+    for k in 0..last {
+      elementary[k + 1] = elementary[k + 1].add(elementary[k].mul(constant))
+    }
+  }
+}
+
+// Returns the equation of the values of a sum of powers of a group's product.
+fn of_products(
+  powers: Map<Int, Fraction>,
+  size: Size,
+  count: Size,
+  roots: Roots,
+) -> List<Fraction> {
+  claim result.size == count + 1 and result[0].value() == rational.one()
+
+  nonzero = roots.without_zeros()
+  done = Groups { size, members: nonzero.count() }.count() else panic("they're among the groups")
+  var coefficients: List<Fraction> = [Fraction(1)]
+  if done > 0 {
+    others = nonzero.count() - size
+    reciprocals = nonzero.reciprocals() else panic("no root is 0")
+    formula = left_out.formula_in_reciprocals(powers, nonzero, others)
+    coefficients = of_monomials(formula, others, done, reciprocals)
+  }
+
+  // Every other group has a root of 0, so its value is the constant term.
+  value = powers.get(0) else Fraction(0)
+  coefficients.append(List.filled(Size(count - done), Fraction(0)))
+  for degree in done..count {
+    for at in reverse 0..degree + 1 {
+      coefficients[at + 1] = coefficients[at + 1].sub(coefficients[at].mul(value))
+    }
+  }
+
+  coefficients
 }
 
 // Takes terms in `size` variables, and returns the product of their values.
@@ -58,29 +123,14 @@ pub fn product_of(terms: Terms, form: Form, size: Size, roots: Roots) -> Fractio
 }
 
 // Returns p1 to p(count) of the values of some monomials.
-fn power_sums_of_values(
-  formula: Terms,
-  groups: Groups,
-  count: Size,
-  roots: Roots,
-) -> List<Fraction> {
+fn power_sums_of_values(formula: Terms, size: Size, count: Size, roots: Roots) -> List<Fraction> {
   claim result.size == count
 
-  // This is how many monomials have every exponent below the number of roots.
-  most_reduced = Groups { ..groups, members: groups.members + groups.size - 1 }.count()
-
-  var remainders = Remainders.of(roots), of_roots = PowerSums.of_roots(roots)
+  groups = Groups { size, members: roots.count() }
+  var remainders = Remainders.of(roots, size), of_roots = PowerSums.of_roots(roots)
   var power = Terms.of(Pattern.empty()), sums = List<Fraction>()
   for _ in 0..count {
-    power = product.of(power, formula, :monomial, groups.size)
-
-    // Reducing a short power would usually make it longer, so that waits until it's sure to help,
-    // or until the degree is too high to evaluate.
-    is_long = most_reduced is some(most) and power.coefficients.size > most
-    if is_long or (power.degree() else 0) > problem.max_degree {
-      power = remainders.reduce(power, groups.size)
-    }
-
+    power = remainders.multiply(power, formula)
     sums.push(convert.value_of_monomials(groups.carry(power, :monomial, :sum), edit of_roots))
   }
 

@@ -3,22 +3,46 @@
 // powers below the number of roots.
 
 import ./fraction { Fraction }
+import ./groups { Groups }
 import ./pattern { Pattern, Run }
+import ./problem
+import ./product
 import ./roots { Roots }
 import ./terms { Terms }
 
-// Each remainder is only worked out once, and starts with its lowest power.
-pub type Remainders { roots: Roots, known: Map<Int, List<Fraction>> }
+pub type Remainders {
+  roots: Roots,
 
-pub fn Remainders.of(take roots: Roots) -> Remainders {
-  require roots.count() > 0
+  // The number of variables in the monomials.
+  size: Size,
 
-  Remainders { roots, known: Map() }
+  // How many monomials have every exponent below the number of roots, if that can be counted.
+  most_reduced: Size?,
+
+  // Each remainder is only worked out once, and starts with its lowest power.
+  known: Map<Int, List<Fraction>>,
 }
 
-// Takes monomials in `size` variables, and returns some whose exponents are all below the number of
-// roots. Each pass lowers one exponent of each term, so that like terms can merge in between.
-pub fn Remainders.reduce(edit self, take monomials: Terms, size: Size) -> Terms {
+pub fn Remainders.of(take roots: Roots, size: Size) -> Remainders {
+  require roots.count() > 0
+
+  most_reduced = Groups { size, members: roots.count() + size - 1 }.count()
+  Remainders { roots, size, most_reduced, known: Map() }
+}
+
+// Returns monomials that equal the product on every group.
+pub fn Remainders.multiply(edit self, left: Terms, right: Terms) -> Terms {
+  both = product.of(left, right, :monomial, @size)
+
+  // Reducing a short product would usually make it longer, so that waits until it's sure to help,
+  // or until the degree is too high to evaluate.
+  is_long = @most_reduced is some(most) and both.coefficients.size > most
+  if is_long or (both.degree() else 0) > problem.max_degree { @reduce(both) } else { both }
+}
+
+// Returns monomials whose exponents are all below the number of roots. Each pass lowers one
+// exponent of each term, so that like terms can merge in between.
+fn Remainders.reduce(edit self, take monomials: Terms) -> Terms {
   var terms = monomials
   while terms.coefficients.any((pattern, _) => pattern.largest() >= @roots.count()) {
     var next = Terms.zero()
@@ -26,7 +50,7 @@ pub fn Remainders.reduce(edit self, take monomials: Terms, size: Size) -> Terms 
       if pattern.largest() < @roots.count() {
         next.add_term(pattern, coefficient)
       } else {
-        @add_lowered(edit next, pattern, coefficient, size)
+        @add_lowered(edit next, pattern, coefficient)
       }
     }
 
@@ -39,18 +63,17 @@ pub fn Remainders.reduce(edit self, take monomials: Terms, size: Size) -> Terms 
 // Giving an exponent to each variable in turn, and `rest` to the others, makes each term of the
 // monomial once for every variable that ends up with that exponent. So this divides by that number
 // for the largest exponent, and multiplies by it for each power that takes its place.
-fn Remainders.add_lowered(
-  edit self,
-  edit sum: Terms,
-  pattern: Pattern,
-  coefficient: Fraction,
-  size: Size,
-) {
+fn Remainders.add_lowered(edit self, edit sum: Terms, pattern: Pattern, coefficient: Fraction) {
   (high, rest) = pattern.split_largest()
   share = coefficient.mul(Fraction(pattern.runs[0].count).reciprocal() else panic("it's positive"))
   for low, factor in @known.get_or_insert_by(high, () => @roots.remainder_of_power(high)) {
     var lowered = copy rest
-    ways = if low == 0 { size - rest.length() } else { lowered.insert(Run { part: low, count: 1 }) }
+    ways = if low == 0 {
+      @size - rest.length()
+    } else {
+      lowered.insert(Run { part: low, count: 1 })
+    }
+
     sum.add_term(lowered, share.mul(factor.mul(Fraction(ways))))
   }
 }

@@ -32,6 +32,14 @@ pub fn Roots.scaled(self, highest: Size) -> (Roots, Fraction) {
   (with_lower(scaling.with_roots_times(needed, factor)), factor)
 }
 
+pub fn Roots.without_zeros(self) -> Roots {
+  last = @lower.find_last_where(coefficient => not coefficient.is_zero()) else -1
+  with_lower(copy @lower[..last + 1])
+}
+
+// Reversing an equation turns each root upside down. Returns none if one is 0.
+pub fn Roots.reciprocals(self) -> Roots? { Roots.of(@lower.reversed() + [Fraction(-1)]) }
+
 // This is Vieta's formula.
 pub fn Roots.elementary(self, k: Int) -> Fraction {
   require 1 <= k <= @count()
