@@ -339,8 +339,9 @@ pub fn power(terms: Terms, exponent: Size, form: Form, variable_count: Size?) ->
     rational.identities(terms.value(at).power(exponent))
   }
 
-  // Squaring only pays for a single term. With more, it costs less to keep one factor short.
-  while times > 1 and base.coefficients.size <= 1 {
+  // Squaring only pays if it leaves a single term. Otherwise it costs less to keep one factor
+  // short.
+  while times > 1 and has_short_powers(base, form, variable_count) {
     invariant every at: Valuation {
       if at.suits(form, variable_count) {
         product.value(at).times(base.value(at).power(times)) == terms.value(at).power(exponent)
@@ -386,4 +387,12 @@ pub fn power(terms: Terms, exponent: Size, form: Form, variable_count: Size?) ->
   }
 
   product
+}
+
+// Says that no power has more than one term. A monomial's powers have more, unless it gives every
+// variable the same exponent.
+fn has_short_powers(terms: Terms, form: Form, variable_count: Size?) -> Bool {
+  terms.coefficients.size <= 1 and terms.coefficients.all((pattern, _) => {
+    form != :monomial or pattern.runs.all(run => run.count == variable_count)
+  })
 }
