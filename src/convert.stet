@@ -15,6 +15,8 @@ import ./power_sums { PowerSums }
 import ./product
 import ./proofs/generator_laws
 import ./rational { Rational }
+import ./routes
+import ./scaling
 import ./terms { Terms }
 
 type Generators = elementary | power_sum
@@ -100,11 +102,69 @@ pub fn rewrite(terms: Terms, from: Form, to: Form, variable_count: Size?) -> Ter
   match (generators_of(from), generators_of(to)) {
     (some(source), some(target)) if source != target =>
       exchange(kept, source, target, variable_count)
-    (some(source), none) => to_monomials(kept, source, variable_count)
-    (none, some(target)) =>
-      restrict(from_monomials(kept, target, variable_count), to, variable_count)
+    (some(:elementary), none) => to_monomials(kept, :elementary, variable_count)
+    (some(:power_sum), none) => power_sums_to_monomials(kept, variable_count)
+    (none, some(:elementary)) => from_monomials(kept, :elementary, variable_count)
+    (none, some(:power_sum)) => monomials_to_power_sums(kept, variable_count)
     else => restrict(kept, to, variable_count)
   }
+}
+
+fn monomials_to_power_sums(monomials: Terms, variable_count: Size?) -> Terms {
+  claim result.fits(:power_sum, variable_count)
+  claim is_rewritten(monomials, :monomial, result, :power_sum, variable_count)
+
+  // This much is always quick, and shows what rewriting the high power sums would cost.
+  open = from_monomials(monomials, :power_sum, variable_count)
+  count = variable_count else return open
+  degrees = routes.costly_degrees(open, count)
+  if degrees.is_empty() { return restrict(open, :power_sum, count) }
+
+  (costly, others) = monomials.split_by_degree(degrees)
+  var sum = exchange(from_monomials(costly, :elementary, count), :elementary, :power_sum, count)
+  sum.add(restrict(from_monomials(others, :power_sum, count), :power_sum, count))
+  sum
+}
+
+fn power_sums_to_monomials(power_sums: Terms, variable_count: Size?) -> Terms {
+  claim result.fits(:monomial, variable_count)
+  claim is_rewritten(power_sums, :power_sum, result, :monomial, variable_count)
+
+  count = variable_count else return to_monomials(power_sums, :power_sum, none)
+  (dense, others) = power_sums.split_by_degree(routes.dense_degrees(power_sums, count))
+  elementary = exchange(dense, :power_sum, :elementary, count)
+  var sum = if routes.prefers_elementary(elementary, dense, count) {
+    to_monomials(elementary, :elementary, count)
+  } else {
+    to_monomials_in_whole_numbers(dense, count)
+  }
+
+  sum.add(to_monomials(others, :power_sum, count))
+  sum
+}
+
+// Power sums tend to have fractions as coefficients, whose gcds would take most of the time.
+fn to_monomials_in_whole_numbers(power_sums: Terms, count: Size) -> Terms {
+  claim result.fits(:monomial, count)
+  claim is_rewritten(power_sums, :power_sum, result, :monomial, count)
+
+  multiple = scaling.common_denominator(power_sums)
+  share = multiple.reciprocal() else panic("it's positive")
+  monomials = to_monomials(power_sums.scaled(multiple), :power_sum, count).scaled(share)
+  prove every at: Valuation {
+    if at.suits(:monomial, count) {
+      monomials.value(at) == power_sums.value(at.in_form(:power_sum))
+    }
+  } by {
+    rational.regroup_product(
+      power_sums.value(at.in_form(:power_sum)),
+      multiple.value(),
+      share.value(),
+    )
+    rational.identities(power_sums.value(at.in_form(:power_sum)))
+  }
+
+  monomials
 }
 
 // Returns what the terms come to in that many variables.

@@ -49,13 +49,21 @@ pub fn with_roots_times(coefficients: [Fraction], factor: Fraction) -> List<Frac
 // large, their value times the share is the value of the given terms.
 pub fn whole_terms(terms: Terms, factor: Fraction) -> (Terms, Fraction) {
   degree = terms.degree() else 0
-  var graded = Terms.zero(), multiple = Fraction(1)
-  for pattern, given in terms.coefficients {
-    coefficient = given.mul(factor.pow(degree - pattern.degree()))
-    graded.add_term(pattern, coefficient)
+  var graded = Terms.zero()
+  for pattern, coefficient in terms.coefficients {
+    graded.add_term(pattern, coefficient.mul(factor.pow(degree - pattern.degree())))
+  }
+
+  multiple = common_denominator(graded)
+  share = factor.pow(degree).mul(multiple).reciprocal() else panic("neither is zero")
+  (graded.scaled(multiple), share)
+}
+
+pub fn common_denominator(terms: Terms) -> Fraction {
+  var multiple = Fraction(1)
+  for _, coefficient in terms.coefficients {
     multiple = multiple.mul(fraction.from_whole(coefficient.mul(multiple).bottom))
   }
 
-  share = factor.pow(degree).mul(multiple).reciprocal() else panic("neither is zero")
-  (graded.scaled(multiple), share)
+  multiple
 }

@@ -270,6 +270,25 @@ pub fn Terms.scaled(self, factor: Fraction) -> Terms {
   scaled
 }
 
+// Returns the terms that have one of these degrees, and the others.
+pub fn Terms.split_by_degree(self, degrees: Set<Int>) -> (Terms, Terms) {
+  claim every at: Valuation { result.0.value(at).plus(result.1.value(at)) == @value(at) } by {
+    (chosen, all) = (result.0.value(at), @value(at))
+    rational.commute(chosen, all)
+    rational.regroup_sum(chosen, all, chosen.negated())
+    rational.identities(chosen)
+    rational.identities(all)
+  }
+
+  chosen = Terms {
+    coefficients: @coefficients.filter((pattern, _) => degrees.has(pattern.degree())),
+  }
+
+  var others = copy self
+  others.add_scaled(chosen, Fraction(-1))
+  (chosen, others)
+}
+
 // Drops the monomials or the elementary terms that are zero in that many variables.
 pub fn Terms.fitting(self, form: Form, count: Size) -> Terms {
   require form != :power_sum
