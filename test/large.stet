@@ -22,6 +22,13 @@ fn a_million_variables() {
   check("a million roots", monomial([5, 3, 2]).evaluate_at_roots(equation) == Fraction(-6))
 }
 
+fn a_million_decimals() {
+  cents = List.filled_by(1_000_000, i => Fraction(100 * (1 + i % 97) + 1 + i % 99))
+  prices = cents.map(x => x.div(Fraction(100)))
+  expected = parse("e4/100^4").evaluate(cents)
+  check("a million decimals", parse("e4").evaluate(prices) == expected)
+}
+
 fn the_most_variables() {
   square = monomial([3, 2, 1]).pow(2)
   fixed = monomial([3, 2, 1]).with_variables(Size.largest()).pow(2)
@@ -150,6 +157,7 @@ fn equation_with(roots: [Int]) -> List<Fraction> {
 
 fn main() {
   a_million_variables()
+  a_million_decimals()
   the_most_variables()
   a_high_degree()
   a_discriminant()
