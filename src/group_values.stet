@@ -36,15 +36,18 @@ pub fn equation(terms: Terms, form: Form, size: Size, roots: Roots) -> List<Frac
     return [Fraction(1), evaluate.at_roots(terms, form, roots).neg()]
   }
 
-  // The formula's powers have far fewer terms in fewer variables.
+  // A formula's powers have far fewer terms in fewer variables, unless it only depends on the
+  // group's product. Then they're short in the group's own, which wins if it leaves out over two.
   others = roots.count() - size
   if others < size {
     powers = left_out.powers_of_product(terms, form, size)
-      else return of_monomials(left_out.formula(terms, form, roots, others), others, count, roots)
+    if powers is some([(exponent, coefficient)]) and exponent > 0 {
+      return of_product(exponent, coefficient, size, count, roots)
+    }
 
-    // The group's product is the exception. Its powers are single terms in the group's variables,
-    // or in the others' reciprocals, but each reciprocal makes the numbers longer.
-    if others <= 2 { return of_products(powers, size, count, roots) }
+    if powers is none or others <= 2 {
+      return of_monomials(left_out.formula(terms, form, roots, others), others, count, roots)
+    }
   }
 
   of_monomials(convert.rewrite(terms, form, :monomial, size), size, count, roots)
@@ -79,35 +82,30 @@ fn add_to_each_value(edit elementary: List<Fraction>, constant: Fraction) {
   }
 }
 
-// Returns the equation of the values of a sum of powers of a group's product.
-fn of_products(
-  powers: Map<Int, Fraction>,
+// Returns the equation for a coefficient times a power of a group's product. That product is the
+// product of all the roots over that of those left out, and reversing an equation inverts its
+// roots.
+fn of_product(
+  exponent: Int,
+  coefficient: Fraction,
   size: Size,
   count: Size,
   roots: Roots,
 ) -> List<Fraction> {
   claim result.size == count + 1 and result[0].value() == rational.one()
 
+  // The value is 0 on any group that has a root of 0.
   nonzero = roots.without_zeros()
-  done = Groups { size, members: nonzero.count() }.count() else panic("they're among the groups")
-  var coefficients: List<Fraction> = [Fraction(1)]
-  if done > 0 {
-    others = nonzero.count() - size
-    reciprocals = nonzero.reciprocals() else panic("no root is 0")
-    formula = left_out.formula_in_reciprocals(powers, nonzero, others)
-    coefficients = of_monomials(formula, others, done, reciprocals)
-  }
+  groups = Groups { size, members: nonzero.count() }.count() else panic("they're among the groups")
+  zeros = List.filled(Size(count - groups), Fraction(0))
+  if groups == 0 { return [Fraction(1)] + zeros }
 
-  // Every other group has a root of 0, so its value is the constant term.
-  value = powers.get(0) else Fraction(0)
-  coefficients.append(List.filled(Size(count - done), Fraction(0)))
-  for degree in done..count {
-    for at in reverse 0..degree + 1 {
-      coefficients[at + 1] = coefficients[at + 1].sub(coefficients[at].mul(value))
-    }
-  }
-
-  coefficients
+  others = nonzero.count() - size
+  divisors = of_monomials(Terms.of(Pattern.of_equal(exponent, others)), others, groups, nonzero)
+  share = divisors[groups].reciprocal() else panic("no divisor is 0")
+  inverted = List.filled_by(groups, at => divisors[groups - 1 - at].mul(share))
+  dividend = coefficient.mul(nonzero.elementary(nonzero.count()).pow(exponent))
+  [Fraction(1)] + scaling.with_roots_times(inverted, dividend) + zeros
 }
 
 // Takes terms in `size` variables, and returns the product of their values.

@@ -82,8 +82,8 @@ fn splits(pattern: Pattern, most: Size) -> List<(Pattern, Pattern)> {
       List.filled_by(
         min(run.count, most - first.length()) + 1,
         count => (
-          first.joined(repeated(run.part, count)),
-          second.joined(repeated(run.part, run.count - count)),
+          first.joined(Pattern.of_equal(run.part, count)),
+          second.joined(Pattern.of_equal(run.part, run.count - count)),
         ),
       )
     })
@@ -92,14 +92,9 @@ fn splits(pattern: Pattern, most: Size) -> List<(Pattern, Pattern)> {
   ways
 }
 
-// Unlike `Pattern.repeated`, this takes a part or a count of 0.
-fn repeated(part: Int, count: Int) -> Pattern {
-  if part == 0 or count == 0 { Pattern.empty() } else { Pattern.repeated(part, count) }
-}
-
-// If the formula only depends on the product of its variables, returns the coefficient of each
-// power of that.
-pub fn powers_of_product(terms: Terms, form: Form, size: Size) -> Map<Int, Fraction>? {
+// If the formula only depends on the product of its variables, returns the exponent and the
+// coefficient of each power of that.
+pub fn powers_of_product(terms: Terms, form: Form, size: Size) -> List<(Int, Fraction)>? {
   if form != :power_sum { return as_powers(terms, form, size) }
 
   // Converting can take any time, so it isn't tried if the formula varies while the product is 0.
@@ -108,26 +103,19 @@ pub fn powers_of_product(terms: Terms, form: Form, size: Size) -> Map<Int, Fract
   as_powers(convert.rewrite(terms, form, :elementary, size), :elementary, size)
 }
 
-fn as_powers(terms: Terms, form: Form, size: Size) -> Map<Int, Fraction>? {
-  var powers = Map<Int, Fraction>()
+fn as_powers(terms: Terms, form: Form, size: Size) -> List<(Int, Fraction)>? {
+  var powers = List<(Int, Fraction)>()
   for pattern, coefficient in terms.coefficients {
     exponent = pattern.degree() / size
-    power = if form == :monomial { repeated(exponent, size) } else { repeated(size, exponent) }
+    power = if form == :monomial {
+      Pattern.of_equal(exponent, size)
+    } else {
+      Pattern.of_equal(size, exponent)
+    }
+
     if pattern != power { return none }
-    powers[exponent] = coefficient
+    powers.push((exponent, coefficient))
   }
 
   powers
-}
-
-// Takes the powers of a group's product, and returns them as monomials in the reciprocals of the
-// `count` roots that it leaves out. No root may be 0.
-pub fn formula_in_reciprocals(powers: Map<Int, Fraction>, roots: Roots, count: Size) -> Terms {
-  of_all = roots.elementary(roots.count())
-  var monomials = Terms.zero()
-  for exponent, coefficient in powers {
-    monomials.add_term(repeated(exponent, count), coefficient.mul(of_all.pow(exponent)))
-  }
-
-  monomials
 }

@@ -77,6 +77,11 @@ pub fn Pattern.repeated(part: Int, count: Int) -> Pattern {
   Pattern { runs: [Run { part, count }] }
 }
 
+// Unlike `repeated`, this takes a part or a count of 0.
+pub fn Pattern.of_equal(part: Int, count: Int) -> Pattern {
+  if part == 0 or count == 0 { Pattern.empty() } else { Pattern.repeated(part, count) }
+}
+
 // Takes parts in any order, and leaves out zeros.
 pub fn Pattern.of(parts: [Int]) -> Pattern {
   require parts.all(part => part >= 0)

@@ -37,9 +37,6 @@ pub fn Roots.without_zeros(self) -> Roots {
   with_lower(copy @lower[..last + 1])
 }
 
-// Reversing an equation turns each root upside down. Returns none if one is 0.
-pub fn Roots.reciprocals(self) -> Roots? { Roots.of(@lower.reversed() + [Fraction(-1)]) }
-
 // This is Vieta's formula.
 pub fn Roots.elementary(self, k: Int) -> Fraction {
   require 1 <= k <= @count()

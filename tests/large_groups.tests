@@ -45,7 +45,8 @@ test "no formula is slow on groups that leave out one or two roots" (seed: u64, 
 }
 
 test "a term may need nearly every member of a large group" {
-  (text, form) = (each("e8", "e9", "e9^2 - e9/2 + 3", "e9 + e1", "e1*e9"), each(Form.all))
+  (text, form) =
+    (each("e8", "e9", "-2/3*e9^2", "e9^2 - e9/2 + 3", "e9 + e1", "e1*e9"), each(Form.all))
   formula = parse(text, 9)
 
   // Up to three of the roots are 0.
@@ -72,6 +73,13 @@ test "the product of all but two of many roots isn't slow" {
   listed = model.equation_with(values)
   expect parse("e46", 46).equation_over_groups(model.equation_with(roots))
     == listed.map(coefficient => coefficient.div(listed[0]))
+}
+
+// The product of all 30 roots is c, and each is in 406 of the 435 groups.
+test "the product of all but two roots isn't slow if the product of them all is long" {
+  c = Fraction(10).pow(100)
+  given = fractions([1] + List.filled(28, 0) + [1]) + [c]
+  expect parse("e28", 28).product_over_groups(given) == c.pow(406)
 }
 
 // In the five roots that it leaves out, this formula's powers would have thousands of terms.
