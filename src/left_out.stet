@@ -10,6 +10,7 @@ import ./pattern { Pattern }
 import ./pending { Pending }
 import ./remainders { Remainders }
 import ./roots { Roots }
+import ./routes
 import ./terms { Terms }
 
 // `count` is how many of the roots each group leaves out.
@@ -19,7 +20,10 @@ type LeftOut { roots: Roots, count: Size, remainders: Remainders }
 // terms have on the others.
 pub fn formula(terms: Terms, form: Form, roots: Roots, count: Size) -> Terms {
   var left_out = LeftOut { roots, count, remainders: Remainders.of(roots, count) }
-  if form == :monomial { return left_out.of_monomials(terms) }
+  size = roots.count() - count
+  if form == :monomial or routes.has_few_monomials(terms, form, size) {
+    return left_out.of_monomials(convert.rewrite(terms, form, :monomial, size))
+  }
 
   var generators = Map<Int, Terms>()
   for k in terms.parts() {

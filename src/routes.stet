@@ -1,12 +1,18 @@
-// Chooses between converting monomials and power sums straight, and going by way of the elementary
-// form. In a few variables, either can be thousands of times slower than the other. Terms of
-// different degrees never mix, so each degree has its own choice, which only affects the time.
+// Chooses among routes that give the same answer, by estimating how many terms each would meet.
+//
+// Monomials and power sums can be converted straight or by way of the elementary form, and in a few
+// variables either can be thousands of times slower. Terms of different degrees never mix, so each
+// degree has its own choice.
 
+import ./form { Form }
 import ./terms { Terms }
 
 // Rewriting between elementary forms and power sums costs about this many products of terms for
 // each term of the answer.
 const products_per_term = 100
+
+// A polynomial is dense if its degree allows fewer than this many terms for each that it has.
+const most_per_term = 16
 
 // No conversion with this many terms would end, so counting stops there.
 const too_many = 1 << 24
@@ -51,7 +57,7 @@ pub fn dense_degrees(power_sums: Terms, count: Size) -> Set<Int> {
 
   var degrees = Set<Int>()
   for degree, (terms, largest) in by_degree {
-    limit = 16 * terms
+    limit = most_per_term * terms
     if degree > 2 * count and count_patterns(degree, largest, limit) < limit { degrees.add(degree) }
   }
 
@@ -64,6 +70,26 @@ pub fn dense_degrees(power_sums: Terms, count: Size) -> Set<Int> {
 pub fn prefers_elementary(elementary: Terms, power_sums: Terms, count: Size) -> Bool {
   (count <= 5 and elementary.parts().has(count))
     or 8 * elementary.coefficients.size <= power_sums.coefficients.size
+}
+
+// Says that converting these generators to monomials costs little, beside going through their terms
+// and multiplying them out.
+pub fn has_few_monomials(terms: Terms, form: Form, count: Size) -> Bool {
+  var degree = 0, most_factors = 0
+  for pattern, _ in terms.coefficients {
+    // The last elementary generator only adds 1 to each exponent, so it makes no more terms.
+    factors = if form == :elementary and pattern.largest() == count {
+      pattern.runs[0].count
+    } else {
+      0
+    }
+
+    degree = max(degree, pattern.degree() - count * factors)
+    most_factors = max(most_factors, factors)
+  }
+
+  limit = min(most_per_term * terms.coefficients.size + most_factors, too_many)
+  count_patterns(degree, count, limit) < limit
 }
 
 // Counts the patterns of this degree with no part above `largest`, but stops at `limit`.

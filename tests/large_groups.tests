@@ -104,3 +104,17 @@ test "a high power stays quick on large groups" {
       == parse("e{size}", size).equation_over_groups(unity)
   }
 }
+
+// It has thousands of terms in the other two forms.
+test "a formula that's short in monomials stays quick in every form" {
+  (formula, roots) = (parse("m[44]", 5), fractions([1, -1, 2, 0, 3, -2, 1, 4]))
+  expect formula.to(each(Form.all)).equation_over_groups(model.equation_with(roots))
+    == listed_equation(formula, 5, roots)
+}
+
+test "a formula that's long in monomials isn't converted" {
+  formula = parse(each("p1^90 - p2*p11^3", "e1^40*e2^25 + 1"), 11)
+  roots = fractions([1, -1, 2, 0, 1, -2, 1, 0, -1, 2, 1, -1])
+  expect formula.equation_over_groups(model.equation_with(roots))
+    == listed_equation(formula, 11, roots)
+}
