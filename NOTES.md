@@ -19,6 +19,7 @@ None.
 ## Other rules
 - "Sums of products" and "elementary forms" both mean the elementary symmetric polynomials.
 - In n variables, a power sum above the n-th is always rewritten with the first n, in a sum or a mean over groups too, so that each polynomial has one spelling. In two variables, `p3` is `-1/2*p1^3 + 3/2*p1*p2`.
+- I don't have to know a trick to get these in about the time of their quickest route: the elementary form on fractions, an equation that doesn't start with 1, groups that leave out a few roots, a power, and a conversion between monomials and power sums in a few variables.
 - There's no limit on the work that a formula can ask for, and README.md warns of that.
 - A polynomial with a fixed number of variables can be combined with an open one, and the result is fixed. Two different fixed numbers are refused, as is data or an equation of another size.
 - A fixed number of variables can be lowered, which sets the spare ones to 0, but not raised. To open it again, pass the polynomial's terms to `from_terms`.

@@ -86,28 +86,37 @@ The first n totals of n numbers decide all the later ones. So if the number of v
 | `Fraction(3)`, `Fraction.ratio(1, 3)`, `Fraction.parse("2.5")`, `fractions([1, 2])` | Make numbers. They have `add`, `sub`, `mul`, `div`, `pow`, `numerator`, `denominator` and `to_float`. |
 
 ## What it costs
-It's the degree that costs. A polynomial of degree d can have a term for each partition of d, so `e40` has 37,338 terms in power sums, and takes about a second to convert. Evaluating one of degree 4 on a million decimals takes about as long. `parse_written` does multiply everything out, which takes 0.1 s for a sextic's discriminant and 20 s for the next one.
+It's the degree that costs. A polynomial of degree d can have a term for each partition of d, so `e40` has 37,338 terms in power sums, and takes about a second to convert. Evaluating one of degree 4 on a million decimals takes half as long. `parse_written` does multiply everything out, which takes 0.1 s for a sextic's discriminant and 20 s for the next one.
+
+These need no tricks:
+- **Fractions in elementary form** take about twice as long as whole numbers. `e1500` on 3,000 prices takes 1.5 s, and so does a variance of 1, 1/2, … 1/100000.
+- **An equation that doesn't start with 1** costs about what it would with its roots scaled so that it did. `p9600` at degree 300 takes 4 s.
+- **A power** costs no more than multiplying out its factors. `m[4,3,2,1]^5` has 91,349 terms, and takes 4 s.
+- **Converting between monomials and power sums** in a few variables goes by way of the elementary form where that looks quicker. `m[16,14,12,10,8,6,4,2]` in nine variables has 402,600 terms in power sums, and takes 12 s. `m[200]` in three comes back from them in 1.5 s.
 
 Some routes are much slower than others:
-- To evaluate a very high power sum, leave the number of variables open, since fixing it rewrites the power sum. `p100` has 46,244 terms in five variables.
-- In a few variables and at a high degree, go from power sums to monomials by way of `:elementary`. For `m[200]` in three variables, that takes about 2 s, and the direct way 45 s.
-- Evaluate a long monomial with few different parts in elementary form. A thousand ones take 10 s on a thousand numbers, and `e1000` takes 0.1 s.
+- To evaluate a very high power sum, leave the number of variables open, since fixing it rewrites the power sum. `p100` has 46,244 terms in five variables. So `parse("m[1] + p100", 5)` takes 45 s, and fixing the number after parsing takes no time.
+- Evaluate a long monomial with few different parts in elementary form. A thousand ones take 10 s on a thousand numbers, and `e1000` takes under 0.01 s.
 - `add`, `mul` and `is_equivalent` convert the right side to the left side's form, so put the one that's costly to convert on the left.
 
-Evaluating from totals never builds the power sum form, and the sample's size only makes the numbers longer. `e50` takes 0.1 ms, and `e1000` 0.2 s on the totals of 2^56 ones, or 6 s on made-up totals that give it long denominators. If the degree d is above a fixed number of variables n, checking the totals takes about d times n products.
+Evaluating from totals never builds the power sum form, and once there are as many members as the degree, more only make the numbers longer. `e50` takes 0.1 ms, and `e1000` 0.2 s on the totals of 2^56 ones, or 2 to 3 s on those of prices or on made-up ones, which give it long denominators. If the degree d is above a fixed number of variables n, checking the totals takes about d times n products.
 
 A sum or a mean over groups never lists them. It costs a conversion to monomials in k variables and one back in n, so for `p1^20` and 2^56 members it takes 0.1 s. Beyond the degree, n and k only make the numbers longer. A mean's only grow with the digits of n and k, but a sum's count the groups, and take time by the square of their length. Summing `p2` over every half of 200,000 members gives 60,000 digits in 1.4 s, and of a million, 300,000 digits in 35 s.
 
-The equation of the values does pay for the number of groups, since that's its degree, and it raises the formula to every power up to that number. The product costs the same, unless the formula is a constant. These times are for one-digit coefficients:
+The equation of the values does pay for the number of groups, since that's its degree, and it raises the formula to every power up to that number. The product costs the same, unless the formula is a constant. These times are for one-digit coefficients, whatever the first one is:
 
-| Formula | The equation's degree | Groups | If it starts with 1 | If it starts with 7 |
-|-|-:|-:|-:|-:|
-| `(x - y)^2` | 20 | 190 | 0.05 s | 0.3 s |
-| `(x - y)^2` | 40 | 780 | 1.3 s | 21 s |
-| `x + y + z` | 15 | 455 | 1.2 s | 10 s |
-| `e1` in 5 variables | 10 | 252 | 3.6 s | 21 s |
+| Formula | The equation's degree | Groups | Time |
+|-|-:|-:|-:|
+| `(x - y)^2` | 20 | 190 | 0.04 s |
+| `(x - y)^2` | 40 | 780 | 1 s |
+| `(x - y)^2` | 50 | 1,225 | 4 s |
+| `x + y + z` | 15 | 455 | 0.9 s |
+| `e1` in 5 variables | 10 | 252 | 3 s |
+| `e1` in 11 variables | 13 | 78 | under 0.01 s |
+| `e1` in 48 variables | 50 | 1,225 | 1.5 s |
+| `e2` in 48 variables | 50 | 1,225 | 10 s |
 
-Large groups are slow even if there are few, since the formula's powers have so many terms. `e1` in 49 variables takes 18 s on an equation of degree 50.
+Leaving out a few roots costs about what choosing those few does, for a formula that has terms of every degree up to this one's. Groups that both have and leave out many are slow, since the formula's powers have so many terms. `e1` in 6 variables takes over a minute at degree 12.
 
 Nothing limits time or memory, and a formula as short as `2^9999999999` or `p1 + e99` takes too much of both. So work on formulas from strangers inside `tasks.isolated`, with limits on its CPU time and memory.
 
@@ -131,14 +140,15 @@ Reading a formula and printing an answer are only tested. So the proofs start fr
 ## Where the proofs stop
 - The `big` library's gcd is only tested, both there and here. Two rules are proved on the condition that it's right: that fractions are in lowest terms, and that input is never refused as not symmetric when it is symmetric. No other rule above depends on it.
 - The proofs cover the calls that return. That a conversion ends and that no call panics are only tested. A product can run out of stack, on a term with hundreds of thousands of different exponents.
-- Some facts are checked on every call, and would panic if they were false: that a common factor divides evenly, that a product used in a conversion has the monomial it's solved for, that a generator's replacement or value was worked out before it's used, that a count isn't 0 when it's divided by, and that indexes and machine integers stay in range.
+- Some facts are checked on every call, and would panic if they were false: that a common factor divides evenly, that a product used in a conversion has the monomial it's solved for, that a generator's replacement or value was worked out before it's used, that a count, a common denominator or a product of nonzero roots isn't 0 when it's divided by, and that indexes and machine integers stay in range.
 
 ## What's only tested
 - **That a round trip gives back the very same terms.** It's proved to give the same values, with no term that needs more variables, but not that only one list of terms can do so. It's tried on every pattern up to degree 8 in every pair of forms, and on random polynomials of ten terms, up to degree 12 and twelve variables.
 - **The value from `evaluate_at_roots`.** It's compared with the written-out value where the roots are rational, and with the equation's companion matrix where they needn't be.
 - **Totals that no rational data has.** The value is compared with substituting random totals into the power sum form, and with the companion matrix for an equation's roots. That totals which a fixed number of variables can't have are refused, and that those of complex roots aren't, is only tested too.
-- **The equation of the values, and their product.** They're compared with listing every group of up to six rational roots, in every form, and of twelve for `x + y + z`. Where the roots are complex, they're compared with known answers, up to discriminants of degree 20.
+- **The equation of the values, and their product.** They're compared with listing every group of up to six rational roots, in every form, of twelve for `x + y + z`, and of eleven or more for groups that leave out one or two. Where the roots are complex, they're compared with known answers, up to discriminants of degree 40, and with the answers for scaled roots.
 - **Text, and the smaller calls.** That covers `parse`, variables' names, printing, `terms`, `degree`, `is_zero`, and a fraction's `parse`, `from_big`, `sign`, `numerator`, `denominator` and `to_float`. Both parsers are tried on random formulas.
 - **That more variables cost nothing.** test/large.stet checks known answers at degree 30, with a million numbers as data, and in 2^56 variables. tests/costs.tests checks that no time goes on a term that's dropped, or on fixing a number of variables that every term fits, that a sum or a mean doesn't list the groups of 2^56 members, and that evaluating from their totals doesn't pay for them.
+- **That a call takes a quick route.** The other files of costs in tests/, and tests/large_groups.tests, run calls on which a slow route would pass a test's limit. The programs in slow/ run the largest, and take about half a minute each after `stet build`.
 
 What's proved is also tested against a plain version that writes out the variables (tests/model.tests), on small patterns, on generated polynomials and on generated sequences of calls. That version shares nothing with src/meaning.stet, so it checks the definition of a value too.
