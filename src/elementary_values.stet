@@ -17,11 +17,7 @@ pub fn of(data: [Fraction], indexes: Set<Int>) -> Map<Int, Fraction> {
 
   tops = coefficients(data, indexes.keys().min() else 0, indexes.keys().max() else 0)
   var values = Map<Int, Fraction>()
-  for k in indexes {
-    invariant every j, value in values { value.value() == at.generator(j) }
-
-    values[k] = fraction.of_wholes(tops[k], tops[0])
-  }
+  for k in indexes { values[k] = fraction.of_wholes(tops[k], tops[0]) }
 
   values
 }
@@ -77,7 +73,6 @@ fn multiply(edit tops: List<Whole>, x: Fraction, low: Int, high: Int) {
   claim is_multiplied(before, tops, x, low, high)
 
   for k in reverse max(low, 1)..min(high + 1, tops.size) {
-    invariant tops.size == before.size
     invariant every j in 0..tops.size {
       tops[j].value()
         == if 0 < j and k <= j <= high { next(before, j, x) } else { before[j].value() }

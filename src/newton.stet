@@ -82,10 +82,6 @@ fn alternating_sum(totals: [Fraction], elementary: [Fraction]) -> Fraction {
       }
     } by {
       next_hook(point, totals.size, j)
-      rational.commute(
-        hook_at(point, totals.size, j).negated(),
-        value.value().times(totals[totals.size - 1 - j].value()),
-      )
     }
   }
 

@@ -33,8 +33,6 @@ pub fn RunningSum.add_product(edit self, x: Fraction, y: Fraction) {
 
   (top, bottom) = (x.top.mul(y.top), x.bottom.mul(y.bottom))
   prove x.value().times(y.value()) == ratio(top.value(), bottom.value()) by {
-    unfold x.value()
-    unfold y.value()
     rational.ratios_multiply(x.top.value(), x.bottom.value(), y.top.value(), y.bottom.value())
   }
 

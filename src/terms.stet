@@ -274,7 +274,6 @@ pub fn Terms.scaled(self, factor: Fraction) -> Terms {
 pub fn Terms.split_by_degree(self, degrees: Set<Int>) -> (Terms, Terms) {
   claim every at: Valuation { result.0.value(at).plus(result.1.value(at)) == @value(at) } by {
     (chosen, all) = (result.0.value(at), @value(at))
-    rational.commute(chosen, all)
     rational.regroup_sum(chosen, all, chosen.negated())
     rational.identities(chosen)
     rational.identities(all)

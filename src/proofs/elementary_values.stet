@@ -47,7 +47,6 @@ proof fn after_multiplying(
       rational.ratios_are_equal(0, d * bottom, 0, 1)
     } else {
       (same, lower) = (before[k].value(), before[k - 1].value())
-      unfold x.value()
       generator_laws.next_elementary(seen, k - 1, at)
       rational.ratios_multiply(lower, d, top, bottom)
       rational.ratios_are_equal(same, d, same * bottom, d * bottom)
