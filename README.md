@@ -149,6 +149,6 @@ Reading a formula and printing an answer are only tested. So the proofs start fr
 - **The equation of the values, and their product.** They're compared with listing every group of up to six rational roots, in every form, of twelve for `x + y + z`, and of eleven or more for groups that leave out one or two. Where the roots are complex, they're compared with known answers, up to discriminants of degree 40, and with the answers for scaled roots.
 - **Text, and the smaller calls.** That covers `parse`, variables' names, printing, `terms`, `degree`, `is_zero`, and a fraction's `parse`, `from_big`, `sign`, `numerator`, `denominator` and `to_float`. Both parsers are tried on random formulas.
 - **That more variables cost nothing.** test/large.stet checks known answers at degree 30, with a million numbers as data, and in 2^56 variables. tests/costs.tests checks that no time goes on a term that's dropped, or on fixing a number of variables that every term fits, that a sum or a mean doesn't list the groups of 2^56 members, and that evaluating from their totals doesn't pay for them.
-- **That a call takes a quick route.** The other files of costs in tests/, and tests/large_groups.tests, run calls on which a slow route would pass a test's limit. The programs in slow/ run the largest, and take about half a minute each after `stet build`.
+- **That a call takes a quick route.** The other files of costs in tests/, and tests/large_groups.tests, run calls on which a slow route would pass a test's limit. The programs in slow/ run the largest, and take under a minute each after `stet build`.
 
 What's proved is also tested against a plain version that writes out the variables (tests/model.tests), on small patterns, on generated polynomials and on generated sequences of calls. That version shares nothing with src/meaning.stet, so it checks the definition of a value too.

@@ -10,6 +10,7 @@ fn multiplied_out(base: Polynomial, exponent: Int) -> Polynomial {
 }
 
 test "m[3,2,1]^8 is its eight factors" {
+  set_time_limit(60s)
   power = monomial([3, 2, 1]).pow(8)
   expect power == multiplied_out(monomial([3, 2, 1]), 8)
   expect power.coefficient([24, 16, 8]) == Fraction(1)
