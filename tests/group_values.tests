@@ -35,6 +35,51 @@ test "there may be no groups, or just the empty one" {
   expect_values(parse("5", 0), [1, 0, -1, -1], "[1, -5]", "5")
 }
 
+test "a constant is the value on every group" {
+  expect_values(
+    parse("2", 2),
+    [1, 0, 0, 0, -1, -1],
+    "[1, -20, 180, -960, 3360, -8064, 13440, -15360, 11520, -5120, 1024]",
+    "1024",
+  )
+}
+
+// The roots are i, -i, 1/2 and 3.
+test "a formula may have a constant term, on an equation that doesn't start with 1" {
+  expect_values(
+    parse("p2 + 1", 3),
+    [2, -7, 5, -7, 3],
+    "[1, -103/4, 3419/16, -32597/64, -4107/8]",
+    "-4107/8",
+  )
+}
+
+// The roots are i, -i, 1/2, 3 and 0.
+test "a group's product is 0 if it has a root of 0" {
+  expect_values(
+    parse("e3", 3),
+    [2, -7, 5, -7, 3, 0],
+    "[1, -7/2, 15/4, -63/8, 27/8, 0, 0, 0, 0, 0, 0]",
+    "0",
+  )
+}
+
+// The roots are 0, 0, 1, 1, -1, -1 and 2.
+test "a formula may have several powers of a group's product" {
+  formula = parse("e4^2 - e4 + 1", 4).to(each(Form.all))
+  given = fractions([1, -2, -2, 4, 1, -2, 0, 0])
+  equation = formula.equation_over_groups(given)
+  expect equation.size == 36 and equation[..4] == fractions([1, -51, 1227, -18_617])
+  expect formula.product_over_groups(given) == Fraction(441)
+}
+
+// The roots are -1, 0, 1 and 2.
+test "a formula that's 0 on 0, 1, 2 needn't depend only on a group's product" {
+  formula = parse("3*p2 - 5*p1", 3)
+  expect formula.to(each(Form.all)).evaluate(fractions([0, 1, 2])) == Fraction(0)
+  expect_values(formula, [1, -2, -1, 2, 0], "[1, -24, 188, -480, 0]", "0")
+}
+
 test "the equation of the values can be passed on" {
   squares = parse("p1^2", 1).equation_over_groups(fractions([1, 0, -1, -1]))
   expect parse("p50").evaluate_at_roots(squares) == Fraction(1_630_580_875_002)
@@ -69,6 +114,15 @@ test "more than 2^56 groups are refused" {
   // There are 0.82 * 2^56 groups of 29 among 59, and 1.64 * 2^56 of 30 among 60.
   expect parse("-1", 29).product_over_groups(roots_of_one(59)) == Fraction(1)
   expect parse("-1", 30).product_over_groups(roots_of_one(60)) fails :degree_too_large
+}
+
+test "an open size is refused before a leading zero, and that before too many groups" {
+  expect parse("p2").equation_over_groups(fractions([0, 1, 2])) fails :open_group_size
+  expect parse("p2").product_over_groups(fractions([0, 1, 2])) fails :open_group_size
+
+  given = [Fraction(0)] + roots_of_one(100)
+  expect parse("e1", 50).equation_over_groups(given) fails :no_leading_coefficient
+  expect parse("e1", 50).product_over_groups(given) fails :no_leading_coefficient
 }
 
 fn expect_as_listed(open: Polynomial, size: Size, roots: [Fraction]) {

@@ -45,6 +45,11 @@ expect parse("e2^72057594037927936") fails Problem.degree_too_large
 expect parse("m[1]^3", 2) == monomial([1]).pow(3).with_variables(2)
 expect parse("1/2", 2).variable_count == 2
 
+test "a divisor is a number if its other terms need too many variables" {
+  expect "{parse("p1/(e3 + 2)", 2)}" == "1/2*p1"
+  expect parse("p1/(e3 + 2)", each(some(3), none)) fails ParseError { column: 4, .. }
+}
+
 test "what's printed reads back" (sample: Sample, count: Count) {
   polynomial = sample.polynomial()
   expect parse("{polynomial}").to(polynomial.form) == polynomial

@@ -96,6 +96,13 @@ test "totals that the fixed number of variables can't have are refused in every 
   expect parse("p4", 2).evaluate_from_totals(start + [Fraction(7)]) fails :too_few_totals(4, 3)
 }
 
+test "on such totals, a polynomial that's opened again has a value that depends on its form" {
+  form = each(Form.all)
+  open = symmetric.from_terms(form, parse("p3", 2).to(form).terms())
+  expect open.evaluate_from_totals([Fraction.ratio(1, 2), Fraction(0), Fraction(7)])
+    == if form == :monomial { Fraction(7) } else { Fraction.ratio(-1, 16) }
+}
+
 test "a wrong total is found wherever the earlier ones decide it" (numbers: Data, form: Form) {
   data = numbers.map(number => number.fraction())
   f = power_sum(7).with_variables(data.size).to(form)
