@@ -149,7 +149,7 @@ fn to_monomials_in_whole_numbers(power_sums: Terms, count: Size) -> Terms {
   claim is_rewritten(power_sums, :power_sum, result, :monomial, count)
 
   multiple = scaling.common_denominator(power_sums)
-  share = multiple.reciprocal() else panic("it's positive")
+  share = multiple.inverse()
   monomials = to_monomials(power_sums.scaled(multiple), :power_sum, count).scaled(share)
   prove every at: Valuation {
     if at.suits(:monomial, count) {
@@ -463,7 +463,7 @@ fn solve_for(
   var others = Terms.zero()
   product.add_monomial_product(edit others, left, right, Fraction(1), variable_count)
   count = others.coefficient(pattern)
-  share = count.reciprocal() else panic("the product has the monomial")
+  share = count.inverse()
   others.add_term(pattern, count.neg())
   prove every at: Valuation {
     if at.suits(:monomial, variable_count) {

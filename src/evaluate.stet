@@ -61,8 +61,7 @@ pub fn at_roots(terms: Terms, form: Form, roots: Roots) -> Fraction {
       // Each is scaled back by itself, since p1 may be 1 and be raised to any power.
       indexes = kept.parts()
       var (scaled, factor) = roots.scaled(indexes.keys().max() else 0)
-      share = factor.reciprocal() else panic("it's positive")
-      for k in indexes { values[k] = scaled.power_sum(k).mul(share.pow(k)) }
+      for k in indexes { values[k] = scaled.power_sum(k).mul(factor.inverse().pow(k)) }
     }
   }
 

@@ -211,6 +211,13 @@ pub fn Fraction.reciprocal(self) -> Fraction? {
   }
 }
 
+// Returns 1 divided by a fraction that's known not to be zero, and panics if it is.
+internal fn Fraction.inverse(self) -> Fraction {
+  claim @value().times(result.value()) == rational.one()
+
+  @reciprocal() else panic("the divisor can't be zero")
+}
+
 // Anything to the power 0 is 1.
 pub fn Fraction.pow(self, exponent: Size) -> Fraction {
   claim result.is_ratio(@top.value().power(exponent), @bottom.value().power(exponent))

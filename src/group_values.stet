@@ -102,7 +102,7 @@ fn of_product(
 
   others = nonzero.count() - size
   divisors = of_monomials(Terms.of(Pattern.of_equal(exponent, others)), others, groups, nonzero)
-  share = divisors[groups].reciprocal() else panic("no divisor is 0")
+  share = divisors[groups].inverse()
   inverted = List.filled_by(groups, at => divisors[groups - 1 - at].mul(share))
   dividend = coefficient.mul(nonzero.elementary(nonzero.count()).pow(exponent))
   [Fraction(1)] + scaling.with_roots_times(inverted, dividend) + zeros

@@ -168,7 +168,7 @@ fn chance_of_missing(first: Int, second: Int, members: Int) -> Fraction {
     == ratio(choose(members - first, second), 1)
 
   (fewer, more) = (min(first, second), max(first, second))
-  one_way = binomial(members, fewer).reciprocal() else panic("there's a way to choose")
+  one_way = binomial(members, fewer).inverse()
   proof either_set_first(first, second, members, one_way.value())
   binomial(members - more, fewer).mul(one_way)
 }

@@ -25,12 +25,12 @@ pub fn elementary_of(totals: [Fraction]) -> List<Fraction> {
   }
 
   for k in 1..totals.size + 1 {
-    share = Fraction(k).reciprocal() else panic("it's positive")
-    values.push(alternating_sum(totals[..k], values).mul(share))
+    one_over_k = Fraction(k).inverse()
+    values.push(alternating_sum(totals[..k], values).mul(one_over_k))
     prove every point: Point {
       if point.has_totals(totals) { are_elementary(values, point) }
     } by {
-      longest_hook(point, k, share.value())
+      longest_hook(point, k, one_over_k.value())
     }
   }
 

@@ -28,7 +28,7 @@ pub fn symmetric_value(node: Formula, text: Str, variable_count: Size?) -> Polyn
     :reciprocal(inside, offset) => {
       divisor = symmetric_value(inside, text, variable_count)
       if divisor.degree() != 0 { fail formula.bad_divisor(text, offset) }
-      symmetric.constant(divisor.coefficient([]).reciprocal() else panic("zero has no degree"))
+      symmetric.constant(divisor.coefficient([]).inverse())
     }
   }
 }

@@ -65,7 +65,7 @@ fn Remainders.reduce(edit self, take monomials: Terms) -> Terms {
 // for the largest exponent, and multiplies by it for each power that takes its place.
 fn Remainders.add_lowered(edit self, edit sum: Terms, pattern: Pattern, coefficient: Fraction) {
   (high, rest) = pattern.split_largest()
-  share = coefficient.mul(Fraction(pattern.runs[0].count).reciprocal() else panic("it's positive"))
+  divided = coefficient.mul(Fraction(pattern.runs[0].count).inverse())
   for low, factor in @known.get_or_insert_by(high, () => @roots.remainder_of_power(high)) {
     var lowered = copy rest
     ways = if low == 0 {
@@ -74,6 +74,6 @@ fn Remainders.add_lowered(edit self, edit sum: Terms, pattern: Pattern, coeffici
       lowered.insert(Run { part: low, count: 1 })
     }
 
-    sum.add_term(lowered, share.mul(factor.mul(Fraction(ways))))
+    sum.add_term(lowered, divided.mul(factor.mul(Fraction(ways))))
   }
 }

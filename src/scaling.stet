@@ -55,8 +55,7 @@ pub fn whole_terms(terms: Terms, factor: Fraction) -> (Terms, Fraction) {
   }
 
   multiple = common_denominator(graded)
-  share = factor.pow(degree).mul(multiple).reciprocal() else panic("neither is zero")
-  (graded.scaled(multiple), share)
+  (graded.scaled(multiple), factor.pow(degree).mul(multiple).inverse())
 }
 
 pub fn common_denominator(terms: Terms) -> Fraction {

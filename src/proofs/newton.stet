@@ -116,11 +116,11 @@ proof fn next_hook(point: Point, k: Int, j: Int) {
   rational.identities(longer)
 }
 
-proof fn longest_hook(point: Point, k: Int, share: Rational) {
-  require k > 0, rational.ratio(k, 1).times(share) == rational.one()
+proof fn longest_hook(point: Point, k: Int, one_over_k: Rational) {
+  require k > 0, rational.ratio(k, 1).times(one_over_k) == rational.one()
 
   spec elementary = Valuation { form: :elementary, point }.generator(k)
-  claim hook_at(point, k, k).times(share) == elementary
+  claim hook_at(point, k, k).times(one_over_k) == elementary
 
   prove hook_at(point, k, k) == elementary.times(rational.ratio(k, 1)) by {
     flat_hook(k - 1, point.numerators)
@@ -128,6 +128,6 @@ proof fn longest_hook(point: Point, k: Int, share: Rational) {
     point.scaled_product(products(k, point.numerators), k, k, 0)
   }
 
-  rational.regroup_product(elementary, rational.ratio(k, 1), share)
+  rational.regroup_product(elementary, rational.ratio(k, 1), one_over_k)
   rational.identities(elementary)
 }
