@@ -156,7 +156,7 @@ pub fn power_sum(k: Int) -> Polynomial fails Problem {
   single(:power_sum, [k])
 }
 
-fn single(form: Form, pattern: [Int]) -> Polynomial fails Problem {
+internal fn single(form: Form, pattern: [Int]) -> Polynomial fails Problem {
   claim succeeds == is_valid_pattern(form, pattern)
   claim if succeeds { result.is_single(form, pattern) } by { rational.identities(rational.one()) }
 

@@ -38,6 +38,7 @@ fn Generators.form(self) -> Form {
 
 // Returns the one monomial that a generator equals.
 fn Generators.monomial(self, index: Int) -> Pattern {
+  require index > 0
   claim every at: Valuation {
     if at.form == :monomial { at.of(result) == at.in_form(@form()).generator(index) }
   }
@@ -50,6 +51,7 @@ fn Generators.monomial(self, index: Int) -> Pattern {
 
 // Returns a generator as a term of its own form.
 fn symbol(index: Int) -> Terms {
+  require index > 0
   claim every pattern, _ in result.coefficients { pattern.has_no_part_above(index) }
   claim every at: Valuation {
     if at.form != :monomial { result.value(at) == at.generator(index) }

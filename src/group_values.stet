@@ -101,7 +101,7 @@ fn of_product(
   if groups == 0 { return [Fraction(1)] + zeros }
 
   others = nonzero.count() - size
-  divisors = of_monomials(Terms.of(Pattern.of_equal(exponent, others)), others, groups, nonzero)
+  divisors = of_monomials(Terms.of(Pattern.repeated(exponent, others)), others, groups, nonzero)
   share = divisors[groups].inverse()
   inverted = List.filled_by(groups, at => divisors[groups - 1 - at].mul(share))
   dividend = coefficient.mul(nonzero.elementary(nonzero.count()).pow(exponent))

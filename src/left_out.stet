@@ -86,8 +86,8 @@ fn splits(pattern: Pattern, most: Size) -> List<(Pattern, Pattern)> {
       List.filled_by(
         min(run.count, most - first.length()) + 1,
         count => (
-          first.joined(Pattern.of_equal(run.part, count)),
-          second.joined(Pattern.of_equal(run.part, run.count - count)),
+          first.joined(Pattern.repeated(run.part, count)),
+          second.joined(Pattern.repeated(run.part, run.count - count)),
         ),
       )
     })
@@ -112,9 +112,9 @@ fn as_powers(terms: Terms, form: Form, size: Size) -> List<(Int, Fraction)>? {
   for pattern, coefficient in terms.coefficients {
     exponent = pattern.degree() / size
     power = if form == :monomial {
-      Pattern.of_equal(exponent, size)
+      Pattern.repeated(exponent, size)
     } else {
-      Pattern.of_equal(size, exponent)
+      Pattern.repeated(size, exponent)
     }
 
     if pattern != power { return none }

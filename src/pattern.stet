@@ -73,13 +73,9 @@ pub fn Pattern.empty() -> Pattern {
   Pattern { runs: [] }
 }
 
+// Returns `count` equal parts. Like `Pattern.of`, it leaves out zeros.
 pub fn Pattern.repeated(part: Int, count: Int) -> Pattern {
-  Pattern { runs: [Run { part, count }] }
-}
-
-// Unlike `repeated`, this takes a part or a count of 0.
-pub fn Pattern.of_equal(part: Int, count: Int) -> Pattern {
-  if part == 0 or count == 0 { Pattern.empty() } else { Pattern.repeated(part, count) }
+  if part == 0 or count == 0 { Pattern.empty() } else { Pattern { runs: [Run { part, count }] } }
 }
 
 // Takes parts in any order, and leaves out zeros.

@@ -11,3 +11,8 @@ test "a pattern is its positive parts, sorted" (first: List<Part>, second: List<
   expect Pattern.of(a) == Pattern.of(a.reversed())
   expect (Pattern.of(a) < Pattern.of(b)) == (descending(a) < descending(b))
 }
+
+test "a repeated part is that list of parts, even if it's 0 or there are none" {
+  (part, count) = (each(0..=2), each(0..=2))
+  expect Pattern.repeated(part, count) == Pattern.of(List.filled(count, part))
+}

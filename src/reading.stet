@@ -1,6 +1,6 @@
 // Works out the polynomial that a formula stands for.
 
-import ../symmetric { Polynomial, Term }
+import ../symmetric { Polynomial, single }
 import ./form { Form }
 import ./formula { Formula, Symbol }
 import ./fraction { Fraction }
@@ -47,10 +47,6 @@ fn symbol_value(symbol: Symbol, text: Str) -> Polynomial {
   }
 
   fail formula.error_at(text, symbol.offset, "expected a symbol such as m[2,1], e2 or p3")
-}
-
-fn single(form: Form, pattern: [Int]) -> Polynomial {
-  symmetric.from_terms(form, [Term { pattern, coefficient: Fraction(1) }])
 }
 
 // Multiplies out a formula whose symbols are variables. `positions` numbers those from 0.
