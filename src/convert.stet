@@ -1,16 +1,13 @@
 // Rewrites terms from one form to another.
-//
-// The *generators* of the elementary form are e1, e2 and so on, and those of the power sum form are
-// p1, p2 and so on. A pattern in either form is the product of one generator for each of its parts.
-// In n variables only the first n generators are used, which gives each polynomial one spelling.
 
 part proofs/convert
 
 import ./form { Form }
 import ./fraction { Fraction }
+import ./generators { Generators, symbol }
 import ./meaning { Point, Valuation }
 import ./pattern { Pattern }
-import ./pending { Order, Pending }
+import ./pending { Pending }
 import ./power_sums { PowerSums }
 import ./product
 import ./proofs/generator_laws
@@ -18,54 +15,6 @@ import ./rational { Rational }
 import ./routes
 import ./scaling
 import ./terms { Terms }
-
-type Generators = elementary | power_sum
-
-fn generators_of(form: Form) -> Generators? {
-  match form {
-    :monomial => none
-    :elementary => :elementary
-    :power_sum => :power_sum
-  }
-}
-
-fn Generators.form(self) -> Form {
-  match self {
-    :elementary => :elementary
-    :power_sum => :power_sum
-  }
-}
-
-// Returns the one monomial that a generator equals.
-fn Generators.monomial(self, index: Int) -> Pattern {
-  require index > 0
-  claim every at: Valuation {
-    if at.form == :monomial { at.of(result) == at.in_form(@form()).generator(index) }
-  }
-
-  match self {
-    :elementary => Pattern.repeated(1, index)
-    :power_sum => Pattern.repeated(index, 1)
-  }
-}
-
-// Returns a generator as a term of its own form.
-fn symbol(index: Int) -> Terms {
-  require index > 0
-  claim every pattern, _ in result.coefficients { pattern.has_no_part_above(index) }
-  claim every at: Valuation {
-    if at.form != :monomial { result.value(at) == at.generator(index) }
-  }
-
-  pattern = Pattern.repeated(index, 1)
-  prove every at: Valuation {
-    if at.form != :monomial { at.of(pattern) == at.generator(index) }
-  } by {
-    generator_laws.one_run(pattern, at)
-  }
-
-  Terms.of(pattern)
-}
 
 // Says that `after` is what `before` comes to in that form and number of variables.
 pub spec fn is_rewritten(
@@ -101,7 +50,7 @@ pub fn rewrite(terms: Terms, from: Form, to: Form, variable_count: Size?) -> Ter
   claim if from == to { has_kept_fitting_terms(terms, result, to, variable_count) }
 
   kept = if from == :elementary { restrict(terms, from, variable_count) } else { terms }
-  match (generators_of(from), generators_of(to)) {
+  match (Generators.of(from), Generators.of(to)) {
     (some(source), some(target)) if source != target =>
       exchange(kept, source, target, variable_count)
     (some(:elementary), none) => to_monomials(kept, :elementary, variable_count)
@@ -486,27 +435,4 @@ fn solve_for(
   }
 
   (share, others)
-}
-
-// Returns a generator's index and a monomial, whose product has `pattern` among its terms.
-fn Generators.split(self, pattern: Pattern) -> (Int, Pattern) {
-  claim every count: Size {
-    if @reaches(pattern, count) { result.0 <= count and @reaches(result.1, count) }
-  }
-
-  claim if self == :power_sum { result.0 + result.1.exact_degree() == pattern.exact_degree() }
-
-  match self {
-    :elementary => (pattern.length(), pattern.lowered())
-    :power_sum => pattern.split_largest()
-  }
-}
-
-// The other terms of a product from `split` are all longer than the monomial if the generator is
-// elementary, and all shorter if it's a power sum. So in this order, each is only visited once.
-fn Generators.order(self) -> Order {
-  match self {
-    :elementary => :shortest
-    :power_sum => :longest
-  }
 }

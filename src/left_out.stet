@@ -6,6 +6,7 @@ import ./convert
 import ./evaluate
 import ./form { Form }
 import ./fraction { Fraction }
+import ./generators { Generators }
 import ./pattern { Pattern }
 import ./pending { Pending }
 import ./remainders { Remainders }
@@ -21,21 +22,21 @@ type LeftOut { roots: Roots, count: Size, remainders: Remainders }
 pub fn formula(terms: Terms, form: Form, roots: Roots, count: Size) -> Terms {
   var left_out = LeftOut { roots, count, remainders: Remainders.of(roots, count) }
   size = roots.count() - count
-  if form == :monomial or routes.has_few_monomials(terms, form, size) {
+  generators = Generators.of(form) else return left_out.of_monomials(terms)
+  if routes.has_few_monomials(terms, form, size) {
     return left_out.of_monomials(convert.rewrite(terms, form, :monomial, size))
   }
 
-  var generators = Map<Int, Terms>()
+  var replacements = Map<Int, Terms>()
   for k in terms.parts() {
-    monomial = if form == :elementary { Pattern.repeated(1, k) } else { Pattern.repeated(k, 1) }
-    generators[k] = left_out.of_monomials(Terms.of(monomial))
+    replacements[k] = left_out.of_monomials(Terms.of(generators.monomial(k)))
   }
 
   var sum = Terms.zero()
   for pattern, coefficient in terms.coefficients {
     var term = Terms.single(Pattern.empty(), coefficient)
     for run in pattern.runs {
-      term = left_out.times_power(term, generators[run.part], run.count)
+      term = left_out.times_power(term, replacements[run.part], run.count)
     }
 
     sum.add(term)

@@ -27,21 +27,6 @@ spec fn are_replacements(
   }
 }
 
-// Says that this monomial is written without any generator above the number of variables.
-spec fn Generators.reaches(self, pattern: Pattern, variable_count: Size?) -> Bool {
-  count = variable_count else return true
-  match self {
-    :elementary => pattern.exact_length() <= count
-    :power_sum => pattern.exact_degree() <= count
-  }
-}
-
-spec fn Generators.reaches_all(self, pending: Pending, variable_count: Size?) -> Bool {
-  pending.fits(@form(), variable_count) and every pattern: Pattern {
-    if pending.has(pattern) { @reaches(pattern, variable_count) }
-  }
-}
-
 spec fn Factors.are_right_at(self, at: Valuation) -> Bool {
   match self {
     :symbols => true
