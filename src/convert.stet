@@ -13,7 +13,6 @@ import ./product
 import ./proofs/generator_laws
 import ./rational { Rational }
 import ./routes
-import ./scaling
 import ./terms { Terms }
 
 // Says that `after` is what `before` comes to in that form and number of variables.
@@ -87,35 +86,13 @@ fn power_sums_to_monomials(power_sums: Terms, variable_count: Size?) -> Terms {
   var sum = if routes.prefers_elementary(elementary, dense, count) {
     to_monomials(elementary, :elementary, count)
   } else {
-    to_monomials_in_whole_numbers(dense, count)
+    // Power sums tend to have fractions as coefficients, whose gcds would take most of the time.
+    (whole, unit) = dense.without_denominators()
+    to_monomials(whole, :power_sum, count).scaled(unit)
   }
 
   sum.add(to_monomials(others, :power_sum, count))
   sum
-}
-
-// Power sums tend to have fractions as coefficients, whose gcds would take most of the time.
-fn to_monomials_in_whole_numbers(power_sums: Terms, count: Size) -> Terms {
-  claim result.fits(:monomial, count)
-  claim is_rewritten(power_sums, :power_sum, result, :monomial, count)
-
-  multiple = scaling.common_denominator(power_sums)
-  share = multiple.inverse()
-  monomials = to_monomials(power_sums.scaled(multiple), :power_sum, count).scaled(share)
-  prove every at: Valuation {
-    if at.suits(:monomial, count) {
-      monomials.value(at) == power_sums.value(at.in_form(:power_sum))
-    }
-  } by {
-    rational.regroup_product(
-      power_sums.value(at.in_form(:power_sum)),
-      multiple.value(),
-      share.value(),
-    )
-    rational.identities(power_sums.value(at.in_form(:power_sum)))
-  }
-
-  monomials
 }
 
 // Returns what the terms come to in that many variables.

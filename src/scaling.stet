@@ -54,15 +54,6 @@ pub fn whole_terms(terms: Terms, factor: Fraction) -> (Terms, Fraction) {
     graded.add_term(pattern, coefficient.mul(factor.pow(degree - pattern.degree())))
   }
 
-  multiple = common_denominator(graded)
-  (graded.scaled(multiple), factor.pow(degree).mul(multiple).inverse())
-}
-
-pub fn common_denominator(terms: Terms) -> Fraction {
-  var multiple = Fraction(1)
-  for _, coefficient in terms.coefficients {
-    multiple = multiple.mul(fraction.from_whole(coefficient.mul(multiple).bottom))
-  }
-
-  multiple
+  (whole, unit) = graded.without_denominators()
+  (whole, unit.mul(factor.pow(degree).inverse()))
 }

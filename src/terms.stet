@@ -270,6 +270,25 @@ pub fn Terms.scaled(self, factor: Fraction) -> Terms {
   scaled
 }
 
+// Returns terms with whole coefficients, and the `unit` that they have to be multiplied by to give
+// these. Work on them saves the gcds that fractions take at every step.
+pub fn Terms.without_denominators(self) -> (Terms, Fraction) {
+  claim every at: Valuation { result.0.value(at).times(result.1.value()) == @value(at) }
+
+  var multiple = Fraction(1)
+  for _, coefficient in @coefficients {
+    multiple = multiple.mul(fraction.from_whole(coefficient.mul(multiple).bottom))
+  }
+
+  (whole, unit) = (@scaled(multiple), multiple.inverse())
+  prove every at: Valuation { whole.value(at).times(unit.value()) == @value(at) } by {
+    rational.regroup_product(@value(at), multiple.value(), unit.value())
+    rational.identities(@value(at))
+  }
+
+  (whole, unit)
+}
+
 // Returns the terms that have one of these degrees, and the others.
 pub fn Terms.split_by_degree(self, degrees: Set<Int>) -> (Terms, Terms) {
   claim every at: Valuation { result.0.value(at).plus(result.1.value(at)) == @value(at) } by {

@@ -8,3 +8,10 @@ test "like terms are collected, and those that cancel vanish" {
   expect terms == Terms.single(Pattern.of([1]), Fraction(5)) and terms.degree() == 1
   expect terms.scaled(Fraction(0)) == Terms.zero() and Terms.zero().degree() is none
 }
+
+test "denominators are cleared by their least common multiple" {
+  var terms = Terms.single(Pattern.of([2]), Fraction.ratio(-3, 4))
+  terms.add_term(Pattern.empty(), Fraction.ratio(5, 6))
+  expect terms.without_denominators() == (terms.scaled(Fraction(12)), Fraction.ratio(1, 12))
+  expect Terms.zero().without_denominators() == (Terms.zero(), Fraction(1))
+}
