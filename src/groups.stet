@@ -12,6 +12,7 @@ import ./meaning { Valuation, choose }
 import ./pattern { Pattern }
 import ./proofs/counting_laws
 import ./proofs/group_laws
+import ./proofs/rewriting { is_rewritten }
 import ./rational { Rational, ratio, total }
 import ./terms { Terms }
 import ./whole

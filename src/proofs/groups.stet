@@ -75,7 +75,7 @@ proof fn Groups.only_group(self, terms: Terms, tally: Tally, at: Valuation) {
 }
 
 proof fn Groups.same_total(self, terms: Terms, monomials: Terms, at: Valuation) {
-  require convert.is_rewritten(terms, at.form, monomials, :monomial, @size)
+  require is_rewritten(terms, at.form, monomials, :monomial, @size)
   claim @total(monomials, at.in_form(:monomial)) == @total(terms, at)
 
   prove at.in_form(:monomial).groups(@size).map(group => monomials.value(group))
