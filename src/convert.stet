@@ -2,14 +2,12 @@
 
 part proofs/convert
 
-import ./factoring { Factors, factor_out }
+import ./factoring
 import ./form { Form }
-import ./fraction { Fraction }
 import ./generators { Generators, symbol }
 import ./meaning { Point, Valuation }
 import ./pattern { Pattern }
 import ./pending { Pending }
-import ./power_sums { PowerSums }
 import ./product
 import ./proofs/rewriting { Goal, has_kept_fitting_terms, is_rewritten }
 import ./rational { Rational }
@@ -106,25 +104,6 @@ fn to_monomials(terms: Terms, source: Generators, variable_count: Size?) -> Term
   for index in terms.parts() { replacements[index] = Terms.of(source.monomial(index)) }
 
   substitute(terms, proof_only(source.form()), replacements, :monomial, variable_count)
-}
-
-// Converts to power sums with a number in place of each, so that no formula has to be built. The
-// power sums that it works out are kept for the next call.
-pub fn value_of_monomials(monomials: Terms, edit power_sums: PowerSums) -> Fraction {
-  claim every at: Valuation {
-    if (old power_sums).are_for(at) { result.value() == monomials.value(at.in_form(:monomial)) }
-  }
-
-  var factors = Factors.numbers(replace(edit power_sums, PowerSums.of_data([])))
-  constant = factor_out(monomials, :power_sum, none, edit factors)
-  :numbers(extended) = take factors else panic("the factors are still numbers")
-  power_sums = extended
-  coefficient = constant.coefficient(Pattern.empty())
-  prove every at: Valuation { constant.value(at) == coefficient.value() } by {
-    constant.value_of_constant(Pattern.empty(), at)
-  }
-
-  coefficient
 }
 
 // Changes from one kind of generator to the other, without expanding any product into monomials.

@@ -1,10 +1,10 @@
 // Works out a polynomial's value from the values of its generators.
 
-import ./convert
 import ./elementary_values
 import ./form { Form }
 import ./fraction { Fraction }
 import ./meaning { Point, Valuation, point_at }
+import ./monomial_values { MonomialValues }
 import ./newton
 import ./pattern { Pattern }
 import ./power_sums { PowerSums }
@@ -71,8 +71,8 @@ pub fn at_roots(terms: Terms, form: Form, roots: Roots) -> Fraction {
 fn monomials_at_roots(monomials: Terms, roots: Roots) -> Fraction {
   (scaled, factor) = roots.scaled(monomials.degree() else 0)
   (whole, share) = scaling.whole_terms(monomials, factor)
-  var sums = PowerSums.of_roots(scaled)
-  convert.value_of_monomials(whole, edit sums).mul(share)
+  var values = MonomialValues(PowerSums.of_roots(scaled))
+  values.of(whole).mul(share)
 }
 
 // Evaluates the monomial form or the power sum form.
@@ -84,13 +84,12 @@ fn by_power_sums(terms: Terms, form: Form, count: Size?, take power_sums: PowerS
     }
   }
 
-  var sums = power_sums
   if form == :monomial {
-    kept = if count is some(n) { terms.fitting(form, n) } else { terms }
-    return convert.value_of_monomials(kept, edit sums)
+    var monomial_values = MonomialValues(power_sums)
+    return monomial_values.of(if count is some(n) { terms.fitting(form, n) } else { terms })
   }
 
-  var values = Map<Int, Fraction>()
+  var sums = power_sums, values = Map<Int, Fraction>()
   for k in terms.parts() {
     invariant every at: Valuation {
       if (old power_sums).are_for(at) { sums.are_for(at) and are_generators(values, at) }

@@ -109,7 +109,7 @@ pub fn factor_out(
   claim goal.is_met_by(result)
 
   // Only a constant fits in no variables.
-  claim if old factors is :numbers(_) { result.fits(form, 0) }
+  claim if old factors is :numbers(_) { factors is :numbers(_) and result.fits(form, 0) }
 
   // What's still to be added to the answer is each pattern's monomial times its terms.
   var answer = Terms.zero(), pending = Pending.of(monomials, generators.order())

@@ -9,6 +9,7 @@ import ./fraction { Fraction }
 import ./groups { Groups }
 import ./left_out
 import ./meaning
+import ./monomial_values { MonomialValues }
 import ./newton
 import ./pattern { Pattern }
 import ./power_sums { PowerSums }
@@ -125,11 +126,11 @@ fn power_sums_of_values(formula: Terms, size: Size, count: Size, roots: Roots) -
   claim result.size == count
 
   groups = Groups { size, members: roots.count() }
-  var remainders = Remainders.of(roots, size), of_roots = PowerSums.of_roots(roots)
+  var remainders = Remainders.of(roots, size), values = MonomialValues(PowerSums.of_roots(roots))
   var power = Terms.of(Pattern.empty()), sums = List<Fraction>()
   for _ in 0..count {
     power = remainders.multiply(power, formula)
-    sums.push(convert.value_of_monomials(groups.carry(power, :monomial, :sum), edit of_roots))
+    sums.push(values.of(groups.carry(power, :monomial, :sum)))
   }
 
   sums
