@@ -1,6 +1,6 @@
-// The terms and the steps of the proof that a conversion keeps a polynomial's value.
+// The terms of the proof that substituting keeps a polynomial's value.
 
-part of convert
+part of substitution
 
 // Says that these terms equal the generator with this index. A monomial product drops what doesn't
 // fit by itself.
