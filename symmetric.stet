@@ -4,6 +4,7 @@ pub module
 
 import scan
 import ./src/convert
+import ./src/equation { Equation }
 import ./src/evaluate as evaluation
 import ./src/form as forms
 import ./src/formula
@@ -18,7 +19,6 @@ import ./src/problem
 import ./src/product
 import ./src/rational
 import ./src/reading
-import ./src/roots { Roots }
 import ./src/terms { Terms }
 import ./src/written { Written }
 
@@ -592,14 +592,14 @@ pub fn Polynomial.evaluate_at_roots(self, coefficients: [Fraction]) -> Fraction 
       and coefficients[0].value() != rational.zero()
       and (@variable_count is none or @variable_count == coefficients.size - 1))
 
-  equation = roots_of(coefficients)
-  @check_count(equation.count())
+  equation = checked_equation(coefficients)
+  @check_count(equation.root_count())
   evaluation.at_roots(@sum, @form, equation)
 }
 
-fn roots_of(coefficients: [Fraction]) -> Roots fails Problem {
+fn checked_equation(coefficients: [Fraction]) -> Equation fails Problem {
   // Skipping a leading zero would silently change the number of roots.
-  Roots.of(coefficients) else fail :no_leading_coefficient
+  Equation.of(coefficients) else fail :no_leading_coefficient
 }
 
 fn Polynomial.check_count(self, given: Size) fails Problem {
@@ -662,7 +662,7 @@ pub fn Polynomial.equation_over_groups(self, coefficients: [Fraction]) -> List<F
     result.size == choose(coefficients.size - 1, size) + 1 and result[0].value() == rational.one()
   }
 
-  group_values.equation(@sum, @form, @group_size(), roots_of(coefficients))
+  group_values.equation_of(@sum, @form, @group_size(), checked_equation(coefficients)).coefficients
 }
 
 // Returns the product of this formula's values on the groups of an equation's roots, which is 1 if
@@ -670,7 +670,7 @@ pub fn Polynomial.equation_over_groups(self, coefficients: [Fraction]) -> List<F
 pub fn Polynomial.product_over_groups(self, coefficients: [Fraction]) -> Fraction fails Problem {
   claim succeeds == @can_group_roots(coefficients)
 
-  group_values.product_of(@sum, @form, @group_size(), roots_of(coefficients))
+  group_values.product_of(@sum, @form, @group_size(), checked_equation(coefficients))
 }
 
 fn Polynomial.group_size(self) -> Size fails Problem { @variable_count else fail :open_group_size }

@@ -1,6 +1,7 @@
 // Works out a polynomial's value from the values of its generators.
 
 import ./elementary_values
+import ./equation { Equation }
 import ./form { Form }
 import ./fraction { Fraction }
 import ./meaning { Point, Valuation, point_at }
@@ -10,7 +11,7 @@ import ./pattern { Pattern }
 import ./power_sums { PowerSums }
 import ./proofs/generator_laws
 import ./rational
-import ./roots { Roots }
+import ./root_power_sums { RootPowerSums }
 import ./scaling
 import ./terms { Terms }
 
@@ -51,27 +52,30 @@ pub fn at_totals(terms: Terms, form: Form, totals: [Fraction]) -> Fraction {
   of_generators(terms, values)
 }
 
-pub fn at_roots(terms: Terms, form: Form, roots: Roots) -> Fraction {
-  kept = if form == :power_sum { terms } else { terms.fitting(form, roots.count()) }
+pub fn at_roots(terms: Terms, form: Form, equation: Equation) -> Fraction {
+  kept = if form == :power_sum { terms } else { terms.fitting(form, equation.root_count()) }
   var values = Map<Int, Fraction>()
   match form {
-    :monomial => return monomials_at_roots(kept, roots)
-    :elementary => for k in kept.parts() { values[k] = roots.elementary(k) }
+    :monomial => return monomials_at_roots(kept, equation)
+    :elementary => for k in kept.parts() { values[k] = equation.elementary(k) }
     :power_sum => {
       // Each is scaled back by itself, since p1 may be 1 and be raised to any power.
       indexes = kept.parts()
-      var (scaled, factor) = roots.scaled(indexes.keys().max() else 0)
-      for k in indexes { values[k] = scaled.power_sum(k).mul(factor.inverse().pow(k)) }
+      needed = equation.shortened(indexes.keys().max() else 0)
+      factor = scaling.factor_for_roots(needed)
+      var scaled = RootPowerSums.of(needed.with_roots_times(factor))
+      for k in indexes { values[k] = scaled.get(k).mul(factor.inverse().pow(k)) }
     }
   }
 
   of_generators(kept, values)
 }
 
-fn monomials_at_roots(monomials: Terms, roots: Roots) -> Fraction {
-  (scaled, factor) = roots.scaled(monomials.degree() else 0)
+fn monomials_at_roots(monomials: Terms, equation: Equation) -> Fraction {
+  needed = equation.shortened(monomials.degree() else 0)
+  factor = scaling.factor_for_roots(needed)
   (whole, share) = scaling.whole_terms(monomials, factor)
-  var values = MonomialValues(PowerSums.of_roots(scaled))
+  var values = MonomialValues(PowerSums.of_roots(needed.with_roots_times(factor)))
   values.of(whole).mul(share)
 }
 

@@ -3,6 +3,7 @@
 // the sum of those left out.
 
 import ./convert
+import ./equation { Equation }
 import ./evaluate
 import ./form { Form }
 import ./fraction { Fraction }
@@ -10,18 +11,17 @@ import ./generators { Generators }
 import ./pattern { Pattern }
 import ./pending { Pending }
 import ./remainders { Remainders }
-import ./roots { Roots }
 import ./routes
 import ./terms { Terms }
 
 // `count` is how many of the roots each group leaves out.
-type LeftOut { roots: Roots, count: Size, remainders: Remainders }
+type LeftOut { equation: Equation, count: Size, remainders: Remainders }
 
 // Returns monomials in `count` variables. On any `count` of the roots, they have the value that the
 // terms have on the others.
-pub fn formula(terms: Terms, form: Form, roots: Roots, count: Size) -> Terms {
-  var left_out = LeftOut { roots, count, remainders: Remainders.of(roots, count) }
-  size = roots.count() - count
+pub fn formula(terms: Terms, form: Form, equation: Equation, count: Size) -> Terms {
+  var left_out = LeftOut { equation, count, remainders: Remainders.of(equation, count) }
+  size = equation.root_count() - count
   generators = Generators.of(form) else return left_out.of_monomials(terms)
   if routes.has_few_monomials(terms, form, size) {
     return left_out.of_monomials(convert.rewrite(terms, form, :monomial, size))
@@ -75,8 +75,8 @@ fn LeftOut.of_monomials(edit self, monomials: Terms) -> Terms {
 
 fn LeftOut.on_all_roots(self, monomial: Pattern) -> Fraction {
   // The equation has this one as a coefficient, however long it is.
-  if monomial.largest() == 1 { return @roots.elementary(monomial.length()) }
-  evaluate.at_roots(Terms.of(monomial), :monomial, @roots)
+  if monomial.largest() == 1 { return @equation.elementary(monomial.length()) }
+  evaluate.at_roots(Terms.of(monomial), :monomial, @equation)
 }
 
 // Returns each different way to split the parts in two, with at most `most` of them in the first.

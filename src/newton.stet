@@ -11,7 +11,7 @@ import ./running_sum { RunningSum }
 
 // Returns e0 to e(n), given n totals.
 pub fn elementary_of(totals: [Fraction]) -> List<Fraction> {
-  claim result.size == totals.size + 1
+  claim result.size == totals.size + 1 and result[0].value() == rational.one()
   claim every point: Point {
     if point.has_totals(totals) { are_elementary(result, point) }
   }

@@ -1,12 +1,13 @@
 // The power sums of some data or of an equation's roots, or those that were given as totals. Each
 // is only worked out once.
 
+import ./equation { Equation }
 import ./fraction { Fraction }
 import ./meaning { Point, Valuation, point_at }
 import ./proofs/generator_laws { generator_of_first }
-import ./roots { Roots }
+import ./root_power_sums { RootPowerSums }
 
-type Source = data([Fraction]) | totals([Fraction]) | roots(Roots)
+type Source = data([Fraction]) | totals([Fraction]) | roots(RootPowerSums)
 
 pub type PowerSums { source: Source, known: Map<Int, Fraction> }
   claim every at: Valuation {
@@ -38,8 +39,8 @@ pub fn PowerSums.of_totals(totals: [Fraction]) -> PowerSums {
   PowerSums { source: :totals(totals), known: Map() }
 }
 
-pub fn PowerSums.of_roots(take roots: Roots) -> PowerSums {
-  PowerSums { source: :roots(roots), known: Map() }
+pub fn PowerSums.of_roots(take equation: Equation) -> PowerSums {
+  PowerSums { source: :roots(RootPowerSums.of(equation)), known: Map() }
 }
 
 pub fn PowerSums.get(edit self, k: Int) -> Fraction {
@@ -52,7 +53,7 @@ pub fn PowerSums.get(edit self, k: Int) -> Fraction {
   sum = match edit @source {
     :data(data) => power_sum_of(data, k)
     :totals(totals) => totals[k - 1]
-    :roots(roots) => roots.power_sum(k)
+    :roots(of_roots) => of_roots.get(k)
   }
 
   @known[k] = sum

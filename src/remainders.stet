@@ -2,16 +2,16 @@
 // roots. At every root, x^k equals its remainder on division by the equation, and that only has
 // powers below the number of roots.
 
+import ./equation { Equation }
 import ./fraction { Fraction }
 import ./groups { Groups }
 import ./pattern { Pattern, Run }
 import ./problem
 import ./product
-import ./roots { Roots }
 import ./terms { Terms }
 
 pub type Remainders {
-  roots: Roots,
+  equation: Equation,
 
   // The number of variables in the monomials.
   size: Size,
@@ -23,11 +23,11 @@ pub type Remainders {
   known: Map<Int, List<Fraction>>,
 }
 
-pub fn Remainders.of(take roots: Roots, size: Size) -> Remainders {
-  require roots.count() > 0
+pub fn Remainders.of(take equation: Equation, size: Size) -> Remainders {
+  require equation.root_count() > 0
 
-  most_reduced = Groups { size, members: roots.count() + size - 1 }.count()
-  Remainders { roots, size, most_reduced, known: Map() }
+  most_reduced = Groups { size, members: equation.root_count() + size - 1 }.count()
+  Remainders { equation, size, most_reduced, known: Map() }
 }
 
 // Returns monomials that equal the product on every group.
@@ -44,10 +44,10 @@ pub fn Remainders.multiply(edit self, left: Terms, right: Terms) -> Terms {
 // exponent of each term, so that like terms can merge in between.
 fn Remainders.reduce(edit self, take monomials: Terms) -> Terms {
   var terms = monomials
-  while terms.coefficients.any((pattern, _) => pattern.largest() >= @roots.count()) {
+  while terms.coefficients.any((pattern, _) => pattern.largest() >= @equation.root_count()) {
     var next = Terms.zero()
     for pattern, coefficient in terms.coefficients {
-      if pattern.largest() < @roots.count() {
+      if pattern.largest() < @equation.root_count() {
         next.add_term(pattern, coefficient)
       } else {
         @add_lowered(edit next, pattern, coefficient)
@@ -66,7 +66,7 @@ fn Remainders.reduce(edit self, take monomials: Terms) -> Terms {
 fn Remainders.add_lowered(edit self, edit sum: Terms, pattern: Pattern, coefficient: Fraction) {
   (high, rest) = pattern.split_largest()
   divided = coefficient.mul(Fraction(pattern.runs[0].count).inverse())
-  for low, factor in @known.get_or_insert_by(high, () => @roots.remainder_of_power(high)) {
+  for low, factor in @known.get_or_insert_by(high, () => @equation.remainder_of_power(high)) {
     var lowered = copy rest
     ways = if low == 0 {
       @size - rest.length()

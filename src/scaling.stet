@@ -1,6 +1,7 @@
 // Scales roots and formulas so that the work on them is done in whole numbers. Fractions take gcds
 // at every step, and on long numbers those cost tens of times what the step does.
 
+import ./equation { Equation }
 import ./fraction { Fraction }
 import ./terms { Terms }
 
@@ -8,9 +9,11 @@ import ./terms { Terms }
 // about this many times as long.
 const most_growth = 16
 
-// Takes an equation's coefficients after a leading 1, and returns a factor for its roots that would
-// make them whole. Returns 1 if that wouldn't save time.
-pub fn factor_for_roots(coefficients: [Fraction]) -> Fraction {
+// Returns a factor for the roots that would make the coefficients whole, or 1 if that wouldn't save
+// time.
+pub fn factor_for_roots(equation: Equation) -> Fraction {
+  coefficients = equation.coefficients[1..]
+
   // With a single term, there are no long sums to take gcds in.
   if coefficients.count(coefficient => not coefficient.is_zero()) < 2 { return Fraction(1) }
 
@@ -30,19 +33,6 @@ pub fn factor_for_roots(coefficients: [Fraction]) -> Fraction {
   }
 
   Fraction(1)
-}
-
-// Takes an equation's coefficients after its first, and multiplies its roots by `factor`.
-pub fn with_roots_times(coefficients: [Fraction], factor: Fraction) -> List<Fraction> {
-  claim result.size == coefficients.size
-
-  var power = Fraction(1), scaled = List<Fraction>()
-  for coefficient in coefficients {
-    power = power.mul(factor)
-    scaled.push(coefficient.mul(power))
-  }
-
-  scaled
 }
 
 // Returns terms with whole coefficients, and a `share`. On variables that are `factor` times as
