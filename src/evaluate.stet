@@ -11,8 +11,7 @@ import ./pattern { Pattern }
 import ./power_sums { PowerSums }
 import ./proofs/generator_laws
 import ./rational
-import ./root_power_sums { RootPowerSums }
-import ./scaling
+import ./scaling { Scaled }
 import ./terms { Terms }
 
 pub fn at_data(terms: Terms, form: Form, data: [Fraction]) -> Fraction {
@@ -52,31 +51,23 @@ pub fn at_totals(terms: Terms, form: Form, totals: [Fraction]) -> Fraction {
   of_generators(terms, values)
 }
 
+// An equation may be far longer than the terms need, so it's shortened before it's scaled.
 pub fn at_roots(terms: Terms, form: Form, equation: Equation) -> Fraction {
   kept = if form == :power_sum { terms } else { terms.fitting(form, equation.root_count()) }
-  var values = Map<Int, Fraction>()
   match form {
-    :monomial => return monomials_at_roots(kept, equation)
-    :elementary => for k in kept.parts() { values[k] = equation.elementary(k) }
+    :monomial => {
+      scaled = Scaled.of(kept, equation.shortened(kept.degree() else 0))
+      var values = MonomialValues(PowerSums.of_roots(scaled.equation))
+      scaled.restore(values.of(scaled.monomials))
+    }
+    :elementary =>
+      of_generators(kept, Map.of(kept.parts().keys(), k => (k, equation.elementary(k))))
     :power_sum => {
-      // Each is scaled back by itself, since p1 may be 1 and be raised to any power.
       indexes = kept.parts()
       needed = equation.shortened(indexes.keys().max() else 0)
-      factor = scaling.factor_for_roots(needed)
-      var scaled = RootPowerSums.of(needed.with_roots_times(factor))
-      for k in indexes { values[k] = scaled.get(k).mul(factor.inverse().pow(k)) }
+      of_generators(kept, scaling.power_sums(needed, indexes))
     }
   }
-
-  of_generators(kept, values)
-}
-
-fn monomials_at_roots(monomials: Terms, equation: Equation) -> Fraction {
-  needed = equation.shortened(monomials.degree() else 0)
-  factor = scaling.factor_for_roots(needed)
-  (whole, share) = scaling.whole_terms(monomials, factor)
-  var values = MonomialValues(PowerSums.of_roots(needed.with_roots_times(factor)))
-  values.of(whole).mul(share)
 }
 
 // Evaluates the monomial form or the power sum form.

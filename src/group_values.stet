@@ -15,7 +15,7 @@ import ./pattern { Pattern }
 import ./power_sums { PowerSums }
 import ./problem { Problem }
 import ./remainders { Remainders }
-import ./scaling
+import ./scaling { Scaled }
 import ./terms { Terms }
 
 // Takes terms in `size` variables, and returns the equation whose roots are their values.
@@ -54,14 +54,14 @@ pub fn equation_of(terms: Terms, form: Form, size: Size, equation: Equation) -> 
 fn of_monomials(monomials: Terms, size: Size, count: Size, equation: Equation) -> Equation {
   claim result.root_count() == count
 
-  factor = scaling.factor_for_roots(equation)
-  var (formula, share) = scaling.whole_terms(monomials, factor)
+  scaled = Scaled.of(monomials, equation)
 
   // A constant would give each power all the terms of the lower ones, so it's put back afterward.
+  var formula = copy scaled.monomials
   constant = formula.coefficient(Pattern.empty())
   formula.add_term(Pattern.empty(), constant.neg())
-  sums = power_sums_of_values(formula, size, count, equation.with_roots_times(factor))
-  Equation.of_power_sums(sums).with_roots_plus(constant).with_roots_times(share)
+  sums = power_sums_of_values(formula, size, count, scaled.equation)
+  scaled.restore_each(Equation.of_power_sums(sums).with_roots_plus(constant))
 }
 
 // Returns the equation for a coefficient times a power of a group's product. That product is the

@@ -1,17 +1,57 @@
-// Scales roots and formulas so that the work on them is done in whole numbers. Fractions take gcds
-// at every step, and on long numbers those cost tens of times what the step does.
+// Scales roots and formulas so that the work on them is done in whole numbers, and scales the
+// answers back. Fractions take gcds at every step, and on long numbers those cost tens of times
+// what the step does.
 
 import ./equation { Equation }
 import ./fraction { Fraction }
+import ./root_power_sums { RootPowerSums }
 import ./terms { Terms }
 
 // Measured on power sums and discriminants, whole numbers are quicker than fractions until they're
 // about this many times as long.
 const most_growth = 16
 
+// Some monomials, and the equation whose roots are their variables, both scaled. On any of the
+// scaled roots, the scaled monomials' value times `unit` is what it would have been.
+pub type Scaled { pub readonly monomials: Terms, pub readonly equation: Equation, unit: Fraction }
+
+pub fn Scaled.of(monomials: Terms, equation: Equation) -> Scaled {
+  (factor, degree) = (factor_for_roots(equation), monomials.degree() else 0)
+
+  // The larger roots multiply a term of the highest degree by factor^degree, and the others have to
+  // keep up with it.
+  var graded = Terms.zero()
+  for pattern, coefficient in monomials.coefficients {
+    graded.add_term(pattern, coefficient.mul(factor.pow(degree - pattern.degree())))
+  }
+
+  (whole, unit) = graded.without_denominators()
+  Scaled {
+    monomials: whole,
+    equation: equation.with_roots_times(factor),
+    unit: unit.mul(factor.pow(degree).inverse()),
+  }
+}
+
+// Takes a value of the scaled monomials, and returns that of the ones that were given.
+pub fn Scaled.restore(self, value: Fraction) -> Fraction { value.mul(@unit) }
+
+// Does the same for each root of an equation of values.
+pub fn Scaled.restore_each(self, values: Equation) -> Equation { values.with_roots_times(@unit) }
+
+// Returns p(k) of the roots for each index k. Each is scaled back by itself, and not as part of a
+// formula, since p1 may be 1 and be raised to any power.
+pub fn power_sums(equation: Equation, indexes: Set<Int>) -> Map<Int, Fraction> {
+  factor = factor_for_roots(equation)
+  var scaled = RootPowerSums.of(equation.with_roots_times(factor)), sums = Map<Int, Fraction>()
+  for k in indexes { sums[k] = scaled.get(k).mul(factor.inverse().pow(k)) }
+
+  sums
+}
+
 // Returns a factor for the roots that would make the coefficients whole, or 1 if that wouldn't save
 // time.
-pub fn factor_for_roots(equation: Equation) -> Fraction {
+fn factor_for_roots(equation: Equation) -> Fraction {
   coefficients = equation.coefficients[1..]
 
   // With a single term, there are no long sums to take gcds in.
@@ -33,17 +73,4 @@ pub fn factor_for_roots(equation: Equation) -> Fraction {
   }
 
   Fraction(1)
-}
-
-// Returns terms with whole coefficients, and a `share`. On variables that are `factor` times as
-// large, their value times the share is the value of the given terms.
-pub fn whole_terms(terms: Terms, factor: Fraction) -> (Terms, Fraction) {
-  degree = terms.degree() else 0
-  var graded = Terms.zero()
-  for pattern, coefficient in terms.coefficients {
-    graded.add_term(pattern, coefficient.mul(factor.pow(degree - pattern.degree())))
-  }
-
-  (whole, unit) = graded.without_denominators()
-  (whole, unit.mul(factor.pow(degree).inverse()))
 }
