@@ -1,11 +1,11 @@
 // Rewrites terms from one form to another, by choosing a route. Each step of one either substitutes
 // for generators, or factors them out of monomials.
 
+import ./estimates
 import ./factoring
 import ./form { Form }
 import ./generators { Generators }
 import ./proofs/rewriting { has_kept_fitting_terms, is_rewritten }
-import ./routes
 import ./substitution { exchange, restrict, to_monomials }
 import ./terms { Terms }
 
@@ -34,7 +34,7 @@ fn monomials_to_power_sums(monomials: Terms, variable_count: Size?) -> Terms {
   // This much is always quick, and shows what rewriting the high power sums would cost.
   unrestricted = factoring.to_unrestricted_power_sums(monomials, variable_count)
   count = variable_count else return unrestricted
-  degrees = routes.costly_degrees(unrestricted, count)
+  degrees = estimates.costly_degrees(unrestricted, count)
   if degrees.is_empty() { return restrict(unrestricted, :power_sum, count) }
 
   (costly, others) = monomials.split_by_degree(degrees)
@@ -48,9 +48,9 @@ fn power_sums_to_monomials(power_sums: Terms, variable_count: Size?) -> Terms {
   claim is_rewritten(power_sums, :power_sum, result, :monomial, variable_count)
 
   count = variable_count else return to_monomials(power_sums, :power_sum, none)
-  (dense, others) = power_sums.split_by_degree(routes.dense_degrees(power_sums, count))
+  (dense, others) = power_sums.split_by_degree(estimates.dense_degrees(power_sums, count))
   elementary = exchange(dense, :power_sum, :elementary, count)
-  var sum = if routes.prefers_elementary(elementary, dense, count) {
+  var sum = if estimates.prefers_elementary(elementary, dense, count) {
     to_monomials(elementary, :elementary, count)
   } else {
     // Power sums tend to have fractions as coefficients, whose gcds would take most of the time.

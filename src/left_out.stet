@@ -4,6 +4,7 @@
 
 import ./convert
 import ./equation { Equation }
+import ./estimates
 import ./evaluate
 import ./form { Form }
 import ./fraction { Fraction }
@@ -11,7 +12,6 @@ import ./generators { Generators }
 import ./pattern { Pattern }
 import ./pending { Pending }
 import ./remainders { Remainders }
-import ./routes
 import ./terms { Terms }
 
 // `count` is how many of the roots each group leaves out.
@@ -23,7 +23,7 @@ pub fn formula(terms: Terms, form: Form, equation: Equation, count: Size) -> Ter
   var left_out = LeftOut { equation, count, remainders: Remainders.of(equation, count) }
   size = equation.root_count() - count
   generators = Generators.of(form) else return left_out.of_monomials(terms)
-  if routes.has_few_monomials(terms, form, size) {
+  if estimates.has_few_monomials(terms, form, size) {
     return left_out.of_monomials(convert.rewrite(terms, form, :monomial, size))
   }
 
