@@ -3,7 +3,7 @@
 //
 // convert.stet takes monomials and power sums to each other straight or by way of the elementary
 // form, and in a few variables either can be thousands of times slower. Terms of different degrees
-// never mix, so each degree has its own choice. left_out.stet only needs `has_few_monomials`.
+// never mix, so each degree has its own choice. group_routes.stet only needs `has_few_monomials`.
 
 import ./form { Form }
 import ./terms { Terms }

@@ -24,6 +24,13 @@ pub spec fn Groups.exact_count(self) -> Int { choose(@members, @size) }
 
 pub fn Groups.is_empty(self) -> Bool { @members < @size }
 
+// Returns how many members each group leaves out.
+pub fn Groups.left_out_size(self) -> Size {
+  require not @is_empty()
+
+  @members - @size
+}
+
 // Returns the number of groups, or none if that's above 2^56. Each pass at least doubles the count,
 // so there are never many.
 pub fn Groups.count(self) -> Size? {
