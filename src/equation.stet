@@ -117,7 +117,7 @@ fn Equation.reduced(self, take coefficients: List<Fraction>) -> List<Fraction> {
   var left = coefficients
   for power in reverse @root_count()..left.size {
     top = left.remove(power).neg()
-    for i in 1..=@root_count() {
+    for i in 1..@coefficients.size {
       left[power - i] = left[power - i].add(top.mul(@coefficients[i]))
     }
   }

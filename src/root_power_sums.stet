@@ -23,14 +23,16 @@ pub fn RootPowerSums.get(edit self, k: Size) -> Fraction {
   @known[k]
 }
 
-// These are Newton's identities.
 fn RootPowerSums.step_to(edit self, highest: Int) {
-  (coefficients, n) = (@equation.coefficients[..], @equation.root_count())
-  for k in @known.size..=highest {
-    var sum = if k <= n { coefficients[k].mul(Fraction(k)) } else { Fraction(0) }
-    for i in 1..=min(k - 1, n) { sum = sum.add(coefficients[i].mul(@known[k - i])) }
-    @known.push(sum.neg())
-  }
+  for _ in @known.size..=highest { @known.push(next_power_sum(@equation.coefficients, @known)) }
+}
+
+// These are Newton's identities.
+fn next_power_sum(coefficients: [Fraction], earlier: [Fraction]) -> Fraction {
+  k = earlier.size
+  var sum = if k < coefficients.size { coefficients[k].mul(Fraction(k)) } else { Fraction(0) }
+  for i in 1..min(k, coefficients.size) { sum = sum.add(coefficients[i].mul(earlier[k - i])) }
+  sum.neg()
 }
 
 // At every root, x^k equals its remainder on division by the equation. That only has powers below
