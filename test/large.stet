@@ -3,10 +3,8 @@
 import symmetric {
   Form, Fraction, Problem, elementary, fractions, monomial, parse, parse_written, power_sum,
 }
-
-fn check(title: Str, is_right: Bool) {
-  if not is_right { panic("wrong answer: {title}") }
-}
+import ../tests/checking { check }
+import ../tests/examples { half_squared_gap, squared_gap }
 
 // For 1, 2, … n, e2 is (n - 1) n (n + 1) (3n + 2) / 24.
 fn a_million_variables() {
@@ -60,7 +58,7 @@ fn a_discriminant() {
     for other in names[..at] { factors.push("({name} - {other})") }
   }
 
-  discriminant = symmetric.parse_written("({factors.join("*")})^2", names)
+  discriminant = parse_written("({factors.join("*")})^2", names)
   check("the discriminant's terms", discriminant.to(:elementary).terms().size == 246)
   for form in Form.all {
     value = discriminant.to(form).evaluate_at_roots(fractions([1, 0, 0, 0, 0, 1, 1]))
@@ -72,7 +70,7 @@ fn a_discriminant() {
 fn every_pair_of_a_million() {
   n = 1_000_000
   data = List.filled_by(n, i => Fraction(i + 1))
-  variance = parse_written("(x - y)^2/2", ["x", "y"]).mean_over_groups(n)
+  variance = half_squared_gap().mean_over_groups(n)
   check("a million's variance", variance.evaluate(data) == Fraction.ratio(n * (n + 1), 12))
 
   equation = List.filled(n + 1, Fraction(1))
@@ -90,7 +88,7 @@ fn every_pair_of_a_million() {
 fn every_pair_of_twenty_roots() {
   equation = fractions([7, -3, 9, 4, -8, 1, 0, 6, -5, 2, 9, -7, 3, 8, -1, -9, 5, 4, -6, 2, -8])
   for form in Form.all {
-    product = parse_written("(x - y)^2", ["x", "y"]).to(form).product_over_groups(equation)
+    product = squared_gap().to(form).product_over_groups(equation)
     check(
       "a discriminant of degree 20",
       "{product.mul(Fraction(7).pow(38))}"
@@ -118,7 +116,7 @@ fn the_totals_of_the_most_members() {
   sum = Fraction(n / 2).mul(Fraction(n + 1))
   totals = [sum, sum.mul(Fraction.ratio(2 * n + 1, 3))]
   for form in Form.all {
-    variance = parse_written("(x - y)^2/2", ["x", "y"]).to(form).mean_over_groups(n)
+    variance = half_squared_gap().to(form).mean_over_groups(n)
     check("2^56 members' variance", variance.evaluate_from_totals(totals) == sum.div(Fraction(6)))
   }
 }

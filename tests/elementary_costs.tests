@@ -3,7 +3,8 @@
 
 import big
 import random
-import symmetric { Fraction, elementary, parse_written }
+import symmetric { Fraction, elementary }
+import ./examples { half_squared_gap }
 import ./model
 
 fn cents() -> List<Fraction> {
@@ -27,7 +28,7 @@ test "e1500 of 3,000 prices is that of their cents, scaled" {
 test "the variance of 1, 1/2, … 1/30000 is the same in elementary form" {
   set_time_limit(120s)
   data = List.filled_by(30_000, i => Fraction.ratio(1, i + 1))
-  variance = parse_written("(x - y)^2/2", ["x", "y"]).mean_over_groups(30_000)
+  variance = half_squared_gap().mean_over_groups(30_000)
   expect variance.to(:elementary).evaluate(data) == variance.evaluate(data)
 }
 

@@ -1,7 +1,6 @@
 import symmetric { Form, Fraction, Polynomial, fractions, parse, parse_written }
+import ./examples { half_squared_gap }
 import ./model { Count, Sample, write_out }
-
-fn half_squared_gap() -> Polynomial { parse_written("(x - y)^2/2", ["x", "y"]) }
 
 test "a sum over pairs is an ordinary polynomial" {
   sum = half_squared_gap().sum_over_groups(4)

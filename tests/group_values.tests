@@ -1,8 +1,7 @@
 import random
 import symmetric { Form, Fraction, Polynomial, Term, fractions, parse, parse_written }
+import ./examples { squared_gap }
 import ./model { Count, Data, Sample }
-
-fn squared_gap() -> Polynomial { parse_written("(x - y)^2", ["x", "y"]) }
 
 // Returns x^degree - 1.
 fn roots_of_one(degree: Int) -> List<Fraction> {

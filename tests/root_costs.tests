@@ -2,19 +2,9 @@
 // get by scaling its roots. A route that doesn't fails here by running past a test's limit.
 
 import random
-import symmetric { Fraction, Polynomial, fractions, parse, parse_written, power_sum }
+import symmetric { Fraction, fractions, parse, power_sum }
+import ./examples { squared_gap, starting_with_7, with_roots_times }
 import ./model
-
-fn squared_gap() -> Polynomial { parse_written("(x - y)^2", ["x", "y"]) }
-
-fn starting_with_7(degree: Size) -> List<Fraction> {
-  fractions(List.filled_by(degree + 1, i => if i == 0 { 7 } else { (5 * i * i + i) % 19 - 9 }))
-}
-
-// Returns an equation that starts with 1, and whose roots are `factor` times the given one's.
-fn with_roots_times(equation: [Fraction], factor: Fraction) -> List<Fraction> {
-  List.filled_by(equation.size, i => equation[i].div(equation[0]).mul(factor.pow(i)))
-}
 
 test "the discriminant of degree 40 that starts with 7" {
   equation = starting_with_7(40)

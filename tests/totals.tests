@@ -1,9 +1,8 @@
 import symmetric {
   Form, Fraction, Polynomial, elementary, fractions, monomial, parse, parse_written, power_sum,
 }
+import ./examples { half_squared_gap, squared_gap }
 import ./model { Count, Data, Number, Sample }
-
-fn half_squared_gap() -> Polynomial { parse_written("(x - y)^2/2", ["x", "y"]) }
 
 fn refusal(polynomial: Polynomial, totals: [Fraction]) -> Text {
   _ = polynomial.evaluate_from_totals(totals) catch e { return "{e}" }
@@ -48,7 +47,7 @@ test "a trillion members cost nothing" {
 }
 
 test "the totals may be those of complex roots" {
-  gap = parse_written("(x - y)^2", ["x", "y"]).to(each(Form.all))
+  gap = squared_gap().to(each(Form.all))
   expect gap.evaluate_from_totals([Fraction.ratio(-3, 2), Fraction.ratio(-11, 4)])
     == Fraction.ratio(-31, 4)
 }
