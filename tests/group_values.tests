@@ -1,5 +1,6 @@
 import random
-import symmetric { Form, Fraction, Polynomial, Term, fractions, parse, parse_written }
+import symmetric { Form, Fraction, Polynomial, fractions, parse, parse_written }
+import ./draw { Range }
 import ./examples { squared_gap }
 import ./model { Count, Data, Sample }
 
@@ -127,9 +128,8 @@ test "an open size is refused before a leading zero, and that before too many gr
 fn expect_as_listed(open: Polynomial, size: Size, roots: [Fraction]) {
   formula = open.with_variables(size)
   values = model.values_on_groups(formula, size, roots)
-  listed = model.equation_with(values)
   given = model.equation_with(roots)
-  expect formula.equation_over_groups(given) == listed.map(c => c.div(listed[0]))
+  expect formula.equation_over_groups(given) == model.monic_equation_with(values)
 
   var product = Fraction(1)
   for value in values { product = product.mul(value) }
@@ -154,15 +154,9 @@ test "any formula gives what listing the groups does" (sample: Sample, size: Cou
 test "long formulas give what listing the groups does" (seed: u64, form: Form) {
   set_time_limit(120s)
   var rng = random.new(seed)
-  patterns = model.patterns_up_to(4)
-  terms = List.filled_by(6, _ => Term {
-    pattern: patterns[rng.below(patterns.size)],
-    coefficient: Fraction.ratio(rng.below(7) - 3, rng.below(2) + 1),
-  })
-
-  size = rng.below(4) + 1
-  roots = List.filled_by(rng.below(2) + 5, _ => Fraction.ratio(rng.below(9) - 4, rng.below(2) + 1))
-  expect_as_listed(symmetric.from_terms(form, terms), size, roots)
+  formula = draw.polynomial(edit rng, form, term_count: 6, degree: 4)
+  (size, members) = (rng.below(4) + 1, rng.below(2) + 5)
+  expect_as_listed(formula, size, draw.fractions(edit rng, members, Range { top: 4, bottom: 2 }))
 }
 
 test "a formula may have the highest degree, though its powers' degrees are higher" {

@@ -2,7 +2,8 @@
 // doesn't fails here by running past a test's limit.
 
 import random
-import symmetric { Form, Fraction, Polynomial, Term, fractions, parse }
+import symmetric { Form, Fraction, Polynomial, fractions, parse }
+import ./draw { Range }
 import ./model
 
 test "the sums of 11 of the roots of x^13 - x - 1" {
@@ -14,8 +15,7 @@ test "the sums of 11 of the roots of x^13 - x - 1" {
 }
 
 fn listed_equation(formula: Polynomial, size: Int, roots: [Fraction]) -> List<Fraction> {
-  listed = model.equation_with(model.values_on_groups(formula, size, roots))
-  listed.map(coefficient => coefficient.div(listed[0]))
+  model.monic_equation_with(model.values_on_groups(formula, size, roots))
 }
 
 test "e2 of 12 of the roots 0, 0, 1, 2, … 12" {
@@ -25,21 +25,14 @@ test "e2 of 12 of the roots 0, 0, 1, 2, … 12" {
   expect equation[..3] == fractions([1, -179_322, 15_896_671_362])
 }
 
-// The roots have ties, both signs and sometimes zeros.
-fn draw_roots(edit rng: random.Rng, count: Size) -> List<Fraction> {
-  List.filled_by(count, _ => Fraction.ratio(rng.below(13) - 6, rng.below(2) + 1))
-}
-
 test "no formula is slow on groups that leave out one or two roots" (seed: u64, form: Form) {
   var rng = random.new(seed)
-  patterns = model.patterns_up_to(6)
-  terms = List.filled_by(3, _ => Term {
-    pattern: patterns[rng.below(patterns.size)],
-    coefficient: Fraction.ratio(rng.below(7) - 3, rng.below(2) + 1),
-  })
+  open = draw.polynomial(edit rng, form, term_count: 3, degree: 6)
+  size = rng.below(2) + 9
+  formula = open.with_variables(size)
 
-  (size, roots) = (rng.below(2) + 9, draw_roots(edit rng, 11))
-  formula = symmetric.from_terms(form, terms).with_variables(size)
+  // The roots have ties, both signs and sometimes zeros.
+  roots = draw.fractions(edit rng, 11, Range { top: 6, bottom: 2 })
   expect formula.equation_over_groups(model.equation_with(roots))
     == listed_equation(formula, size, roots)
 }
@@ -70,9 +63,8 @@ test "the product of all but two of many roots isn't slow" {
     }
   }
 
-  listed = model.equation_with(values)
   expect parse("e46", 46).equation_over_groups(model.equation_with(roots))
-    == listed.map(coefficient => coefficient.div(listed[0]))
+    == model.monic_equation_with(values)
 }
 
 // The product of all 30 roots is c, and each is in 406 of the 435 groups.

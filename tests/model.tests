@@ -167,6 +167,12 @@ pub fn equation_with(roots: [Fraction]) -> List<Fraction> {
   coefficients
 }
 
+// Returns that equation, scaled to start with 1.
+pub fn monic_equation_with(roots: [Fraction]) -> List<Fraction> {
+  coefficients = equation_with(roots)
+  coefficients.map(coefficient => coefficient.div(coefficients[0]))
+}
+
 // Lists every set of `size` different positions among `members`.
 pub fn groups(size: Int, members: Int) -> List<List<Int>> {
   var all = List<List<Int>>()

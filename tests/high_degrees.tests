@@ -1,26 +1,11 @@
-// Random polynomials that are too large to write out, so their values are compared instead. They're
-// drawn from a seed, since a test's own parameters are nearly always small.
+// Random polynomials that are too large to write out, so their values are compared instead.
 
-import random { Rng }
-import symmetric { Form, Fraction, Polynomial, Term }
+import random
+import symmetric { Form }
+import ./draw { Range }
 import ./model { value_at }
 
-fn draw_fraction(edit rng: Rng) -> Fraction { Fraction.ratio(rng.below(19) - 9, rng.below(4) + 1) }
-
-// Returns a sum of ten terms, and every pattern up to this degree is as likely as any other.
-fn draw_polynomial(edit rng: Rng, form: Form, degree: Int) -> Polynomial {
-  patterns = model.patterns_up_to(degree)
-  terms = List.filled_by(10, _ => Term {
-    pattern: patterns[rng.below(patterns.size)],
-    coefficient: draw_fraction(edit rng),
-  })
-
-  symmetric.from_terms(form, terms)
-}
-
-fn draw_data(edit rng: Rng) -> List<Fraction> {
-  List.filled_by(rng.below(13), _ => draw_fraction(edit rng))
-}
+const range = Range { top: 9, bottom: 4 }
 
 test "a large polynomial has the same value in every form, and comes back from each" (
   seed: u64,
@@ -29,8 +14,9 @@ test "a large polynomial has the same value in every form, and comes back from e
 ) {
   set_time_limit(120s)
   var rng = random.new(seed)
-  open = draw_polynomial(edit rng, from, 12)
-  data = draw_data(edit rng)
+  open = draw.polynomial(edit rng, from, term_count: 10, degree: 12, range: range)
+  members = rng.below(13)
+  data = draw.fractions(edit rng, members, range)
   expected = value_at(open, data)
   for original in [open, open.with_variables(data.size)] {
     converted = original.to(to)
@@ -46,9 +32,10 @@ test "a large polynomial has the same value in every form, and comes back from e
 test "sums and products of large polynomials have the right values" (seed: u64, a: Form, b: Form) {
   set_time_limit(120s)
   var rng = random.new(seed)
-  open = draw_polynomial(edit rng, a, 9)
-  right = draw_polynomial(edit rng, b, 6)
-  data = draw_data(edit rng)
+  open = draw.polynomial(edit rng, a, term_count: 10, degree: 9, range: range)
+  right = draw.polynomial(edit rng, b, term_count: 10, degree: 6, range: range)
+  members = rng.below(13)
+  data = draw.fractions(edit rng, members, range)
   (x, y) = (value_at(open, data), value_at(right, data))
   for left in [open, open.with_variables(data.size)] {
     product = left.mul(right)
