@@ -3,6 +3,9 @@
 
 import symmetric { Fraction, Polynomial, fractions, parse_written }
 
+// No call can take this many steps, or build a number with this many digits.
+pub const huge = 1_000_000_000_000
+
 // Its product over the pairs of roots is a discriminant.
 pub fn squared_gap() -> Polynomial { parse_written("(x - y)^2", ["x", "y"]) }
 

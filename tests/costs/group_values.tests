@@ -1,10 +1,9 @@
-// Groups that leave out a few roots should cost about what groups of those few do. A route that
-// doesn't fails here by running past a test's limit.
+// Groups that leave out a few roots should cost about what groups of those few do.
 
 import random
 import symmetric { Form, Fraction, Polynomial, fractions, parse }
-import ./draw { Range }
-import ./model
+import ../draw { Range }
+import ../model
 
 test "the sums of 11 of the roots of x^13 - x - 1" {
   given = fractions([1] + List.filled(11, 0) + [-1, -1])

@@ -1,11 +1,11 @@
-// The elementary form should cost about as much on fractions as on whole numbers. A route that
-// doesn't fails here by running past a test's limit.
+// The elementary form should cost about as much on fractions as on whole numbers, and evaluating
+// from totals should cost nothing for the size of the sample.
 
 import big
 import random
-import symmetric { Fraction, elementary }
-import ./examples { half_squared_gap }
-import ./model
+import symmetric { Fraction, elementary, fractions, parse }
+import ../examples { half_squared_gap, huge }
+import ../model
 
 fn cents() -> List<Fraction> {
   List.filled_by(3000, i => Fraction(100 * (1 + i % 97) + 1 + i % 99))
@@ -90,4 +90,16 @@ test "no kind of fraction makes the elementary form slow on their totals" {
   totals = model.totals(few, k).map(total => total.mul(Fraction(k)))
   data = few.flat_map(x => List.filled(k, x))
   expect remainder(elementary(k).evaluate_from_totals(totals)) == elementary_remainder(k, data)
+}
+
+test "too few totals are refused before anything is worked out" {
+  high = parse(each("p1^{huge}", "e2^{huge / 2}", "m[{huge}]"), each(none, some(2)))
+  expect high.evaluate_from_totals(fractions([3, 5])) fails :too_few_totals(huge, 2)
+}
+
+// The members are all 1, so every group's product is 1. In power sums, e200 has trillions of terms.
+test "evaluating from totals costs nothing for the members, and converts nothing" {
+  members = each(200, huge, Size.largest())
+  mean = parse("e200", 200).to(each(:elementary, :monomial)).mean_over_groups(members)
+  expect mean.evaluate_from_totals(List.filled(200, Fraction(members))) == Fraction(1)
 }

@@ -1,5 +1,4 @@
-// A power should cost no more than multiplying it out. A route that does fails here by running past
-// a test's limit.
+// A power should cost no more than multiplying it out.
 
 import symmetric { Form, Fraction, Polynomial, monomial, parse }
 

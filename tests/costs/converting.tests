@@ -1,6 +1,5 @@
 // In a few variables, converting between monomials and power sums should cost about what the
-// quicker of two routes does, straight or by way of the elementary form. The slower one fails here
-// by running past a test's limit.
+// quicker of two routes does, straight or by way of the elementary form.
 
 import symmetric { Fraction, monomial, parse }
 

@@ -1,10 +1,10 @@
 // An equation should cost about as much as the one with whole coefficients and a leading 1 that you
-// get by scaling its roots. A route that doesn't fails here by running past a test's limit.
+// get by scaling its roots.
 
 import random
 import symmetric { Fraction, fractions, parse, power_sum }
-import ./examples { squared_gap, starting_with_7, with_roots_times }
-import ./model
+import ../examples { squared_gap, starting_with_7, with_roots_times }
+import ../model
 
 test "the discriminant of degree 40 that starts with 7" {
   equation = starting_with_7(40)
