@@ -24,7 +24,8 @@ None.
 - A formula needs `*` between factors, can only divide by a number, and can nest parentheses 500 deep. Decimals are read exactly.
 - A variable's name in a formula has only letters, the digits 0 to 9 and `_`, and doesn't start with a digit. Any other name is refused, even if the formula doesn't use it.
 - Printed text doesn't include the number of variables, and a constant reads back in monomial form.
-- A formula in no variables has one group, the empty one.
+- A formula in no variables has one group, the empty one. A mean over no groups is refused by a message that gives the size of a group and the number of members.
 - All four calls on groups refuse an open number of variables, even for a constant, by a message that says to fix the size of a group. The equation of the values and the product then refuse an empty equation or a leading zero, and then, at once, more than 2^56 groups, as too high a degree.
 - Each total is used as it's given and may be negative, so a formula for the sum of the k-th powers gives back the k-th total. A constant needs no totals, and neither does zero.
-- Too few totals are refused first, even if the formula doesn't mention the missing ones. Totals that no n numbers have are refused by a message that gives n and the first total that disagrees.
+- Too few totals are refused first, even if the formula doesn't mention the missing ones, by a message that says how many are needed and how many were given.
+- If the number of variables is fixed at n, totals up to the degree that no n numbers have, even complex ones, are refused by a message that gives n and the first total that disagrees.
