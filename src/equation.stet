@@ -26,8 +26,10 @@ pub fn Equation.of_one_root(root: Fraction) -> Equation {
 pub fn Equation.of_power_sums(power_sums: [Fraction]) -> Equation {
   claim result.root_count() == power_sums.size
 
-  // The roots' elementary values are the coefficients of the product of every x + root.
-  Equation { coefficients: newton.elementary_of(power_sums) }.with_roots_times(Fraction(-1))
+  // The coefficients are the roots' elementary values, with every other sign changed.
+  var coefficients = newton.elementary_of(power_sums)
+  for k in 1..coefficients.size by 2 { coefficients[k] = coefficients[k].neg() }
+  Equation { coefficients }
 }
 
 pub fn Equation.root_count(self) -> Size { @coefficients.size - 1 }
